@@ -45,6 +45,18 @@ pub fn Fraction.compare(self, other: Fraction) -> Int {
   @top.mul(other.bottom).compare(other.top.mul(@bottom))
 }
 
+pub fn Fraction.lesser(self, other: Fraction) -> Fraction {
+  claim result.value() == @value().lesser(other.value())
+
+  if @compare(other) <= 0 { self } else { other }
+}
+
+pub fn Fraction.greater(self, other: Fraction) -> Fraction {
+  claim result.value() == @value().greater(other.value())
+
+  if @compare(other) <= 0 { other } else { self }
+}
+
 pub fn Fraction.negated(self) -> Fraction {
   claim result.value() == @value().negated()
 

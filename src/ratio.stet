@@ -23,3 +23,38 @@ pub spec fn Ratio.inverse(self) -> Ratio? {
   if @top < 0 { return Ratio { top: -@bottom, bottom: -@top } }
   none
 }
+
+pub spec fn Ratio.lesser(self, other: Ratio) -> Ratio {
+  if @at_most(other) { self } else { other }
+}
+
+pub spec fn Ratio.greater(self, other: Ratio) -> Ratio {
+  if @at_most(other) { other } else { self }
+}
+
+pub spec fn Ratio.absolute(self) -> Ratio {
+  if @top < 0 { @negated() } else { self }
+}
+
+pub proof fn order_is_transitive(a: Ratio, b: Ratio, c: Ratio) {
+  claim if a.at_most(b) and b.at_most(c) { a.at_most(c) }
+}
+
+pub proof fn adding_keeps_order(a: Ratio, b: Ratio, c: Ratio, d: Ratio) {
+  claim if a.at_most(b) and c.at_most(d) { a.plus(c).at_most(b.plus(d)) }
+
+  if a.at_most(b) and c.at_most(d) {
+    mul_monotonic(a.top * b.bottom, b.top * a.bottom, c.bottom * d.bottom)
+    mul_monotonic(c.top * d.bottom, d.top * c.bottom, a.bottom * b.bottom)
+  }
+}
+
+// A positive factor keeps the order of two numbers, and a negative one reverses it.
+pub proof fn scaling_orders(a: Ratio, b: Ratio, factor: Ratio) {
+  claim if a.at_most(b) and factor.top >= 0 { a.times(factor).at_most(b.times(factor)) }
+  claim if a.at_most(b) and factor.top <= 0 { b.times(factor).at_most(a.times(factor)) }
+
+  if a.at_most(b) {
+    mul_monotonic(a.top * b.bottom, b.top * a.bottom, factor.top.abs() * factor.bottom)
+  }
+}
