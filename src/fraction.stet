@@ -99,6 +99,12 @@ pub fn Fraction.times(self, other: Fraction) -> Fraction {
   Fraction { top: @top.mul(other.top), bottom: @bottom.mul(other.bottom) }
 }
 
+pub fn Fraction.halved(self) -> Fraction {
+  claim result.value() == Ratio { top: @value().top, bottom: 2 * @value().bottom }
+
+  Fraction { top: @top, bottom: @bottom.mul_int(2) }
+}
+
 // Returns one divided by this number, or none if it's zero.
 pub fn Fraction.inverse(self) -> Fraction? {
   claim (result is none) == (@value().top == 0)

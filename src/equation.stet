@@ -1,0 +1,85 @@
+// One check in one place, and whether it passes.
+import ./expression { Blanks, Books, Expression }
+import ./range { Range }
+import ./ratio { Ratio, order_is_transitive }
+
+// Longer symbols come first, so that a parser can try them in order.
+pub table Comparison | symbol: Str {
+  at_most            | "<="
+  at_least           | ">="
+  below              | "<"
+  above              | ">"
+  equal              | "="
+}
+
+pub type Outcome = passed | failed | lacking_data
+
+pub data Equation { left: Expression, comparison: Comparison, right: Expression, blanks: Blanks }
+
+spec fn Comparison.is_true_of(self, x: Ratio, y: Ratio) -> Bool {
+  match self {
+    :at_most => x.at_most(y)
+    :at_least => y.at_most(x)
+    :below => not y.at_most(x)
+    :above => not x.at_most(y)
+    :equal => x.equals(y)
+  }
+}
+
+// Whether these books could have been rounded to the reported figures, and meet the check exactly.
+pub spec fn Equation.is_explained_by(self, books: Books) -> Bool {
+  @left.reports(books)
+    and @right.reports(books)
+    and @left.true_value(books) is some(x)
+    and @right.true_value(books) is some(y)
+    and @comparison.is_true_of(x, y)
+}
+
+pub fn Equation.outcome(self) -> Outcome {
+  // A difference that rounding alone could explain never fails a check.
+  claim if result is :failed {
+    every books: Books { not @is_explained_by(books) }
+  }
+
+  // A blank is never taken for a zero unless the check says so, and only a blank or a divisor can
+  // leave a check lacking data.
+  claim if @blanks is :lacking and (@left.has_blank() or @right.has_blank()) {
+    result is :lacking_data
+  } else {
+    result is not :lacking_data or @left.divides() or @right.divides()
+  }
+
+  left = @left.range(@blanks) else return :lacking_data
+  right = @right.range(@blanks) else return :lacking_data
+  if @comparison.could_hold(left, right) { :passed } else { :failed }
+}
+
+// Whether the comparison is true of some number in `left` and some number in `right`.
+pub fn Comparison.could_hold(self, left: Range, right: Range) -> Bool {
+  claim every x: Ratio, y: Ratio {
+    if left.holds(x) and right.holds(y) and @is_true_of(x, y) { result }
+  } by {
+    ends_keep_order(left, x, right, y)
+    ends_keep_order(right, y, left, x)
+  }
+
+  match self {
+    :at_most => left.low.compare(right.high) <= 0
+    :at_least => left.high.compare(right.low) >= 0
+    :below => left.low.compare(right.high) < 0
+    :above => left.high.compare(right.low) > 0
+    :equal => left.low.compare(right.high) <= 0 and left.high.compare(right.low) >= 0
+  }
+}
+
+proof fn ends_keep_order(a: Range, x: Ratio, b: Range, y: Ratio) {
+  spec low = a.low.value()
+  spec high = b.high.value()
+  claim if a.holds(x) and b.holds(y) and x.at_most(y) { low.at_most(high) }
+  claim if a.holds(x) and b.holds(y) and not y.at_most(x) { not high.at_most(low) }
+
+  order_is_transitive(low, x, y)
+  order_is_transitive(low, y, high)
+  order_is_transitive(y, high, low)
+  order_is_transitive(y, low, x)
+}
