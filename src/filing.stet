@@ -1,0 +1,90 @@
+// A bank's return: its periods, its tables and the figures reported in them.
+import ./axis { Axis }
+import ./figure { Cell, Figure, Precision }
+import ./fraction { Fraction }
+import ./problem { Problem }
+
+pub data Table {
+  name: Text,
+  rows: List<Text>,
+  columns: List<Text>,
+  precision: Precision,         // for the figures that don't give their own
+  periods: List<Text>? = none,  // when the table is due, if not in every period
+}
+
+// A cell, by its names.
+pub data Address { period: Text, table: Text, row: Text, column: Text }
+
+pub fn Address.text(self) -> Text { "{@table}[{@row}, {@column}] in {@period}" }
+
+// A Table whose names have been checked.
+pub type Layout {
+  pub readonly rows: Axis,
+  pub readonly columns: Axis,
+  pub readonly due: Set<Size>,
+  blank: Frozen<Figure>,
+}
+
+pub type Filing {
+  pub readonly periods: Axis,
+  pub readonly tables: Axis,
+  pub readonly layouts: List<Layout>,
+  figures: Map<Cell, Frozen<Figure>>,
+}
+
+// Returns a filing in which every cell is blank. The periods go from the earliest to the latest.
+pub fn Filing.new(period_names: [Text], tables: [Table]) -> Filing {
+  periods = Axis("the return", "period", period_names)
+  names = Axis("the return", "table", tables.map(each => each.name))
+  layouts = tables.map(each => each.layout(periods))
+  Filing { periods, tables: names, layouts, figures: Map() }
+}
+
+fn Table.layout(self, periods: Axis) -> Layout {
+  owner = "table {@name}"
+  due_names = @periods else periods.names
+  due = due_names.map(name => periods.position(name)) catch e { fail e.within(owner) }
+  Layout {
+    rows: Axis(owner, "row", @rows),
+    columns: Axis(owner, "column", @columns),
+    due: Set.of(due),
+    blank: Frozen.of(Figure { amount: none, precision: @precision }),
+  }
+}
+
+// Records a cell's figure, or with no amount, that it's blank. A cell can only be given once.
+pub fn Filing.add(edit self, address: Address, amount: Fraction?, precision: Precision? = none) {
+  cell = @locate(address)
+  if @figures.has(cell) { fail Problem { message: "{address.text()} is given twice" } }
+
+  figure = Figure { amount, precision: precision else @layouts[cell.table].blank.precision }
+  @figures[cell] = Frozen.of(figure)
+}
+
+fn Filing.locate(self, address: Address) -> Cell {
+  period = @periods.position(address.period)
+  table = @tables.position(address.table)
+  layout = @layouts[table]
+
+  // No check would read such a figure, so accepting it would let it go unchecked.
+  if not layout.due.has(period) {
+    fail Problem { message: "table {address.table} isn't due in {address.period}" }
+  }
+
+  row = layout.rows.position(address.row)
+  Cell { period, table, row, column: layout.columns.position(address.column) }
+}
+
+pub fn Filing.figure(self, cell: Cell) -> Frozen<Figure> {
+  @figures.get(cell) else @layouts[cell.table].blank
+}
+
+pub fn Filing.address(self, cell: Cell) -> Address {
+  layout = @layouts[cell.table]
+  Address {
+    period: @periods.names[cell.period],
+    table: @tables.names[cell.table],
+    row: layout.rows.names[cell.row],
+    column: layout.columns.names[cell.column],
+  }
+}
