@@ -31,6 +31,8 @@ pub fn Axis.new(owner: Str, noun: Str, names: [Text]) -> Axis {
   Axis { names, positions, owner, noun }
 }
 
+pub fn Axis.has(self, name: Str) -> Bool { @positions.has(name) }
+
 pub fn Axis.position(self, name: Str) -> Size {
   @positions.get(name) else fail Problem { message: "{@owner} has no {@noun} {name}" }
 }

@@ -1,0 +1,132 @@
+// A supplied check: where it applies, and the equation that it makes in each of those places.
+import ./axis { Axis, Selection }
+import ./coverage { Coverage, Place }
+import ./equation { Equation }
+import ./expression { Binary, Blanks, Expression }
+import ./figure { Cell }
+import ./filing { Filing }
+import ./formula { Formula, Index, Reference, Term }
+import ./problem { Problem }
+
+// `periods`, `rows` and `columns` narrow the check, which otherwise covers all of them. Each entry
+// is a name, or a span such as "r010..r050".
+pub data Check {
+  id: Text,
+  formula: Formula,
+  blanks: Blanks = :lacking,
+  periods: List<Text>? = none,
+  rows: List<Text>? = none,
+  columns: List<Text>? = none,
+}
+
+type Direction = row | column
+
+// Fails if the check names anything that the filing lacks, even if it applies in no period.
+pub fn Check.coverage(self, filing: Filing) -> Coverage {
+  references = @formula.references()
+  var periods = Set.of(select_all(filing.periods, @periods))
+  for reference in references {
+    due = filing.layouts[filing.tables.position(reference.table)].due
+    periods.retain(
+      period => Size.of(period - reference.periods_back) is some(source) and due.has(source)
+    )
+  }
+
+  Coverage {
+    periods,
+    rows: covered_names(filing, references, :row, @rows),
+    columns: covered_names(filing, references, :column, @columns),
+  }
+}
+
+// Returns what $row or $column stands for. The first table that uses it supplies the names.
+fn covered_names(
+  filing: Filing,
+  references: [Reference],
+  direction: Direction,
+  entries: List<Text>?,
+) -> Set<Text?> {
+  var covered: List<Text>? = none
+  for reference in references {
+    layout = filing.layouts[filing.tables.position(reference.table)]
+    axis = if direction is :row { layout.rows } else { layout.columns }
+    index = if direction is :row { reference.rows } else { reference.columns }
+    if index is :fixed(selection) {
+      _ = axis.select(selection)
+    } else if covered is some(names) {
+      for name in names { _ = axis.position(name) }
+    } else {
+      covered = select_all(axis, entries).map(position => axis.names[position])
+    }
+  }
+
+  if covered is some(names) { return Set.of(names.map(name => some(name))) }
+  if entries is not none {
+    fail Problem { message: "it lists {direction.name}s, but its formula has no ${direction.name}" }
+  }
+
+  Set<Text?>.of([none])
+}
+
+// Returns the positions that the entries name, in order and once each.
+fn select_all(axis: Axis, entries: List<Text>?) -> List<Size> {
+  listed = entries else return axis.select(:all)
+  var positions = listed.flat_map(entry => axis.select(read_entry(axis, entry)))
+  positions.sort()
+  positions.dedup()
+  positions
+}
+
+fn read_entry(axis: Axis, entry: Str) -> Selection {
+  if not axis.has(entry) and entry.cut_text("..") is (first, some(last)) {
+    return :span(first, last)
+  }
+
+  :one(entry)
+}
+
+// Fills in the figures for a place that the check covers.
+pub fn Check.equation(self, filing: Filing, place: Place) -> Equation {
+  Equation {
+    left: join(:add, fill(@formula.left, filing, place)),
+    comparison: @formula.comparison,
+    right: join(:add, fill(@formula.right, filing, place)),
+    blanks: @blanks,
+  }
+}
+
+// Returns one expression, or for a range of cells, one for each cell.
+fn fill(term: Term, filing: Filing, place: Place) -> List<Expression> {
+  match term {
+    :number(number) => [:number(number)]
+    :cells(reference) =>
+      cells_of(reference, filing, place).map(cell => Expression.cell(cell, filing.figure(cell)))
+    :unary(operator, operand) => [:unary(operator, join(:add, fill(operand, filing, place)))]
+    :combined(operator, terms) => [
+      join(operator, terms.flat_map(each => fill(each, filing, place))),
+    ]
+  }
+}
+
+// The tree is balanced, so that a sum of any length is shallow enough to walk by recursion.
+fn join(operator: Binary, take operands: List<Expression>) -> Expression {
+  if operands.size <= 1 { return operands.remove(0) }
+  later = operands.split_off(operands.size / 2)
+  :binary(operator, join(operator, operands), join(operator, later))
+}
+
+fn cells_of(reference: Reference, filing: Filing, place: Place) -> List<Cell> {
+  table = filing.tables.position(reference.table)
+  layout = filing.layouts[table]
+  period: Size = place.period - reference.periods_back
+  columns = positions_of(reference.columns, layout.columns, place.column)
+  positions_of(reference.rows, layout.rows, place.row)
+    .flat_map(row => columns.map(column => Cell { period, table, row, column }))
+}
+
+fn positions_of(index: Index, axis: Axis, current: Text?) -> List<Size> {
+  match index {
+    :fixed(selection) => axis.select(selection)
+    :current => [axis.position(current else panic("the place comes from the check's coverage"))]
+  }
+}
