@@ -1,0 +1,17 @@
+// How a check came out in one place.
+import ./coverage { Place }
+import ./equation { Equation, Outcome }
+
+pub type Finding {
+  pub readonly place: Place,
+  pub readonly equation: Equation,
+  pub readonly outcome: Outcome,
+}
+  claim @outcome == @equation.outcome()
+
+pub fn Finding.new(take place: Place, take equation: Equation) -> Finding {
+  claim result.place == old place
+
+  outcome = equation.outcome()
+  Finding { place, equation, outcome }
+}

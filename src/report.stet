@@ -1,0 +1,69 @@
+// The library's entry: `judge` takes a filing and its checks, and returns a Report.
+import ./check { Check }
+import ./coverage { Coverage, Place, is_covered, list_places }
+import ./filing { Filing }
+import ./finding { Finding }
+import ./problem { Problem }
+
+pub type Verdict = ready | rejected | incomplete
+
+pub data Report {
+  verdict: Verdict,
+  coverages: List<Coverage>,  // where each check applies
+  findings: List<Finding>,    // by check, then period, row and column
+}
+
+// Fails with a Problem if two checks have one id, or a check names something that the filing lacks.
+pub fn judge(filing: Filing, checks: [Check]) -> Report {
+  // Every applicable check is reported exactly once, and nothing else is.
+  claim if succeeds { result.coverages.size == checks.size }
+  claim if succeeds {
+    every place: Place {
+      result.findings.map(finding => finding.place).count_of(place)
+        == if is_covered(result.coverages, place) { 1 } else { 0 }
+    }
+  }
+
+  // A return is ready just when something was checked and all of it passed.
+  claim if succeeds {
+    (result.verdict is :ready)
+      == (result.findings.size > 0
+        and every finding in result.findings { finding.outcome is :passed })
+  }
+
+  claim if succeeds {
+    (result.verdict is :rejected) == any finding in result.findings { finding.outcome is :failed }
+  }
+
+  coverages = cover(filing, checks)
+  findings = examine(filing, checks, list_places(coverages))
+  Report { verdict: verdict_on(findings), coverages, findings }
+}
+
+fn cover(filing: Filing, checks: [Check]) -> List<Coverage> {
+  var ids = Set<Text>()
+  for check in checks {
+    if ids.has(check.id) {
+      fail Problem { message: "two checks have the id {check.id}" }
+    }
+
+    ids.add(check.id)
+  }
+
+  checks.map(check => check.coverage(filing) catch e { fail e.within("check {check.id}") })
+}
+
+fn examine(filing: Filing, checks: [Check], places: [Place]) -> List<Finding> {
+  claim if succeeds { result.map(finding => finding.place) == places }
+
+  places.map(place => Finding(place, checks[place.check].equation(filing, place)))
+}
+
+fn verdict_on(findings: [Finding]) -> Verdict {
+  if findings.any(finding => finding.outcome is :failed) { return :rejected }
+  if findings.is_empty() or findings.any(finding => finding.outcome is :lacking_data) {
+    return :incomplete
+  }
+
+  :ready
+}

@@ -1,0 +1,76 @@
+import ./equation { Comparison, Outcome }
+import ./expression { Blanks }
+import ./helpers { checks_of, column_of }
+
+fn verdict_of(formulas: [Text]) -> Verdict {
+  judge(column_of(["5", "9", ""]), checks_of(formulas)).verdict
+}
+
+test "a failure rejects a return, and missing data or no checks leave it incomplete" {
+  expect verdict_of(["#a <= #b"]) == :ready
+  expect verdict_of(["#a <= #b", "#a = #c"]) == :incomplete
+  expect verdict_of(["#a <= #b", "#a = #c", "#a = #b"]) == :rejected
+  expect verdict_of([]) == :incomplete
+  expect verdict_of(["#a = T[a,x,-1]"]) == :incomplete
+}
+
+test "a check is reported once for each row" {
+  report = judge(column_of(["5", "-9", ""]), checks_of(["T[$row,x] >= 0"]))
+  expect report.findings.map(finding => "{finding.place.row else ""} {finding.outcome.name}")
+    == ["a passed", "b failed", "c lacking_data"]
+}
+
+test "a mistake in a check names the check" {
+  expect verdict_of(["#a = #b", "#a = #d"]) fails Problem {
+    message: "check v1: table T has no row d",
+  }
+
+  twice = checks_of(["#a = 1"]) + checks_of(["#b = 1"])
+  expect judge(column_of(["1", "1"]), twice) fails Problem { message: "two checks have the id v0" }
+}
+
+type Small = Int where -3 <= it <= 3
+type StepSize = Int where 0 <= it <= 4  // 0 is exact
+data Part { factor: Small, amount: Small?, step: StepSize }
+
+// Tries every way that each figure could be off by half a step. It counts in halves.
+fn model_outcome(parts: [Part], comparison: Comparison, total: Int, blanks: Blanks) -> Outcome {
+  var sums: List<Int> = [0]
+  for part in parts {
+    if part.amount is some(amount) {
+      sums = sums.flat_map(
+        sum => [-part.step, part.step].map(error => sum + part.factor * (2 * amount + error))
+      )
+    } else if blanks is :lacking {
+      return :lacking_data
+    }
+  }
+
+  could_be_true = match comparison {
+    :at_most => sums.any(sum => sum <= 2 * total)
+    :at_least => sums.any(sum => sum >= 2 * total)
+    :below => sums.any(sum => sum < 2 * total)
+    :above => sums.any(sum => sum > 2 * total)
+    :equal => sums.any(sum => sum <= 2 * total) and sums.any(sum => sum >= 2 * total)
+  }
+
+  if could_be_true { :passed } else { :failed }
+}
+
+test "a weighted sum passes just when rounding could explain it" (
+  parts: [Part; 4],
+  comparison: Comparison,
+  total: Small,
+  blanks: Blanks,
+) {
+  var figures = List<Text>(), terms = List<Text>()
+  for at, part in parts {
+    amount = part.amount.map(amount => "{amount}") else ""
+    figures.push(if part.step == 0 { "{amount}~exact" } else { "{amount}~{part.step}" })
+    terms.push("{part.factor} * #{"abcd"[at..at + 1]}")
+  }
+
+  checks = checks_of(["{terms.join(" + ")} {comparison.symbol} {total}"], blanks)
+  expect judge(column_of(figures), checks).findings.map(finding => finding.outcome)
+    == [model_outcome(parts, comparison, total, blanks)]
+}
