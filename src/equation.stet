@@ -1,5 +1,6 @@
 // One check in one place, and whether it passes.
 import ./expression { Blanks, Books, Expression }
+import ./figure { Cell }
 import ./range { Range }
 import ./ratio { Ratio, order_is_transitive }
 
@@ -52,6 +53,13 @@ pub fn Equation.outcome(self) -> Outcome {
   left = @left.range(@blanks) else return :lacking_data
   right = @right.range(@blanks) else return :lacking_data
   if @comparison.could_hold(left, right) { :passed } else { :failed }
+}
+
+pub fn Equation.blank_cells(self) -> Set<Cell> {
+  var cells = Set<Cell>()
+  @left.each_cell((cell, figure) => if figure.amount is none { cells.add(cell) })
+  @right.each_cell((cell, figure) => if figure.amount is none { cells.add(cell) })
+  cells
 }
 
 // Whether the comparison is true of some number in `left` and some number in `right`.

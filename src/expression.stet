@@ -137,3 +137,16 @@ pub fn Binary.apply(self, left: Range, right: Range) -> Range? {
     :greater => left.greater(right)
   }
 }
+
+// Visits each cell from left to right, as often as it appears.
+pub fn Expression.each_cell(self, visit: fn(Cell, Figure)) {
+  match self {
+    :number(_) => {}
+    :cell(cell, figure) => visit(cell, figure)
+    :unary(_, operand) => operand.each_cell(visit)
+    :binary(_, left, right) => {
+      left.each_cell(visit)
+      right.each_cell(visit)
+    }
+  }
+}

@@ -1,0 +1,92 @@
+// A Report with names in place of positions and decimals in place of fractions, ready to be written
+// as JSON or as text. Numbers are strings, so that no reader of the JSON rounds them.
+import json { Json }
+import ./check { Check }
+import ./equation { Outcome }
+import ./expression { Blanks, Expression }
+import ./filing { Address, Filing }
+import ./finding { Finding }
+import ./report { Report, Verdict }
+
+pub data Summary {
+  verdict: Verdict,
+  counts: Counts,
+  results: List<CheckResult>,
+  not_applicable: List<Text>,  // the checks that apply nowhere
+}
+
+pub Summary is Json
+
+pub data Counts { passed: Int, failed: Int, lacking_data: Int }
+
+// Which check, and where.
+pub data Label { check: Text, period: Text, row: Text?, column: Text? }
+
+pub data CheckResult {
+  at: Label,
+  outcome: Outcome,
+  mismatch: Mismatch? = none,
+  lacks: Lack? = none,
+}
+
+pub data Mismatch { left: Bounds, comparison: Text, right: Bounds }
+pub data Bounds { low: Text, high: Text }
+pub type Lack = blank_cells(List<Address>) | divisor_could_be_zero
+
+// The filing and the checks have to be the ones that were judged.
+pub fn summarize(filing: Filing, checks: [Check], report: Report) -> Summary {
+  var results = List<CheckResult>(), has_applied = List.filled(checks.size, false)
+  for finding in report.findings {
+    results.push(describe(filing, checks, finding))
+    has_applied[finding.place.check] = true
+  }
+
+  var not_applicable = List<Text>()
+  for at, check in checks {
+    if not has_applied[at] { not_applicable.push(check.id) }
+  }
+
+  counts = Counts {
+    passed: results.count(each => each.outcome is :passed),
+    failed: results.count(each => each.outcome is :failed),
+    lacking_data: results.count(each => each.outcome is :lacking_data),
+  }
+
+  Summary { verdict: report.verdict, counts, results, not_applicable }
+}
+
+fn describe(filing: Filing, checks: [Check], finding: Finding) -> CheckResult {
+  place = finding.place
+  at = Label {
+    check: checks[place.check].id,
+    period: filing.periods.names[place.period],
+    row: place.row,
+    column: place.column,
+  }
+
+  equation = finding.equation
+  match finding.outcome {
+    :passed => CheckResult { at, outcome: :passed }
+    :failed => {
+      left = bounds(equation.left, equation.blanks)
+      right = bounds(equation.right, equation.blanks)
+      mismatch = Mismatch { left, comparison: equation.comparison.symbol, right }
+      CheckResult { at, outcome: :failed, mismatch }
+    }
+    :lacking_data => {
+      blanks = equation.blank_cells()
+      lacks: Lack = if equation.blanks is :lacking and not blanks.is_empty() {
+        :blank_cells(blanks.map(cell => filing.address(cell)))
+      } else {
+        :divisor_could_be_zero
+      }
+
+      CheckResult { at, outcome: :lacking_data, lacks }
+    }
+  }
+}
+
+fn bounds(side: Expression, blanks: Blanks) -> Bounds {
+  range = side.range(blanks) else panic("both sides of a failed check have a range")
+  Bounds { low: range.low.text(), high: range.high.text() }
+}
