@@ -1,0 +1,170 @@
+// The gate that every suggested value goes through. The search that proposes values needs no proof,
+// since `confirm` judges again each check that reads the cell.
+import ./equation { Equation, Outcome }
+import ./expression { Expression }
+import ./figure { Cell, Figure }
+import ./finding { Finding }
+import ./fraction { Fraction }
+
+// A new amount for one cell, at that cell's precision. `clears` has positions in the findings.
+pub data Suggestion { cell: Cell, amount: Fraction, clears: List<Size> }
+
+// With this one change, the failures that it lists pass, what passed still passes, and nothing
+// starts to fail.
+pub spec fn Suggestion.is_sound(self, findings: [Finding]) -> Bool {
+  @clears.size > 0
+    and @clears.all(at => at < findings.size and is_cleared(findings[at], @cell, @amount))
+    and findings.all(finding => is_unharmed(finding, @cell, @amount))
+}
+
+spec fn is_cleared(finding: Finding, cell: Cell, amount: Fraction) -> Bool {
+  finding.outcome is :failed
+    and changed_equation(finding.equation, cell, amount).outcome() is :passed
+}
+
+spec fn is_unharmed(finding: Finding, cell: Cell, amount: Fraction) -> Bool {
+  outcome = changed_equation(finding.equation, cell, amount).outcome()
+  match finding.outcome {
+    :passed => outcome is :passed
+    :lacking_data => outcome is not :failed
+    :failed => true
+  }
+}
+
+spec fn changed_equation(equation: Equation, cell: Cell, amount: Fraction) -> Equation {
+  Equation {
+    ..equation,
+    left: changed(equation.left, cell, amount),
+    right: changed(equation.right, cell, amount),
+  }
+}
+
+spec fn changed(side: Expression, target: Cell, amount: Fraction) -> Expression {
+  claim reads(side, target) or result == side
+
+  match side {
+    :cell(cell, figure) if cell == target =>
+      :cell(cell, Frozen.of(Figure { amount, precision: figure.precision }))
+    :number(_) | :cell(_, _) => side
+    :unary(operator, operand) => :unary(operator, changed(operand, target, amount))
+    :binary(operator, left, right) =>
+      :binary(operator, changed(left, target, amount), changed(right, target, amount))
+  }
+}
+
+spec fn reads(side: Expression, target: Cell) -> Bool {
+  match side {
+    :number(_) => false
+    :cell(cell, _) => cell == target
+    :unary(_, operand) => reads(operand, target)
+    :binary(_, left, right) => reads(left, target) or reads(right, target)
+  }
+}
+
+spec fn depends_on(finding: Finding, cell: Cell) -> Bool {
+  reads(finding.equation.left, cell) or reads(finding.equation.right, cell)
+}
+
+// The findings, and for each cell, the positions of those that read it.
+pub type Readers { pub readonly findings: [Finding], by_cell: Map<Cell, List<Size>> }
+  claim every at in 0..@findings.size, cell: Cell {
+    if depends_on(@findings[at], cell) { is_listed(@by_cell, cell, at) }
+  }
+
+spec fn is_listed(by_cell: Map<Cell, List<Size>>, cell: Cell, at: Int) -> Bool {
+  by_cell.get(cell) is some(positions) and positions.any(each => each == at)
+}
+
+pub fn Readers.new(findings: [Finding]) -> Readers {
+  claim result.findings == findings
+
+  var by_cell = Map<Cell, List<Size>>()
+  for at, finding in findings {
+    invariant every done in 0..at, cell: Cell {
+      if depends_on(findings[done], cell) { is_listed(by_cell, cell, done) }
+    }
+
+    list_reader(edit by_cell, finding.equation.left, at)
+    list_reader(edit by_cell, finding.equation.right, at)
+  }
+
+  Readers { findings, by_cell }
+}
+
+fn list_reader(edit by_cell: Map<Cell, List<Size>>, side: Expression, at: Size) {
+  claim every cell: Cell {
+    if reads(side, cell) { is_listed(by_cell, cell, at) }
+  }
+
+  claim every cell: Cell, other: Int {
+    if is_listed(old by_cell, cell, other) { is_listed(by_cell, cell, other) }
+  }
+
+  match side {
+    :number(_) => {}
+    :cell(cell, _) => {
+      edit positions = by_cell.get_or_insert(cell, [])
+      if positions.last() != at { positions.push(at) }
+    }
+    :unary(_, operand) => list_reader(edit by_cell, operand, at)
+    :binary(_, left, right) => {
+      list_reader(edit by_cell, left, at)
+      list_reader(edit by_cell, right, at)
+    }
+  }
+}
+
+// Returns the positions of the findings that read the cell, in order.
+pub fn Readers.of(self, cell: Cell) -> [Size] {
+  if @by_cell.get(cell) is some(positions) { positions[..] } else { [] }
+}
+
+// Returns none if the amount would do harm, or would clear nothing.
+pub fn Readers.confirm(self, cell: Cell, amount: Fraction) -> Suggestion? {
+  claim if result is some(suggestion) { suggestion.is_sound(@findings) }
+
+  var clears = List<Size>()
+  positions = @of(cell)
+  for done, at in positions {
+    invariant clears.all(
+      each => each < @findings.size and is_cleared(@findings[each], cell, amount)
+    )
+    invariant every each in positions[..done] {
+      each < @findings.size and is_unharmed(@findings[each], cell, amount)
+    }
+
+    finding = @findings[at]
+    match (finding.outcome, outcome_with(finding.equation, cell, amount)) {
+      (:failed, :passed) => clears.push(at)
+      (:failed, _) | (_, :passed) | (:lacking_data, :lacking_data) => {}
+      else => return none
+    }
+  }
+
+  if clears.is_empty() { return none }
+  Suggestion { cell, amount, clears }
+}
+
+fn outcome_with(equation: Equation, cell: Cell, amount: Fraction) -> Outcome {
+  claim result == changed_equation(equation, cell, amount).outcome()
+
+  Equation {
+    left: substitute(equation.left, cell, amount),
+    comparison: equation.comparison,
+    right: substitute(equation.right, cell, amount),
+    blanks: equation.blanks,
+  }.outcome()
+}
+
+fn substitute(side: Expression, target: Cell, amount: Fraction) -> Expression {
+  claim result == changed(side, target, amount)
+
+  match side {
+    :cell(cell, figure) if cell == target =>
+      :cell(cell, Frozen.of(Figure { amount: copy amount, precision: figure.precision }))
+    :number(_) | :cell(_, _) => side
+    :unary(operator, operand) => :unary(operator, substitute(operand, target, amount))
+    :binary(operator, left, right) =>
+      :binary(operator, substitute(left, target, amount), substitute(right, target, amount))
+  }
+}

@@ -1,0 +1,31 @@
+import ./helpers { checks_of, column_of, number }
+import ./report { judge }
+
+// Returns the failures that are cleared by setting #a to `amount`, or none if that's refused.
+fn cleared_by(amount: Str, figures: [Text], formulas: [Text]) -> List<Size>? {
+  report = judge(column_of(figures), checks_of(formulas))
+  cell = Cell { period: 0, table: 0, row: 0, column: 0 }
+  Readers(report.findings).confirm(cell, number(amount))?.clears
+}
+
+test "a value lists just the failures that it clears" {
+  formulas: List<Text> = ["#a = 10", "#b = 10", "#a + #a = #b", "#a = 50"]
+  expect cleared_by("10", ["1", "20"], formulas) == [0, 2]
+  expect cleared_by("30", ["1", "20"], formulas) is none
+}
+
+test "a value keeps its cell's precision" {
+  expect cleared_by("200", ["0~100"], ["#a = 249"]) == [0]
+  expect cleared_by("200", ["0~10"], ["#a = 249"]) is none
+}
+
+test "a value that makes a passing check fail or lack data is refused" {
+  expect cleared_by("0", ["5"], ["#a = 0", "#a <= 9"]) == [0]
+  expect cleared_by("0", ["5"], ["#a = 0", "#a >= 2"]) is none
+  expect cleared_by("0", ["5"], ["#a = 0", "1 / #a >= 0"]) is none
+}
+
+test "a value that makes a check fail where it lacked data is refused" {
+  expect cleared_by("5", ["0"], ["#a = 5", "10 / #a = 2"]) == [0]
+  expect cleared_by("5", ["0"], ["#a = 5", "10 / #a = 7"]) is none
+}
