@@ -1,7 +1,8 @@
 // Short ways to build the values that several modules' tests need.
 import ./check { Check }
+import ./equation { Comparison }
 import ./expression { Blanks }
-import ./figure { Precision }
+import ./figure { Cell, Precision }
 import ./filing { Address, Filing, Table }
 import ./formula { Formula }
 import ./fraction { Fraction }
@@ -35,4 +36,51 @@ pub fn checks_of(formulas: [Text], blanks: Blanks = :lacking) -> List<Check> {
   }
 
   checks
+}
+
+pub const cell_a = Cell { period: 0, table: 0, row: 0, column: 0 }
+
+pub type Small = Int where -9 <= it <= 9
+pub type Letter = a | b | c | d
+
+// A figure for `column_of`, for generated tests.
+pub data Entry { amount: Small?, step: StepSize }
+pub type StepSize = Int where 0 <= it <= 3  // 0 is exact
+
+pub fn Entry.text(self) -> Text {
+  amount = @amount.map(amount => "{amount}") else ""
+  if @step == 0 { "{amount}~exact" } else { "{amount}~{@step}" }
+}
+
+// A formula for `checks_of`, for generated tests: a cell, with three changes made to it in turn.
+pub data Recipe { start: Letter, changes: [Change; 3], comparison: Comparison, other: Operand }
+pub data Change { action: Action, operand: Operand }
+pub type Operand = cell(Letter) | number(Small)
+
+pub table Action | pattern: Str {
+  keep           | "X"
+  add            | "(X + Y)"
+  subtract_from  | "(Y - X)"
+  multiply       | "(Y * X)"
+  divide         | "(X / Y)"
+  divide_into    | "(Y / X)"
+  distance       | "abs(X - Y)"
+  cap            | "min(X, Y)"
+  floor          | "max(Y, X)"
+}
+
+pub fn Recipe.text(self) -> Text {
+  var side = "#{@start.name}"
+  for change in @changes {
+    side = change.action.pattern.replace("Y", change.operand.text()).replace("X", side)
+  }
+
+  "{side} {@comparison.symbol} {@other.text()}"
+}
+
+fn Operand.text(self) -> Text {
+  match self {
+    :cell(letter) => "#{letter.name}"
+    :number(number) => "({number})"
+  }
 }

@@ -1,11 +1,10 @@
-import ./helpers { checks_of, column_of, number }
+import ./helpers { cell_a, checks_of, column_of, number }
 import ./report { judge }
 
 // Returns the failures that are cleared by setting #a to `amount`, or none if that's refused.
 fn cleared_by(amount: Str, figures: [Text], formulas: [Text]) -> List<Size>? {
   report = judge(column_of(figures), checks_of(formulas))
-  cell = Cell { period: 0, table: 0, row: 0, column: 0 }
-  Readers(report.findings).confirm(cell, number(amount))?.clears
+  Readers(report.findings).confirm(cell_a, number(amount))?.clears
 }
 
 test "a value lists just the failures that it clears" {

@@ -1,0 +1,49 @@
+import ./fraction { Fraction }
+import ./helpers { Entry, Recipe, Small, cell_a, checks_of, column_of, number }
+import ./report { judge }
+
+fn equation_of(figures: [Text], formula: Text, blanks: Blanks = :lacking) -> Equation {
+  judge(column_of(figures), checks_of([formula], blanks)).findings[0].equation
+}
+
+fn curve_of(figures: [Text], formula: Text) -> Curve? {
+  gap_curves(equation_of(figures, formula), Set.of([cell_a])).swap_remove(cell_a)
+}
+
+test "the rest of a sum becomes one constant" {
+  curve = curve_of(["1", "2", "3", "4", "5"], "sum(T[*,x]) = 20")
+  some(:binary(:add, :figure, :constant(rest))) = curve else panic("it wasn't folded")
+  expect (rest.low.text(), rest.high.text()) == ("-8", "-4")
+}
+
+test "a blank cell has a curve, unless another blank leaves the check lacking data" {
+  expect curve_of(["", "2"], "#a = #b") is not none
+  expect curve_of(["", ""], "#a = #b") is none
+  expect curve_of(["", ""], "#a + #b = #a") is none
+}
+
+test "a curve gives the gap that the whole equation would have" (
+  entries: [Entry; 4],
+  recipe: Recipe,
+  blanks: Blanks,
+  amount: Small,
+) {
+  var figures = entries.map(entry => entry.text())
+  curves = gap_curves(equation_of(figures, recipe.text(), blanks), Set.of([cell_a]))
+  if not recipe.text().contains("#a") {
+    expect curves.is_empty()
+    return
+  }
+
+  figures[0] = "{amount}~2"
+  changed = equation_of(figures, recipe.text(), blanks)
+  figure = Range { low: Fraction.from_int(amount - 1), high: Fraction.from_int(amount + 1) }
+  gap = if curves.get(cell_a) is some(curve) { curve.range_at(figure) } else { none }
+  if (changed.left.range(blanks), changed.right.range(blanks)) is (some(left), some(right)) {
+    range = gap else panic("the curve lacks data")
+    expect range.low.compare(left.low.minus(right.high)) == 0
+    expect range.high.compare(left.high.minus(right.low)) == 0
+  } else {
+    expect gap is none
+  }
+}
