@@ -120,6 +120,11 @@ pub fn Fraction.floor(self) -> Integer {
   division.quotient
 }
 
+// The bits in its numerator and denominator together.
+pub fn Fraction.bit_length(self) -> Int {
+  @top.magnitude.bit_length() + @bottom.magnitude.bit_length()
+}
+
 // The fewest significant digits that are shown of a number whose decimals never end.
 const shown_digits = 12
 

@@ -1,0 +1,16 @@
+// The amounts that could be suggested for a cell. They're numbered by position: 0, 1, -1 and so on.
+import big { Integer }
+import ./figure { Precision, Step }
+import ./fraction { Fraction }
+import ./range { Range }
+
+pub data Grid { step: Step, precision: Precision }
+
+pub fn Grid.amount(self, position: Integer) -> Fraction { Fraction.whole(position).times(@step) }
+
+pub fn Grid.range(self, position: Integer) -> Range { @precision.range_around(@amount(position)) }
+
+pub fn Grid.nearest(self, amount: Fraction) -> Integer {
+  steps = amount.times(@step.inverse() else panic("a step is positive"))
+  steps.plus(Fraction.from_int(1).halved()).floor()
+}
