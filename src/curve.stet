@@ -18,6 +18,18 @@ pub fn Curve.range_at(self, figure: Range) -> Range? {
   }
 }
 
+pub fn Curve.each_constant(self, visit: fn(Range)) {
+  match self {
+    :figure => {}
+    :constant(range) => visit(range)
+    :unary(_, operand) => operand.each_constant(visit)
+    :binary(_, left, right) => {
+      left.each_constant(visit)
+      right.each_constant(visit)
+    }
+  }
+}
+
 // For each wanted cell that the equation reads, returns the curve of its left side minus its right.
 // A cell is left out if the equation would lack data whatever the cell held.
 pub fn gap_curves(equation: Equation, wanted: Set<Cell>) -> Map<Cell, Curve> {

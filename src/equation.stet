@@ -1,6 +1,6 @@
 // One check in one place, and whether it passes.
 import ./expression { Blanks, Books, Expression }
-import ./figure { Cell }
+import ./figure { Cell, Figure }
 import ./range { Range }
 import ./ratio { Ratio, order_is_transitive }
 
@@ -55,10 +55,14 @@ pub fn Equation.outcome(self) -> Outcome {
   if @comparison.could_hold(left, right) { :passed } else { :failed }
 }
 
+pub fn Equation.each_cell(self, visit: fn(Cell, Figure)) {
+  @left.each_cell(visit)
+  @right.each_cell(visit)
+}
+
 pub fn Equation.blank_cells(self) -> Set<Cell> {
   var cells = Set<Cell>()
-  @left.each_cell((cell, figure) => if figure.amount is none { cells.add(cell) })
-  @right.each_cell((cell, figure) => if figure.amount is none { cells.add(cell) })
+  @each_cell((cell, figure) => if figure.amount is none { cells.add(cell) })
   cells
 }
 

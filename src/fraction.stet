@@ -130,17 +130,26 @@ const shown_digits = 12
 
 // Writes a plain decimal. It's exact unless its decimals never end, as a third's don't.
 pub fn Fraction.text(self) -> Text {
-  // If the decimals end at all, they do so within as many places as the denominator has bits.
-  places = @bottom.magnitude.bit_length()
-  if exact_quotient(@top.mul(power_of_ten(places)), @bottom) is some(units) {
-    return decimal_text(units, places)
-  }
+  if @exact_text() is some(text) { return text }
 
   leading_zeros = max(@bottom.decimal().size - @top.abs().decimal().size, 0)
   shown_places = shown_digits + leading_zeros
   units = @top.mul(power_of_ten(shown_places)).div_rounded(@bottom, :half_even)
     else panic("the denominator is positive")
   decimal_text(units, shown_places)
+}
+
+fn Fraction.exact_text(self) -> Text? {
+  // If the decimals end at all, they do so within as many places as the denominator has bits.
+  places = @bottom.magnitude.bit_length()
+  decimal_text(try exact_quotient(@top.mul(power_of_ten(places)), @bottom), places)
+}
+
+// Returns the worth of its last digit, as 0.01 for 2.75 and 1 for 200, or none if it never ends.
+pub fn Fraction.last_place(self) -> Fraction? {
+  text = try @exact_text()
+  places = text.cut('.').1 else ""
+  Fraction { top: Integer.from_int(1), bottom: power_of_ten(places.size) }
 }
 
 fn power_of_ten(exponent: Size) -> Integer { Integer.from_int(10).pow(exponent) }

@@ -14,3 +14,12 @@ pub fn Grid.nearest(self, amount: Fraction) -> Integer {
   steps = amount.times(@step.inverse() else panic("a step is positive"))
   steps.plus(Fraction.from_int(1).halved()).floor()
 }
+
+// The positions from `first` to `last`, including both. It goes on forever where it has no end.
+pub data Stretch { first: Integer?, last: Integer? }
+
+pub fn Stretch.nearest(self, position: Integer) -> Integer {
+  if @first is some(first) and position.compare(first) < 0 { return first }
+  if @last is some(last) and position.compare(last) > 0 { return last }
+  position
+}

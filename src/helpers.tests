@@ -78,6 +78,13 @@ pub fn Recipe.text(self) -> Text {
   "{side} {@comparison.symbol} {@other.text()}"
 }
 
+// Like `text`, but the innermost cell is #a, and no other cell is.
+pub fn Recipe.reading_a_once(self) -> Text {
+  formula = Recipe { ..self, start: :d }.text().replace("#a", "#b")
+  (before, after) = formula.cut_text("#d")
+  "{before}#a{after else ""}"
+}
+
 fn Operand.text(self) -> Text {
   match self {
     :cell(letter) => "#{letter.name}"

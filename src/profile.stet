@@ -7,7 +7,7 @@ import big { Integer }
 import ./curve { Curve }
 import ./equation { Comparison, Outcome }
 import ./fraction { Fraction }
-import ./grid { Grid }
+import ./grid { Grid, Stretch }
 import ./range { Range }
 
 // The outcome is `first` below the first shift, and then each shift's own until the next.
@@ -30,6 +30,14 @@ pub fn Profile.new(gap: Curve, comparison: Comparison, grid: Grid) -> Profile {
   }
 
   Profile { first, shifts }
+}
+
+// Returns the outcome at a position, and how far that outcome goes on to each side.
+pub fn Profile.around(self, position: Integer) -> (Outcome, Stretch) {
+  next = @shifts.partition_point(shift => shift.at.compare(position) <= 0)
+  last = @shifts.get(next).map(shift => shift.at.sub_int(1))
+  if next == 0 { return (@first, Stretch { first: none, last }) }
+  (@shifts[next - 1].outcome, Stretch { first: @shifts[next - 1].at, last })
 }
 
 fn outcome_at(gap: Curve, comparison: Comparison, figure: Range) -> Outcome {

@@ -43,18 +43,13 @@ test "a profile is exact where the check reads the cell once" (
   recipe: Recipe,
   blanks: Blanks,
 ) {
-  // Only the innermost cell is #a.
-  formula = Recipe { ..recipe, start: :d }.text().replace("#a", "#b")
-  (before, after) = formula.cut_text("#d")
-  once = "{before}#a{after else ""}"
-
+  once = recipe.reading_a_once()
   var figures = ["0"] + entries.map(entry => entry.text())
   profile = profile_of(figures, once, blanks) else Profile { first: :lacking_data, shifts: [] }
   checks = checks_of([once], blanks)
   for amount in -25..=25 {
     figures[0] = "{amount}"
-    shift = profile.shifts.last_where(shift => shift.at.compare(Integer.from_int(amount)) <= 0)
-    expect (shift?.outcome else profile.first)
-      == judge(column_of(figures), checks).findings[0].outcome
+    (outcome, _) = profile.around(Integer.from_int(amount))
+    expect outcome == judge(column_of(figures), checks).findings[0].outcome
   }
 }

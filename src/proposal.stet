@@ -1,0 +1,162 @@
+// For each cell in a failed check, searches for the amount that clears most failures and does no
+// harm.
+import big { Integer }
+import ./curve { Curve, gap_curves }
+import ./equation { Outcome }
+import ./figure { Cell, Figure, Step }
+import ./finding { Finding }
+import ./fraction { Fraction }
+import ./grid { Grid, Stretch }
+import ./profile { Profile }
+
+// What the search expects of an amount, before it's confirmed. `clears` has positions in the
+// findings.
+pub data Proposal { cell: Cell, amount: Fraction, clears: List<Size> }
+
+// A finding that reads the cell, and how it depends on it.
+data Dependent { at: Size, gap: Curve }
+data Response { at: Size, was: Outcome, is_equality: Bool, profile: Profile }
+
+pub fn propose(findings: [Finding]) -> List<Proposal> {
+  var figures = Map<Cell, Figure>()
+  for finding in findings {
+    if finding.outcome is :failed {
+      finding.equation.each_cell((cell, figure) => { figures[cell] = copy figure })
+    }
+  }
+
+  wanted = Set.of(figures.keys())
+  var dependents = Map<Cell, List<Dependent>>()
+  for at, finding in findings {
+    var is_involved = false
+    finding.equation.each_cell((cell, _) => if wanted.has(cell) { is_involved = true })
+    if not is_involved { continue }
+
+    for cell, gap in take gap_curves(finding.equation, wanted) {
+      dependents.get_or_insert(cell, []).push(Dependent { at, gap })
+    }
+  }
+
+  figures.filter_map((cell, figure) => {
+    readers = dependents.get(cell) else panic("a failed check has a curve for each of its cells")
+    var best: Proposal? = none
+    for grid in grids_for(figure, readers) {
+      proposal = propose_on(grid, cell, figure, readers, findings) else continue
+      if proposal.clears.size > (best?.clears.size else 0) { best = proposal }
+    }
+
+    best
+  })
+}
+
+// A rounded figure stays a multiple of its step. An exact one is tried with the decimals that it
+// has, and then with as many as anything that it's compared with.
+fn grids_for(figure: Figure, dependents: [Dependent]) -> List<Grid> {
+  if figure.precision is :rounded(step) { return [Grid { step, precision: figure.precision }] }
+
+  own = figure.amount?.last_place() else Fraction.from_int(1)
+  var finest = own
+  for dependent in dependents {
+    dependent.gap.each_constant(range => {
+      if range.low.last_place() is some(place) { finest = finest.lesser(place) }
+    })
+  }
+
+  steps: List<Fraction> = if finest.compare(own) < 0 { [own, finest] } else { [own] }
+  steps.map(step => Grid {
+    step: Step.of(step) else panic("a place is positive"),
+    precision: :exact,
+  })
+}
+
+fn propose_on(
+  grid: Grid,
+  cell: Cell,
+  figure: Figure,
+  dependents: [Dependent],
+  findings: [Finding],
+) -> Proposal? {
+  responses = dependents.map(dependent => {
+    finding = findings[dependent.at]
+    comparison = finding.equation.comparison
+    profile = Profile(dependent.gap, comparison, grid)
+    Response { at: dependent.at, was: finding.outcome, is_equality: comparison is :equal, profile }
+  })
+
+  reported = grid.nearest(figure.amount else Fraction.from_int(0))
+  stretches = best_stretches(responses)
+  stretch = try stretches.min_by(each => distance(each.nearest(reported), reported))
+  nearest = stretch.nearest(reported)
+  cleared = responses.filter(each => each.effect(each.profile.around(nearest).0).clears > 0)
+  position = stretch.nearest(balancing_position(cleared, nearest) else nearest)
+  Proposal { cell, amount: grid.amount(position), clears: cleared.map(each => each.at) }
+}
+
+// An Integer can't be a sort key, so this returns its length and digits, which sort as it would.
+fn distance(a: Integer, b: Integer) -> (Int, Text) {
+  digits = a.sub(b).abs().decimal()
+  (digits.size, digits)
+}
+
+data Effect { clears: Int = 0, harms: Int = 0 }
+
+fn Response.effect(self, outcome: Outcome) -> Effect {
+  match (@was, outcome) {
+    (:failed, :passed) => Effect { clears: 1 }
+    (:passed, :failed | :lacking_data) | (:lacking_data, :failed) => Effect { harms: 1 }
+    else => Effect {}
+  }
+}
+
+fn Effect.add(edit self, other: Effect, times: Int = 1) {
+  @clears += times * other.clears
+  @harms += times * other.harms
+}
+
+// Sweeps over all positions, and returns the harmless stretches that clear the most failures.
+fn best_stretches(responses: [Response]) -> List<Stretch> {
+  var total = Effect {}, changes = Map<Integer, Effect>()
+  for response in responses {
+    var before = response.effect(response.profile.first)
+    total.add(before)
+    for shift in response.profile.shifts {
+      after = response.effect(shift.outcome)
+      if after == before { continue }
+
+      edit change = changes.get_or_insert(shift.at, Effect {})
+      change.add(after)
+      change.add(before, times: -1)
+      before = after
+    }
+  }
+
+  var starts = changes.keys()
+  starts.sort_with((a, b) => a.compare(b) < 0)
+
+  var best = List<Stretch>(), most = 1, first: Integer? = none
+  for at in 0..=starts.size {
+    next = starts.get(at)
+    if total.harms == 0 and total.clears >= most {
+      if total.clears > most { best.clear() }
+      most = total.clears
+      best.push(Stretch { first, last: next.map(start => start.sub_int(1)) })
+    }
+
+    if next is some(start) { total.add(changes.get(start) else panic("it's a key")) }
+    first = next
+  }
+
+  best
+}
+
+// An equality passes for a few amounts around the one that balances it, which is the likeliest.
+// Returns the middle of the narrowest such stretch that holds `position`.
+fn balancing_position(cleared: [Response], position: Integer) -> Integer? {
+  bounded = cleared.filter_map(response => {
+    (_, stretch) = response.profile.around(position)
+    if response.is_equality { (try stretch.first, try stretch.last) } else { none }
+  })
+
+  (first, last) = try bounded.min_by(((first, last)) => distance(first, last))
+  first.add(last).shr(1)
+}

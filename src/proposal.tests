@@ -1,0 +1,80 @@
+import ./expression { Blanks }
+import ./helpers { Entry, Letter, Recipe, Small, cell_a, checks_of, column_of }
+import ./report { judge }
+
+// The amount that's proposed for #a, and the checks that it should clear.
+fn proposed(figures: [Text], formulas: [Text], blanks: Blanks = :lacking) -> (Text, List<Size>)? {
+  proposals = propose(judge(column_of(figures), checks_of(formulas, blanks)).findings)
+  proposal = try proposals.first_where(each => each.cell == cell_a)
+  (proposal.amount.text(), proposal.clears)
+}
+
+test "a total gets the amount that balances it, at its own precision" {
+  expect proposed(["7", "20", "300", "4000"], ["#a = #b + #c + #d"]) == ("4320", [0])
+  expect proposed(["0~100", "20", "300", "4000"], ["#a = #b + #c + #d"]) == ("4300", [0])
+  expect proposed(["0~100", "20~100", "280~100"], ["#a = #b + #c", "#a >= 0"]) == ("300", [0])
+}
+
+test "a bound gets the nearest amount that meets it" {
+  expect proposed(["7", "20"], ["#a >= #b"]) == ("19", [0])
+  expect proposed(["7"], ["abs(#a - 5) >= 30"]) == ("35", [0])
+}
+
+test "the amount that clears most failures wins over a nearer one" {
+  expect proposed(["7"], ["#a = 8", "#a = 50", "#a >= 40"]) == ("50", [1, 2])
+}
+
+test "a passing check holds the amount back" {
+  expect proposed(["7", "50~10"], ["#a = #b", "#a <= 47"]) == ("47", [0])
+  expect proposed(["7", "50~10"], ["#a = #b", "#a <= 30"]) is none
+}
+
+test "an exact figure only gains decimals if it needs them" {
+  expect proposed(["7~exact"], ["#a >= 9.25"]) == ("10", [0])
+  expect proposed(["7~exact", "1234.56~exact"], ["#a = 0.08 * #b"]) == ("98.7648", [0])
+  expect proposed(["7~exact"], ["3 * #a = 1"]) is none
+}
+
+test "a blank that's taken for zero gets an amount, unless a check that lacks it would then fail" {
+  expect proposed(["", "5", "12"], ["#a + #b = #c"], :zero) == ("7", [0])
+
+  var checks = checks_of(["#a + #b = #c", "#a <= 2"], :zero)
+  checks[1].blanks = :lacking
+  proposals = propose(judge(column_of(["", "5", "12"]), checks).findings)
+  expect proposals.map(each => each.cell.row) == [1, 2]
+}
+
+// Returns the failures that go away when #a is changed and the return judged again, or none if
+// that does harm.
+fn model_clears(before: [Finding], after: [Finding]) -> List<Size>? {
+  var clears = List<Size>()
+  for at, was in before {
+    now = after[at].outcome
+    if was.outcome is :passed and now is not :passed { return none }
+    if was.outcome is :lacking_data and now is :failed { return none }
+    if was.outcome is :failed and now is :passed { clears.push(at) }
+  }
+
+  clears
+}
+
+test "no amount clears more than the one that's proposed" (
+  reported: Small,
+  entries: [Entry; 3],
+  recipes: [Recipe; 4],
+) {
+  var figures = ["{reported}"] + entries.map(entry => entry.text())
+  formulas = recipes.map(recipe => recipe.reading_a_once())
+  checks = checks_of(formulas, :zero)
+  before = judge(column_of(figures), checks).findings
+  (amount, clears) = proposed(figures, formulas, :zero) else ("{reported}", [])
+
+  figures[0] = amount
+  expect model_clears(before, judge(column_of(figures), checks).findings) == clears
+  for other in -20..=20 {
+    figures[0] = "{other}"
+    if model_clears(before, judge(column_of(figures), checks).findings) is some(other_clears) {
+      expect other_clears.size <= clears.size
+    }
+  }
+}
