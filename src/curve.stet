@@ -10,7 +10,7 @@ pub type Curve = figure | constant(Range) | unary(Unary, Curve) | binary(Binary,
 // Returns none if a divisor could be zero.
 pub fn Curve.range_at(self, figure: Range) -> Range? {
   match self {
-    :figure => figure
+    :figure => copy figure
     :constant(range) => range
     :unary(operator, operand) => operator.apply(try operand.range_at(figure))
     :binary(operator, left, right) =>

@@ -135,7 +135,7 @@ fn best_stretches(responses: [Response]) -> List<Stretch> {
 
   var best = List<Stretch>(), most = 1, first: Integer? = none
   for at in 0..=starts.size {
-    next = starts.get(at)
+    next: read Integer? = starts.get(at)
     if total.harms == 0 and total.clears >= most {
       if total.clears > most { best.clear() }
       most = total.clears

@@ -1,5 +1,6 @@
 // The library's entry: `judge` takes a filing and its checks, and returns a Report.
 import ./check { Check }
+import ./cluster { Cluster, Quota, explain }
 import ./coverage { Coverage, Place, is_covered, list_places }
 import ./filing { Filing }
 import ./finding { Finding }
@@ -11,10 +12,11 @@ pub data Report {
   verdict: Verdict,
   coverages: List<Coverage>,  // where each check applies
   findings: List<Finding>,    // by check, then period, row and column
+  clusters: List<Cluster>,    // the failures, and what could explain them
 }
 
 // Fails with a Problem if two checks have one id, or a check names something that the filing lacks.
-pub fn judge(filing: Filing, checks: [Check]) -> Report {
+pub fn judge(filing: Filing, checks: [Check], suspects_per_failure: Quota = 5) -> Report {
   // Every applicable check is reported exactly once, and nothing else is.
   claim if succeeds { result.coverages.size == checks.size }
   claim if succeeds {
@@ -35,9 +37,17 @@ pub fn judge(filing: Filing, checks: [Check]) -> Report {
     (result.verdict is :rejected) == any finding in result.findings { finding.outcome is :failed }
   }
 
+  // A suggested value clears all the failures that it claims to, and breaks no passing check.
+  claim if succeeds {
+    every cluster in result.clusters, suspect in cluster.suspects {
+      suspect.is_sound(result.findings)
+    }
+  }
+
   coverages = cover(filing, checks)
   findings = examine(filing, checks, list_places(coverages))
-  Report { verdict: verdict_on(findings), coverages, findings }
+  clusters = explain(findings, suspects_per_failure)
+  Report { verdict: verdict_on(findings), coverages, findings, clusters }
 }
 
 fn cover(filing: Filing, checks: [Check]) -> List<Coverage> {

@@ -1,0 +1,127 @@
+// Groups the failures that share cells, and picks the cells that best explain each group.
+import ./figure { Cell }
+import ./finding { Finding }
+import ./proposal { Proposal, propose }
+import ./suggestion { Readers, Suggestion }
+
+// Failures are given by their positions in the findings.
+pub data Cluster {
+  failures: List<Size>,
+  suspects: List<Suggestion>,  // the likeliest first
+  unlisted: Int,               // how many more cells would do as well as one of the suspects
+  unexplained: List<Size>,     // the failures that no suspect clears
+  common_cells: List<Cell>,    // the cells that most of those read, if any two read the same one
+}
+
+pub type Quota = Int where it >= 1
+
+// A cell is a suspect for a failure if no other cell that clears it clears more. Of those that tie,
+// each failure can bring in `suspects_per_failure`. The largest cluster comes first.
+pub fn explain(findings: [Finding], suspects_per_failure: Quota) -> List<Cluster> {
+  claim every cluster in result, suspect in cluster.suspects { suspect.is_sound(findings) }
+
+  readers = Readers(findings)
+  proposals = Map.of(propose(findings), proposal => (proposal.cell, copy proposal))
+  var groups = group_failures(readers)
+  groups.sort_by(group => -group.failures.size)
+  groups.map(group => {
+    var candidates = group.cells.filter_map(cell => proposals.get(cell).map(found => copy found))
+    candidates.sort_by(proposal => rank(proposal, readers))
+    explain_group(group.failures, candidates, readers, suspects_per_failure)
+  })
+}
+
+data Group { failures: List<Size>, cells: Set<Cell> }
+
+// Two failures are in one group if they read the same cell, or are linked by others that do.
+fn group_failures(readers: Readers) -> List<Group> {
+  findings = readers.findings
+  var groups = List<Group>(), is_waiting = findings.map(finding => finding.outcome is :failed)
+  for start in 0..findings.size {
+    if not replace(edit is_waiting[start], false) { continue }
+
+    var failures: List<Size> = [start], cells = Set<Cell>(), done = 0
+    while done < failures.size {
+      findings[failures[done]].equation.each_cell((cell, _) => {
+        if not cells.has(cell) {
+          cells.add(cell)
+          for at in readers.of(cell) {
+            if replace(edit is_waiting[at], false) { failures.push(at) }
+          }
+        }
+      })
+
+      done += 1
+    }
+
+    groups.push(Group { failures: failures.sorted(), cells })
+  }
+
+  groups
+}
+
+// A cell is likelier to be wrong if it clears more failures, if fewer passing checks vouch for it,
+// and if it's from a later period, since the earlier ones were checked when they were filed.
+fn rank(proposal: Proposal, readers: Readers) -> (Int, Int, Int, Cell) {
+  vouchers = readers.of(proposal.cell).count(at => readers.findings[at].outcome is :passed)
+  (-proposal.clears.size, vouchers, -proposal.cell.period, proposal.cell)
+}
+
+// For one failure: how many failures its best suspects clear, and how many of those are listed.
+data Standing { clears: Int, listed: Int = 0 }
+
+// `candidates` are in order of rank.
+fn explain_group(
+  failures: [Size],
+  candidates: [Proposal],
+  readers: Readers,
+  suspects_per_failure: Quota,
+) -> Cluster {
+  claim every suspect in result.suspects { suspect.is_sound(readers.findings) }
+
+  var suspects = List<Suggestion>(), unlisted = 0, standings = Map<Size, Standing>()
+  for candidate in candidates {
+    invariant every suspect in suspects { suspect.is_sound(readers.findings) }
+
+    fewest_rivals = listed_rivals(candidate, standings).min() else continue
+    if fewest_rivals >= suspects_per_failure {
+      unlisted += 1
+      continue
+    }
+
+    suspect = readers.confirm(candidate.cell, candidate.amount) else continue
+    record(suspect, edit standings)
+    suspects.push(suspect)
+  }
+
+  unexplained = failures.filter(at => not standings.has(at))
+  common_cells = most_read_cells(unexplained, readers.findings)
+  Cluster { failures, suspects, unlisted, unexplained, common_cells }
+}
+
+// For each failure that the candidate explains as well as any cell, counts the suspects so far.
+fn listed_rivals(candidate: Proposal, standings: Map<Size, Standing>) -> List<Int> {
+  candidate.clears.filter_map(at => {
+    standing = standings.get(at) else return 0
+    if candidate.clears.size >= standing.clears { standing.listed } else { none }
+  })
+}
+
+fn record(suspect: Suggestion, edit standings: Map<Size, Standing>) {
+  for at in suspect.clears {
+    standings.get_or_insert(at, Standing { clears: suspect.clears.size }).listed += 1
+  }
+}
+
+fn most_read_cells(failures: [Size], findings: [Finding]) -> List<Cell> {
+  var counts = Map<Cell, Int>()
+  for at in failures {
+    var cells = Set<Cell>()
+    findings[at].equation.each_cell((cell, _) => cells.add(cell))
+    for cell in cells { counts.increment(cell) }
+  }
+
+  most = counts.values().max() else return []
+  if most < 2 { return [] }
+  counts.filter_map((cell, count) => if count == most { cell } else { none }).sorted()
+}
