@@ -15,6 +15,8 @@ pub data Cluster {
 
 pub type Quota = Int where it >= 1
 
+pub const usual_quota: Quota = 5
+
 // A cell is a suspect for a failure if no other cell that clears it clears more. Of those that tie,
 // each failure can bring in `suspects_per_failure`. The largest cluster comes first.
 pub fn explain(findings: [Finding], suspects_per_failure: Quota) -> List<Cluster> {

@@ -1,7 +1,8 @@
-// crosscheck RULES FIGURES [--json] [--brief]
+// crosscheck RULES FIGURES [--json] [--brief] [--suspects N]
 import cli
 import io
 import json
+import ./cluster { Quota, usual_quota }
 import ./input
 import ./problem { Problem }
 import ./prose
@@ -11,10 +12,11 @@ import ./summary { Summary, summarize }
 // Judges whether a return's tables agree within rounding. Exits with 0 if it's ready to file, 1 if
 // it's rejected, 3 if it's incomplete, 2 for bad input and 4 if the report couldn't be written.
 data Options {
-  rules: cli.File,    // the periods, tables and checks, in JSON
-  figures: cli.File,  // the reported figures, in CSV
-  as_json: Bool,      // write the report as JSON
-  brief: Bool,        // count the checks that passed, but don't list them
+  rules: cli.File,                // the periods, tables and checks, in JSON
+  figures: cli.File,              // the reported figures, in CSV
+  as_json: Bool,                  // write the report as JSON
+  brief: Bool,                    // count the checks that passed, but don't list them
+  suspects: Quota = usual_quota,  // how many equally good cells to list for one failure
 }
 
 Options is cli.Cli { rules as "RULES", figures as "FIGURES", as_json as "--json" }
@@ -38,7 +40,7 @@ fn judge_files(options: Options) -> Summary {
 
   var filing = take empty_filing
   input.read_figures(figures_text, edit filing) catch e { fail e.within(options.figures.text()) }
-  report = judge(filing, checks) catch e { fail e.within(options.rules.text()) }
+  report = judge(filing, checks, options.suspects) catch e { fail e.within(options.rules.text()) }
   summarize(filing, checks, report)
 }
 

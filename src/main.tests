@@ -35,16 +35,53 @@ test "a return that agrees within rounding is ready" with scenarios {
   })
 }
 
-test "a failure shows both sides' ranges" with scenarios {
+test "a failure shows both sides' ranges, and its suspects" with scenarios {
   with_figures("100", "200", "320", () => {
     stdout = """
       failed          adds in Q1: (315 to 325) should be = (290 to 310)
       not applicable  grows
 
+      1 failure: adds in Q1
+        T[b, x] in Q1 is 200, and 220 would clear it
+        T[a, x] in Q1 is 100, and 120 would clear it
+        1 more cell would do as well
+
       Verdict: rejected (1 passed, 1 failed, 0 lacking data)
 
       """
-    expect run_command("rules figures --brief") == CommandResult { exit_code: 1, stdout }
+    expect run_command("rules figures --brief --suspects 2")
+      == CommandResult { exit_code: 1, stdout }
+    expect run_command("rules figures --suspects 0").exit_code == 2
+  })
+}
+
+// Returns what's said about the first cluster, once `checks` have been added to the rules.
+fn first_cluster(checks: Str) -> Text {
+  write_file("rules", rules.replace(`"checks": [`, `"checks": [` + checks))
+  run_command("rules figures").stdout.split_text("\n\n").get(1) else ""
+}
+
+test "a cluster says which failures each suspect clears, and which are left" with scenarios {
+  with_figures("100", "200", "340", () => {
+    cap = `{"id": "cap", "formula": "T[total,x] <= 300"},`
+    expect first_cluster(cap) == """
+      2 linked failures: cap in Q1; adds in Q1
+        T[total, x] in Q1 is 340, and 300 would clear them all
+      """
+
+    expect first_cluster(cap + `{"id": "floor", "formula": "T[total,x] >= 900"},`) == """
+      3 linked failures: cap in Q1; floor in Q1; adds in Q1
+        T[total, x] in Q1 is 340, and 300 would clear cap in Q1; adds in Q1
+        no suspect clears floor in Q1
+      """
+  })
+
+  with_figures("100", "200", "300", () => {
+    expect first_cluster(`{"id": "cap", "formula": "T[$row,x] <= 150 - T[b,x]"},`) == """
+      3 linked failures: cap in Q1, row a; cap in Q1, row b; cap in Q1, row total
+        no change to one cell was found that helps and does no harm
+        the unexplained failures most often read T[b, x] in Q1
+      """
   })
 }
 
@@ -64,11 +101,14 @@ test "a check that lacks data says what it lacks" with scenarios {
 
 test "the report can be JSON" with scenarios {
   with_figures("100", "200", "320", () => {
-    expect run_command("rules figures --brief --json").stdout
+    expect run_command("rules figures --brief --json --suspects 1").stdout
       == `{"verdict":"rejected","counts":{"passed":1,"failed":1,"lacking_data":0},`
         + `"results":[{"at":{"check":"adds","period":"Q1"},"outcome":"failed","mismatch":`
         + `{"left":{"low":"315","high":"325"},"comparison":"=","right":{"low":"290","high":"310"}}}],`
-        + `"not_applicable":["grows"]}`
+        + `"not_applicable":["grows"],"clusters":[{"failures":[{"check":"adds","period":"Q1"}],`
+        + `"suspects":[{"cell":{"period":"Q1","table":"T","row":"b","column":"x"},"reported":"200",`
+        + `"suggested":"220","clears":[{"check":"adds","period":"Q1"}]}],`
+        + `"unlisted":2,"unexplained":[],"common_cells":[]}]}`
         + "\n"
   })
 }

@@ -1,15 +1,16 @@
 // Writes a Summary for people. The verdict comes last, where a terminal leaves it in view.
 import printf
 import ./filing { Address }
-import ./summary { Bounds, CheckResult, Label, Summary }
+import ./summary { Bounds, CheckResult, Explanation, Label, Summary, Suspect }
 
-// The text names this many cells in a list, and counts the rest. The JSON has them all.
-const named_cells = 5
+// The text names this many items of a list, and counts the rest. The JSON has them all.
+const named_items = 5
 
 pub fn write(summary: Summary) -> Text {
   var lines = summary.results.map(each => result_line(each))
   for check in summary.not_applicable { lines.push("not applicable  {check}") }
   if not lines.is_empty() { lines.push("") }
+  for cluster in summary.clusters { lines += cluster_lines(cluster) + [""] }
 
   counts = summary.counts
   lines.push(
@@ -36,6 +37,43 @@ fn result_line(checked: CheckResult) -> Text {
   line
 }
 
+fn cluster_lines(cluster: Explanation) -> List<Text> {
+  count = cluster.failures.size
+  var lines: List<Text> = [
+    "{count.with_noun("failure", "linked failures")}: {label_list(cluster.failures)}",
+  ]
+
+  for suspect in cluster.suspects { lines.push("  {suspect_line(suspect, count)}") }
+  if cluster.unlisted > 0 {
+    lines.push("  {cluster.unlisted.with_noun("more cell", "more cells")} would do as well")
+  }
+
+  if cluster.suspects.is_empty() {
+    lines.push("  no change to one cell was found that helps and does no harm")
+  } else if not cluster.unexplained.is_empty() {
+    lines.push("  no suspect clears {label_list(cluster.unexplained)}")
+  }
+
+  if not cluster.common_cells.is_empty() {
+    lines.push("  the unexplained failures most often read {cell_list(cluster.common_cells)}")
+  }
+
+  lines
+}
+
+fn suspect_line(suspect: Suspect, failures: Int) -> Text {
+  cleared: Text = if suspect.clears.size < failures {
+    label_list(suspect.clears)
+  } else if failures == 1 {
+    "it"
+  } else {
+    "them all"
+  }
+
+  change = "is {suspect.reported else "blank"}, and {suspect.suggested} would clear {cleared}"
+  "{suspect.cell.text()} {change}"
+}
+
 fn label(at: Label) -> Text {
   var text = "{at.check} in {at.period}"
   if at.row is some(row) { text += ", row {row}" }
@@ -47,7 +85,10 @@ fn bounds(range: Bounds) -> Text {
   if range.low == range.high { range.low } else { "({range.low} to {range.high})" }
 }
 
-fn cell_list(cells: [Address]) -> Text {
-  named = cells.first_items(named_cells).map(cell => cell.text()).join(", ")
-  if cells.size <= named_cells { named } else { "{named} and {cells.size - named_cells} more" }
+fn cell_list(cells: [Address]) -> Text { short_list(cells, cell => cell.text()) }
+fn label_list(labels: [Label]) -> Text { short_list(labels, at => label(at)) }
+
+fn short_list<T>(items: [T], name: fn(T) -> Text) -> Text {
+  named = items.first_items(named_items).map(item => name(item)).join("; ")
+  if items.size <= named_items { named } else { "{named}; and {items.size - named_items} more" }
 }

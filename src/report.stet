@@ -1,6 +1,6 @@
 // The library's entry: `judge` takes a filing and its checks, and returns a Report.
 import ./check { Check }
-import ./cluster { Cluster, Quota, explain }
+import ./cluster { Cluster, Quota, explain, usual_quota }
 import ./coverage { Coverage, Place, is_covered, list_places }
 import ./filing { Filing }
 import ./finding { Finding }
@@ -16,7 +16,7 @@ pub data Report {
 }
 
 // Fails with a Problem if two checks have one id, or a check names something that the filing lacks.
-pub fn judge(filing: Filing, checks: [Check], suspects_per_failure: Quota = 5) -> Report {
+pub fn judge(filing: Filing, checks: [Check], suspects_per_failure: Quota = usual_quota) -> Report {
   // Every applicable check is reported exactly once, and nothing else is.
   claim if succeeds { result.coverages.size == checks.size }
   claim if succeeds {

@@ -2,6 +2,7 @@
 // as JSON or as text. Numbers are strings, so that no reader of the JSON rounds them.
 import json { Json }
 import ./check { Check }
+import ./cluster { Cluster }
 import ./equation { Outcome }
 import ./expression { Blanks, Expression }
 import ./filing { Address, Filing }
@@ -13,6 +14,7 @@ pub data Summary {
   counts: Counts,
   results: List<CheckResult>,
   not_applicable: List<Text>,  // the checks that apply nowhere
+  clusters: List<Explanation>,
 }
 
 pub Summary is Json
@@ -33,6 +35,18 @@ pub data Mismatch { left: Bounds, comparison: Text, right: Bounds }
 pub data Bounds { low: Text, high: Text }
 pub type Lack = blank_cells(List<Address>) | divisor_could_be_zero
 
+// A Cluster, by its names.
+pub data Explanation {
+  failures: List<Label>,
+  suspects: List<Suspect>,
+  unlisted: Int,
+  unexplained: List<Label>,
+  common_cells: List<Address>,
+}
+
+// `reported` is none for a blank.
+pub data Suspect { cell: Address, reported: Text?, suggested: Text, clears: List<Label> }
+
 // The filing and the checks have to be the ones that were judged.
 pub fn summarize(filing: Filing, checks: [Check], report: Report) -> Summary {
   var results = List<CheckResult>(), has_applied = List.filled(checks.size, false)
@@ -52,7 +66,29 @@ pub fn summarize(filing: Filing, checks: [Check], report: Report) -> Summary {
     lacking_data: results.count(each => each.outcome is :lacking_data),
   }
 
-  Summary { verdict: report.verdict, counts, results, not_applicable }
+  clusters = report.clusters.map(cluster => explain(filing, results, cluster))
+  Summary { verdict: report.verdict, counts, results, not_applicable, clusters }
+}
+
+fn explain(filing: Filing, results: [CheckResult], cluster: Cluster) -> Explanation {
+  suspects = cluster.suspects.map(suggestion => Suspect {
+    cell: filing.address(suggestion.cell),
+    reported: filing.figure(suggestion.cell).amount.map(amount => amount.text()),
+    suggested: suggestion.amount.text(),
+    clears: labels(results, suggestion.clears),
+  })
+
+  Explanation {
+    failures: labels(results, cluster.failures),
+    suspects,
+    unlisted: cluster.unlisted,
+    unexplained: labels(results, cluster.unexplained),
+    common_cells: cluster.common_cells.map(cell => filing.address(cell)),
+  }
+}
+
+fn labels(results: [CheckResult], positions: [Size]) -> List<Label> {
+  positions.map(position => copy results[position].at)
 }
 
 fn describe(filing: Filing, checks: [Check], finding: Finding) -> CheckResult {
