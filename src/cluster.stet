@@ -62,11 +62,12 @@ fn group_failures(readers: Readers) -> List<Group> {
   groups
 }
 
-// A cell is likelier to be wrong if it clears more failures, if fewer passing checks vouch for it,
-// and if it's from a later period, since the earlier ones were checked when they were filed.
-fn rank(proposal: Proposal, readers: Readers) -> (Int, Int, Int, Cell) {
+// A cell is likelier to be wrong if it clears more failures, if a slip of the hand accounts for it,
+// if fewer passing checks vouch for it, and if it's from a later period, since the earlier ones
+// were checked when they were filed.
+fn rank(proposal: Proposal, readers: Readers) -> (Int, Bool, Int, Int, Cell) {
   vouchers = readers.of(proposal.cell).count(at => readers.findings[at].outcome is :passed)
-  (-proposal.clears.size, vouchers, -proposal.cell.period, proposal.cell)
+  (-proposal.clears.size, not proposal.undoes_slip, vouchers, -proposal.cell.period, proposal.cell)
 }
 
 // For one failure: how many failures its best suspects clear, and how many of those are listed.

@@ -55,6 +55,13 @@ test "a failure shows both sides' ranges, and its suspects" with scenarios {
   })
 }
 
+test "a figure that looks mistyped is the first suspect" with scenarios {
+  with_figures("1300", "200", "330", () => {
+    expect run_command("rules figures --suspects 1").stdout
+      .contains("  T[a, x] in Q1 is 1300 (it may be in the wrong units), and 130 would clear it\n")
+  })
+}
+
 // Returns what's said about the first cluster, once `checks` have been added to the rules.
 fn first_cluster(checks: Str) -> Text {
   write_file("rules", rules.replace(`"checks": [`, `"checks": [` + checks))

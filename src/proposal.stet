@@ -8,10 +8,11 @@ import ./finding { Finding }
 import ./fraction { Fraction }
 import ./grid { Grid, Stretch }
 import ./profile { Profile }
+import ./slip { corrections }
 
 // What the search expects of an amount, before it's confirmed. `clears` has positions in the
 // findings.
-pub data Proposal { cell: Cell, amount: Fraction, clears: List<Size> }
+pub data Proposal { cell: Cell, amount: Fraction, clears: List<Size>, undoes_slip: Bool }
 
 // A finding that reads the cell, and how it depends on it.
 data Dependent { at: Size, gap: Curve }
@@ -87,9 +88,35 @@ fn propose_on(
   stretches = best_stretches(responses)
   stretch = try stretches.min_by(each => distance(each.nearest(reported), reported))
   nearest = stretch.nearest(reported)
-  cleared = responses.filter(each => each.effect(each.profile.around(nearest).0).clears > 0)
-  position = stretch.nearest(balancing_position(cleared, nearest) else nearest)
-  Proposal { cell, amount: grid.amount(position), clears: cleared.map(each => each.at) }
+  meant = meant_position(figure, grid, stretches, responses, nearest.sign() != reported.sign())
+  position = meant else stretch.nearest(balancing_position(responses, nearest) else nearest)
+  clears = responses.filter_map(each => if each.is_cleared_at(position) { each.at } else { none })
+  Proposal { cell, amount: grid.amount(position), clears, undoes_slip: meant is not none }
+}
+
+// Returns a position in one of the stretches that undoes a slip. Many amounts meet a bound by
+// chance, so it has to balance an equality, or restore a sign that must change in any case.
+fn meant_position(
+  figure: Figure,
+  grid: Grid,
+  stretches: [Stretch],
+  responses: [Response],
+  must_change_sign: Bool,
+) -> Integer? {
+  for correction in corrections(figure) {
+    position = grid.nearest(correction.amount)
+    if not stretches.any(each => each.nearest(position) == position) { continue }
+    if grid.amount(position).compare(correction.amount) != 0 { continue }
+
+    if correction.slip is :wrong_sign and must_change_sign { return position }
+    if responses.any(each => each.is_equality and each.is_cleared_at(position)) { return position }
+  }
+
+  none
+}
+
+fn Response.is_cleared_at(self, position: Integer) -> Bool {
+  @was is :failed and @profile.around(position).0 is :passed
 }
 
 // An Integer can't be a sort key, so this returns its length and digits, which sort as it would.
@@ -151,10 +178,11 @@ fn best_stretches(responses: [Response]) -> List<Stretch> {
 
 // An equality passes for a few amounts around the one that balances it, which is the likeliest.
 // Returns the middle of the narrowest such stretch that holds `position`.
-fn balancing_position(cleared: [Response], position: Integer) -> Integer? {
-  bounded = cleared.filter_map(response => {
+fn balancing_position(responses: [Response], position: Integer) -> Integer? {
+  bounded = responses.filter_map(response => {
+    if not response.is_equality or not response.is_cleared_at(position) { return none }
     (_, stretch) = response.profile.around(position)
-    if response.is_equality { (try stretch.first, try stretch.last) } else { none }
+    (try stretch.first, try stretch.last)
   })
 
   (first, last) = try bounded.min_by(((first, last)) => distance(first, last))

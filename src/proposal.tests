@@ -24,6 +24,13 @@ test "the amount that clears most failures wins over a nearer one" {
   expect proposed(["7"], ["#a = 8", "#a = 50", "#a >= 40"]) == ("50", [1, 2])
 }
 
+test "an amount that undoes a slip wins, where that's more than chance" {
+  expect proposed(["4250", "2400~100"], ["#a = #b"]) == ("2450", [0])
+  expect proposed(["-500"], ["#a >= 0"]) == ("500", [0])
+  expect proposed(["5000"], ["#a <= 90"]) == ("90", [0])
+  expect proposed(["4250", "2400~100"], ["#a = #b", "#a <= 2440"]) == ("2400", [0, 1])
+}
+
 test "a passing check holds the amount back" {
   expect proposed(["7", "50~10"], ["#a = #b", "#a <= 47"]) == ("47", [0])
   expect proposed(["7", "50~10"], ["#a = #b", "#a <= 30"]) is none

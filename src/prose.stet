@@ -70,8 +70,9 @@ fn suspect_line(suspect: Suspect, failures: Int) -> Text {
     "them all"
   }
 
-  change = "is {suspect.reported else "blank"}, and {suspect.suggested} would clear {cleared}"
-  "{suspect.cell.text()} {change}"
+  hint = suspect.slip.map(slip => " ({slip.hint})") else ""
+  reported = "{suspect.cell.text()} is {suspect.reported else "blank"}{hint}"
+  "{reported}, and {suspect.suggested} would clear {cleared}"
 }
 
 fn label(at: Label) -> Text {

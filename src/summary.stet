@@ -8,6 +8,7 @@ import ./expression { Blanks, Expression }
 import ./filing { Address, Filing }
 import ./finding { Finding }
 import ./report { Report, Verdict }
+import ./slip { Slip }
 
 pub data Summary {
   verdict: Verdict,
@@ -45,7 +46,13 @@ pub data Explanation {
 }
 
 // `reported` is none for a blank.
-pub data Suspect { cell: Address, reported: Text?, suggested: Text, clears: List<Label> }
+pub data Suspect {
+  cell: Address,
+  reported: Text?,
+  suggested: Text,
+  slip: Slip?,
+  clears: List<Label>,
+}
 
 // The filing and the checks have to be the ones that were judged.
 pub fn summarize(filing: Filing, checks: [Check], report: Report) -> Summary {
@@ -75,6 +82,7 @@ fn explain(filing: Filing, results: [CheckResult], cluster: Cluster) -> Explanat
     cell: filing.address(suggestion.cell),
     reported: filing.figure(suggestion.cell).amount.map(amount => amount.text()),
     suggested: suggestion.amount.text(),
+    slip: Slip.between(filing.figure(suggestion.cell), suggestion.amount),
     clears: labels(results, suggestion.clears),
   })
 

@@ -1,0 +1,51 @@
+// The usual ways to mistype a figure. An amount that undoes one is a likelier cure than any other.
+import ./figure { Figure, Precision }
+import ./fraction { Fraction }
+import ./grid { Grid }
+
+pub table Slip   | hint: Str {
+  wrong_sign     | "its sign may be wrong"
+  wrong_scale    | "it may be in the wrong units"
+  swapped_digits | "two digits may be swapped"
+}
+
+pub data Correction { slip: Slip, amount: Fraction }
+
+const scales = [10, 100, 1000, 1_000_000]
+
+// Returns the amounts that might have been meant.
+pub fn corrections(figure: Figure) -> List<Correction> {
+  reported = figure.amount else return []
+  var found: List<Correction> = [Correction { slip: :wrong_sign, amount: reported.negated() }]
+  for scale in scales {
+    larger = Fraction.from_int(scale)
+    for factor in [larger, larger.inverse() else panic("no scale is zero")] {
+      amount = round(reported.times(factor), figure.precision)
+      if amount.sign() != 0 { found.push(Correction { slip: :wrong_scale, amount }) }
+    }
+  }
+
+  digits = reported.text()
+  for at in 1..digits.size {
+    (first, second) = (digits[at - 1], digits[at])
+    if first.is_digit() and second.is_digit() and first != second {
+      swapped = "{digits[..at - 1]}{Char(second)}{Char(first)}{digits[at + 1..]}"
+      if Fraction.parse(swapped) is some(amount) {
+        found.push(Correction { slip: :swapped_digits, amount })
+      }
+    }
+  }
+
+  found
+}
+
+fn round(amount: Fraction, precision: Precision) -> Fraction {
+  :rounded(step) = precision else return amount
+  grid = Grid { step, precision }
+  grid.amount(grid.nearest(amount))
+}
+
+// Returns the slip that would have turned `meant` into the figure.
+pub fn Slip.between(figure: Figure, meant: Fraction) -> Slip? {
+  corrections(figure).first_where(each => each.amount.compare(meant) == 0)?.slip
+}

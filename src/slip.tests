@@ -1,0 +1,23 @@
+import ./helpers { number }
+
+fn slip_of(reported: Str, meant: Str, precision: Str = "1") -> Slip? {
+  figure = Figure {
+    amount: Fraction.parse(reported),
+    precision: Precision.parse(precision) else panic("that's a precision"),
+  }
+
+  Slip.between(figure, number(meant))
+}
+
+test "each kind of slip is recognized" {
+  expect slip_of("-425", "425") == :wrong_sign
+  expect slip_of("425", each("4250", "425000")) == :wrong_scale
+  expect slip_of("-1234567", "-1235") == :wrong_scale
+  expect slip_of("12.5", "0.125", "exact") == :wrong_scale
+  expect slip_of("-4250", each("-2450", "-4520", "-4205")) == :swapped_digits
+}
+
+test "other differences aren't slips" {
+  expect slip_of("425", each("524", "426", "0", "-452")) is none
+  expect slip_of("", "10") is none
+}
