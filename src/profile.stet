@@ -117,7 +117,7 @@ fn cut_where_sign_changes(edit cuts: List<Integer>, height: fn(Integer) -> Fract
       continue
     }
 
-    at = if tries < straight_tries { intercept(low, high) } else { low.at.add(high.at).shr(1) }
+    at = if tries < straight_tries { intercept(low, high) } else { halfway(low.at, high.at) }
     middle = Sample { at, height: height(at) else continue }
     spans.extend([(low, middle, tries + 1), (middle, high, tries + 1)])
   }
@@ -132,4 +132,12 @@ fn intercept(low: Sample, high: Sample) -> Integer {
   offset = Fraction.whole(high.at.sub(low.at)).times(low.height).times(per_drop).floor()
   at = low.at.add(offset)
   if at == low.at { at.add_int(1) } else if at == high.at { at.sub_int(1) } else { at }
+}
+
+// Zero is always a cut, so both ends are on one side of it. While they're far apart in size, this
+// halves the gap between their lengths, which finds a crossing's size in a few tries.
+fn halfway(low: Integer, high: Integer) -> Integer {
+  (low_bits, high_bits) = (low.magnitude.bit_length(), high.magnitude.bit_length())
+  if (low_bits - high_bits).abs() <= 2 { return low.add(high).shr(1) }
+  Integer.from_int(low.add(high).sign()).shl((low_bits + high_bits) / 2)
 }
