@@ -40,7 +40,7 @@ pub fn Profile.around(self, position: Integer) -> (Outcome, Stretch) {
   (@shifts[next - 1].outcome, Stretch { first: @shifts[next - 1].at, last })
 }
 
-fn outcome_at(gap: Curve, comparison: Comparison, figure: Range) -> Outcome {
+pub fn outcome_at(gap: Curve, comparison: Comparison, figure: Range) -> Outcome {
   range = gap.range_at(figure) else return :lacking_data
   if comparison.could_hold(range, Range.exactly(Fraction.from_int(0))) { :passed } else { :failed }
 }

@@ -7,7 +7,7 @@ import ./figure { Cell, Figure, Step }
 import ./finding { Finding }
 import ./fraction { Fraction }
 import ./grid { Grid, Stretch }
-import ./profile { Profile }
+import ./profile { Profile, outcome_at }
 import ./slip { corrections }
 
 // What the search expects of an amount, before it's confirmed. `clears` has positions in the
@@ -70,6 +70,8 @@ fn grids_for(figure: Figure, dependents: [Dependent]) -> List<Grid> {
   })
 }
 
+// A profile costs far more than trying one amount, and most checks that didn't fail never get in
+// the way. So each of those joins the search only once an amount has harmed it.
 fn propose_on(
   grid: Grid,
   cell: Cell,
@@ -77,13 +79,37 @@ fn propose_on(
   dependents: [Dependent],
   findings: [Finding],
 ) -> Proposal? {
-  responses = dependents.map(dependent => {
-    finding = findings[dependent.at]
-    comparison = finding.equation.comparison
-    profile = Profile(dependent.gap, comparison, grid)
-    Response { at: dependent.at, was: finding.outcome, is_equality: comparison is :equal, profile }
-  })
+  var responses = List<Response>(), has_joined = List.filled(dependents.size, false)
+  var proposal: Proposal? = none
+  loop {
+    known = responses.size
+    for at, dependent in dependents {
+      finding = findings[dependent.at]
+      if not has_joined[at] and dependent.matters(finding, grid, proposal) {
+        has_joined[at] = true
+        responses.push(dependent.response(finding, grid))
+      }
+    }
 
+    if responses.size == known { return proposal }
+    proposal = try best_proposal(grid, cell, figure, responses)
+  }
+}
+
+fn Dependent.matters(self, finding: Finding, grid: Grid, proposal: read Proposal?) -> Bool {
+  if finding.outcome is :failed { return true }
+  tried = proposal else return false
+  figure = grid.precision.range_around(tried.amount)
+  effect(finding.outcome, outcome_at(@gap, finding.equation.comparison, figure)).harms > 0
+}
+
+fn Dependent.response(self, finding: Finding, grid: Grid) -> Response {
+  comparison = finding.equation.comparison
+  profile = Profile(@gap, comparison, grid)
+  Response { at: @at, was: finding.outcome, is_equality: comparison is :equal, profile }
+}
+
+fn best_proposal(grid: Grid, cell: Cell, figure: Figure, responses: [Response]) -> Proposal? {
   reported = grid.nearest(figure.amount else Fraction.from_int(0))
   stretches = best_stretches(responses)
   stretch = try stretches.min_by(each => distance(each.nearest(reported), reported))
@@ -127,8 +153,8 @@ fn distance(a: Integer, b: Integer) -> (Int, Text) {
 
 data Effect { clears: Int = 0, harms: Int = 0 }
 
-fn Response.effect(self, outcome: Outcome) -> Effect {
-  match (@was, outcome) {
+fn effect(was: Outcome, outcome: Outcome) -> Effect {
+  match (was, outcome) {
     (:failed, :passed) => Effect { clears: 1 }
     (:passed, :failed | :lacking_data) | (:lacking_data, :failed) => Effect { harms: 1 }
     else => Effect {}
@@ -144,10 +170,10 @@ fn Effect.add(edit self, other: Effect, times: Int = 1) {
 fn best_stretches(responses: [Response]) -> List<Stretch> {
   var total = Effect {}, changes = Map<Integer, Effect>()
   for response in responses {
-    var before = response.effect(response.profile.first)
+    var before = effect(response.was, response.profile.first)
     total.add(before)
     for shift in response.profile.shifts {
-      after = response.effect(shift.outcome)
+      after = effect(response.was, shift.outcome)
       if after == before { continue }
 
       edit change = changes.get_or_insert(shift.at, Effect {})
