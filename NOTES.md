@@ -14,3 +14,24 @@ SPEC.md is silent on these. Each has the answer that the program gives today.
 4. Every applicable check is reported exactly once, as passed, failed or lacking data.
 5. A suggested value clears all the failures that it claims to, and breaks no passing check.
 6. A return is never called ready while a check fails or lacks data.
+
+## Other rules
+**Judging**
+- A figure stands for anything within half its step, and a tie may have been rounded either way. It needn't be a multiple of its step.
+- A blank that's taken for zero is exactly zero, with no allowance for rounding.
+- A check lacks data if a divisor could be zero within its rounding.
+- A cell that appears twice in one formula gets its allowance twice, so such a check is a little more lenient than it has to be.
+
+**Suspects**
+- Failures are in one cluster if they read the same cell, or are linked by other failures that do. The largest cluster comes first.
+- A cell gets one suggested value: of those that do no harm, one that clears the most failures. That's the one that undoes a slip (a sign, a factor of 10, 100, 1,000 or 1,000,000, or two neighbouring digits), or else the one that balances an equality, or else the nearest.
+- A cell is a suspect if, for some failure that it clears, no other cell's value clears that one and more in all. Ties go to a slip, then to the cell with fewer passing checks, then to the later period. Those beyond the quota are counted.
+- A suggested value is a multiple of the cell's step. An exact figure only gains decimals if that clears more.
+- Where a formula reads a cell twice and its value rises and falls with it, as in `a * (10 - a) = 21`, a cure may be missed.
+- Where failures are left that no suspect clears, the cells that most of them read are named, if any two share one.
+
+**Input and output**
+- Bad input gives no verdict. That includes an unknown field, column or name, a cell or a check id that's given twice, and a figure for a table that isn't due.
+- A number is a plain decimal of up to 5,000 digits, and a formula can be nested 200 deep.
+- Numbers are written exactly, except that a bound whose decimals never end is shown to about 12 digits.
+- The text report names five items of a list, and counts the rest.

@@ -1,5 +1,8 @@
 import ./equation { Comparison, Outcome }
 import ./expression { Blanks }
+import ./filing { Address, Table }
+import ./formula { Formula }
+import ./fraction { Fraction }
 import ./helpers { checks_of, column_of }
 
 fn verdict_of(formulas: [Text]) -> Verdict {
@@ -73,4 +76,15 @@ test "a weighted sum passes just when rounding could explain it" (
   checks = checks_of(["{terms.join(" + ")} {comparison.symbol} {total}"], blanks)
   expect judge(column_of(figures), checks).findings.map(finding => finding.outcome)
     == [model_outcome(parts, comparison, total, blanks)]
+}
+
+test "the README's use of the library works" {
+  table = Table { name: "T", rows: ["part", "total"], columns: ["x"], precision: :exact }
+  var filing = Filing(["Q1"], [table])
+  filing.add(Address { period: "Q1", table: "T", row: "part", column: "x" }, Fraction.parse("45"))
+  filing.add(Address { period: "Q1", table: "T", row: "total", column: "x" }, Fraction.parse("40"))
+  checks = [Check { id: "fits", formula: Formula.parse("T[part, x] <= T[total, x]") }]
+  report = judge(filing, checks)
+  expect report.verdict == :rejected
+  expect report.clusters[0].suspects.map(each => each.amount.text()) == ["40", "45"]
 }
