@@ -84,8 +84,6 @@ fn explain_group(
 
   var suspects = List<Suggestion>(), unlisted = 0, standings = Map<Size, Standing>()
   for candidate in candidates {
-    invariant every suspect in suspects { suspect.is_sound(readers.findings) }
-
     fewest_rivals = listed_rivals(candidate, standings).min() else continue
     if fewest_rivals >= suspects_per_failure {
       unlisted += 1

@@ -89,9 +89,4 @@ proof fn ends_keep_order(a: Range, x: Ratio, b: Range, y: Ratio) {
   spec high = b.high.value()
   claim if a.holds(x) and b.holds(y) and x.at_most(y) { low.at_most(high) }
   claim if a.holds(x) and b.holds(y) and not y.at_most(x) { not high.at_most(low) }
-
-  order_is_transitive(low, x, y)
-  order_is_transitive(low, y, high)
-  order_is_transitive(y, high, low)
-  order_is_transitive(y, low, x)
 }

@@ -46,8 +46,8 @@ pub fn Precision.range_around(self, value: Fraction) -> Range {
   } by {
     order_is_transitive(range.low.value(), low, truth)
     order_is_transitive(low, range.low.value(), truth)
-    order_is_transitive(truth, high, range.high.value())
-    order_is_transitive(truth, range.high.value(), high)
+    order_is_transitive(truth, high, range.high.value())  // The high end goes the same way,
+    order_is_transitive(truth, range.high.value(), high)  // in both directions.
   }
 
   range

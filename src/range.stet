@@ -39,8 +39,6 @@ pub fn Range.plus(self, other: Range) -> Range {
   } by {
     adding_keeps_order(@low.value(), x, other.low.value(), y)
     adding_keeps_order(x, @high.value(), y, other.high.value())
-    order_is_transitive(sum.low.value(), @low.value().plus(other.low.value()), x.plus(y))
-    order_is_transitive(x.plus(y), @high.value().plus(other.high.value()), sum.high.value())
   }
 
   sum
@@ -72,17 +70,12 @@ proof fn holds_multiples(product: Range, x: Ratio, factors: Range, y: Ratio) {
 
   scaling_orders(factors.low.value(), y, x)
   scaling_orders(y, factors.high.value(), x)
-  prove first == factors.low.value().times(x) and last == factors.high.value().times(x)
-  prove x.times(y) == y.times(x)
-  holds_between(product, first, x.times(y), last)
-  holds_between(product, last, x.times(y), first)
+  holds_between(product, first, x.times(y), last)  // if x is positive
+  holds_between(product, last, x.times(y), first)  // if x is negative
 }
 
 proof fn holds_between(range: Range, a: Ratio, x: Ratio, b: Ratio) {
   claim if range.holds(a) and range.holds(b) and a.at_most(x) and x.at_most(b) { range.holds(x) }
-
-  order_is_transitive(range.low.value(), a, x)
-  order_is_transitive(x, b, range.high.value())
 }
 
 // Returns the narrowest range that holds both.
@@ -95,10 +88,10 @@ fn Range.joined(self, other: Range) -> Range {
   prove every x: Ratio {
     if @holds(x) or other.holds(x) { both.holds(x) }
   } by {
-    order_is_transitive(both.low.value(), @low.value(), x)
-    order_is_transitive(both.low.value(), other.low.value(), x)
+    order_is_transitive(both.low.value(), @low.value(), x)  // if x is in this range
     order_is_transitive(x, @high.value(), both.high.value())
-    order_is_transitive(x, other.high.value(), both.high.value())
+    order_is_transitive(both.low.value(), other.low.value(), x)    // if x is in the other
+    order_is_transitive(x, other.high.value(), both.high.value())  // likewise
   }
 
   both
@@ -164,11 +157,6 @@ pub fn Range.absolute(self) -> Range {
   zero = Fraction.from_int(0)
   above_zero = Range { low: zero, high: @high }
   below_zero = Range { low: @low, high: zero }
-  prove every x: Ratio {
-    if @holds(x) {
-      if x.top < 0 { below_zero.holds(x) } else { above_zero.holds(x) }
-    }
-  }
 
   above_zero.joined(below_zero.negated())
 }

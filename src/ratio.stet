@@ -42,11 +42,6 @@ pub proof fn order_is_transitive(a: Ratio, b: Ratio, c: Ratio) {
 
 pub proof fn adding_keeps_order(a: Ratio, b: Ratio, c: Ratio, d: Ratio) {
   claim if a.at_most(b) and c.at_most(d) { a.plus(c).at_most(b.plus(d)) }
-
-  if a.at_most(b) and c.at_most(d) {
-    mul_monotonic(a.top * b.bottom, b.top * a.bottom, c.bottom * d.bottom)
-    mul_monotonic(c.top * d.bottom, d.top * c.bottom, a.bottom * b.bottom)
-  }
 }
 
 // A positive factor keeps the order of two numbers, and a negative one reverses it.

@@ -80,6 +80,7 @@ pub fn Readers.new(findings: [Finding]) -> Readers {
 
   var by_cell = Map<Cell, List<Size>>()
   for at, finding in findings {
+    // Each earlier finding is listed under every cell that it reads.
     invariant every done in 0..at, cell: Cell {
       if depends_on(findings[done], cell) { is_listed(by_cell, cell, done) }
     }
