@@ -27,6 +27,11 @@ test "a distance passes in two stretches, and a divisor lacks data around zero" 
   expect story(["0"], "100 / (#a - 3) >= 10") == "failed 3 lacking_data 4 passed 14 failed"
 }
 
+test "a check that fails only where a coarse figure's range is narrowest is found" {
+  expect story(["0", "500~100"], "abs(#a - #b) >= 70") == "passed 481 failed 520 passed"
+  expect story(["0", "0~100"], "(#a - 500) * #b >= 1000") == "passed 481 failed 520 passed"
+}
+
 test "a share of a total that includes the cell is found" {
   expect story(["1", "900"], "#a / (#a + #b) >= 0.1")
     == "passed -901 lacking_data -898 failed 100 passed"
