@@ -43,6 +43,8 @@ Without `--brief` it lists the checks that passed too. `--json` writes JSON, wit
     checks = [Check { id: "fits", formula: Formula.parse("T[part, x] <= T[total, x]") }]
     report = judge(filing, checks)
 
+`Fraction.parse` and `Precision.parse` fail with a `Problem` on text that they can't read, such as "1,040" or "". For a blank, pass `none` or leave the cell out.
+
 ## How sure it is
 **Proved**, once a check's figures have been filled in:
 - A difference that rounding alone could explain never fails a check. If any true amounts round to the reported figures and meet the check exactly, it doesn't fail.

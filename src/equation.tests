@@ -1,13 +1,10 @@
 import ./figure { Cell, Figure, Precision }
-import ./fraction { Fraction }
-import ./helpers { number }
+import ./helpers { amount_of, number }
+import ./problem { Problem }
 
 // An empty value is a blank.
 fn cell(row: Size, value: Str, precision: Str = "1") -> Expression {
-  figure = Figure {
-    amount: Fraction.parse(value),
-    precision: Precision.parse(precision) else panic("that's a precision"),
-  }
+  figure = Figure { amount: amount_of(value), precision: Precision.parse(precision) }
 
   :cell(Cell { period: 0, table: 0, row, column: 0 }, Frozen.of(figure))
 }
@@ -63,5 +60,5 @@ test "a divisor that could be zero leaves the check lacking data" {
 }
 
 test "a precision is exact or a positive step" {
-  expect Precision.parse(each("0", "-1", "", "thousands")) is none
+  expect Precision.parse(each("0", "-1", "", "thousands")) fails Problem { .. }
 }

@@ -1,5 +1,6 @@
 // What a bank reports in one cell, and the true amounts that could lie behind it.
 import ./fraction { Fraction }
+import ./problem { Problem }
 import ./range { Range }
 import ./ratio { Ratio, order_is_transitive }
 
@@ -13,10 +14,14 @@ pub type Step = Fraction where it.sign() > 0
 // A figure that's `rounded(step)` was rounded to the nearest multiple of the step.
 pub type Precision = exact | rounded(Step)
 
-// Reads "exact", or a step such as 1000 or 0.01.
-pub fn Precision.parse(text: Str) -> Precision? {
+// Reads "exact", or a step such as 1000 or 0.01. It fails on any other text, since `Filing.add`
+// would take a none for the table's precision.
+pub fn Precision.parse(text: Str) -> Precision {
   if text == "exact" { return :exact }
-  :rounded(try Step.of(try Fraction.parse(text)))
+  step = Step.of(Fraction.parse(text)) catch _ { none }
+  :rounded(step else fail Problem {
+    message: "the precision \"{text}\" is neither \"exact\" nor a step such as 1000 or 0.01",
+  })
 }
 
 // A blank has no amount, but has the precision that an amount there would have.

@@ -133,10 +133,9 @@ fn parse_factor(edit input: Scanner) -> Term {
 
   start = input.offset()
   if input.peek_byte() is some(first) and first.is_digit() {
-    return :number(
-      Fraction.parse(input.eat_while(number_chars))
-        else fail input.error_at(start, "expected a number")
-    )
+    return :number(Fraction.parse(input.eat_while(number_chars)) catch _ {
+      fail input.error_at(start, "expected a number")
+    })
   }
 
   name = parse_name(edit input, "a number, a table or a function")

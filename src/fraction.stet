@@ -1,5 +1,6 @@
 // Exact numbers of any size. The checks never round, so they add no error of their own.
 import big { Integer }
+import ./problem { Problem }
 import ./ratio { Ratio }
 
 // A Fraction isn't kept in lowest terms, so compare two with `compare` and not with `==`.
@@ -20,8 +21,14 @@ pub fn Fraction.from_int(n: Int) -> Fraction {
   Fraction.whole(Integer.from_int(n))
 }
 
-// Reads a plain decimal, such as 1200 or -0.25.
-pub fn Fraction.parse(text: Str) -> Fraction? {
+// Reads a plain decimal, such as 1200 or -0.25. It fails on any other text, since `Filing.add`
+// would take a none for a blank.
+pub fn Fraction.parse(text: Str) -> Fraction {
+  read_decimal(text)
+    else fail Problem { message: "the value \"{text}\" isn't a plain decimal such as -1200.50" }
+}
+
+fn read_decimal(text: Str) -> Fraction? {
   (whole, after_point) = text.cut('.')
   places = after_point else ""
   last_digit = try whole.bytes.last()

@@ -12,7 +12,7 @@ test "a decimal is written back without padding" {
 
 test "only plain decimals are read" {
   text = each("", "-", ".", "1.", ".5", "-.5", "1.2.3", "1.-2", "1e3", "1,000", " 1", "1_0", "--1")
-  expect Fraction.parse(text) is none
+  expect Fraction.parse(text) fails Problem { .. }
 }
 
 test "sums are exact where floats aren't" {

@@ -7,7 +7,14 @@ import ./filing { Address, Filing, Table }
 import ./formula { Formula }
 import ./fraction { Fraction }
 
-pub fn number(text: Str) -> Fraction { Fraction.parse(text) else panic("that's a decimal") }
+pub fn number(text: Str) -> Fraction {
+  Fraction.parse(text) catch _ { panic("that's a decimal") }
+}
+
+// An empty text is a blank.
+pub fn amount_of(text: Str) -> Fraction? {
+  if text.is_empty() { none } else { number(text) }
+}
 
 const letters = "abcdefgh"
 
@@ -20,7 +27,7 @@ pub fn column_of(figures: [Text]) -> Filing {
   for at, figure in figures {
     (amount, precision) = figure.cut('~')
     address = Address { period: "Q1", table: "T", row: rows[at], column: "x" }
-    filing.add(address, Fraction.parse(amount), Precision.parse(precision else "1"))
+    filing.add(address, amount_of(amount), Precision.parse(precision else "1"))
   }
 
   filing

@@ -38,19 +38,13 @@ pub fn read_rules(text: Str) -> (Filing, List<Check>) {
 }
 
 fn TableEntry.table(self) -> Table {
-  precision = read_precision(@precision)
+  precision = Precision.parse(@precision)
   Table { name: @name, rows: @rows, columns: @columns, precision, periods: @periods }
 }
 
 fn CheckEntry.check(self) -> Check {
   formula = Formula.parse(@formula)
   Check { id: @id, formula, blanks: @blanks, periods: @periods, rows: @rows, columns: @columns }
-}
-
-fn read_precision(text: Str) -> Precision {
-  Precision.parse(text) else fail Problem {
-    message: "the precision \"{text}\" is neither \"exact\" nor a step such as 1000 or 0.01",
-  }
 }
 
 const required_columns: List<Text> = ["period", "table", "row", "column", "value"]
@@ -85,14 +79,16 @@ fn add_figure(reader: csv.Reader, edit filing: Filing) {
     column: field(reader, "column"),
   }
 
-  value = field(reader, "value").trim()
-  amount = Fraction.parse(value)
-  if amount is none and not value.is_empty() {
-    fail Problem { message: "the value \"{value}\" isn't a plain decimal such as -1200.50" }
-  }
-
+  amount = read_amount(field(reader, "value").trim())
   precision = (reader.get("precision") else "").trim()
-  filing.add(address, amount, if precision.is_empty() { none } else { read_precision(precision) })
+  filing.add(address, amount, if precision.is_empty() { none } else { Precision.parse(precision) })
+}
+
+fn read_amount(value: Str) -> Fraction? {
+  // Only an empty value is a blank.
+  claim if succeeds { (result is none) == value.is_empty() }
+
+  if value.is_empty() { none } else { Fraction.parse(value) }
 }
 
 fn field(reader: csv.Reader, name: Str) -> Str {

@@ -31,7 +31,7 @@ test "an empty value is a blank, and an empty precision is the table's" {
   figures = [0, 1, 2].map(row => filing.figure(Cell { period: 0, table: 0, row, column: 0 }))
   expect figures.map(figure => figure.amount?.text() else "blank") == ["0", "blank", "-1.5"]
   expect figures.map(figure => figure.precision)
-    == ["1000", "exact", "0.1"].map(text => read_precision(text))
+    == ["1000", "exact", "0.1"].map(text => Precision.parse(text))
 }
 
 test "a mistake in the rules says where it is" {

@@ -1,5 +1,6 @@
 import ./equation { Comparison, Outcome }
 import ./expression { Blanks }
+import ./figure { Precision }
 import ./filing { Address, Table }
 import ./formula { Formula }
 import ./fraction { Fraction }
@@ -87,4 +88,23 @@ test "the README's use of the library works" {
   report = judge(filing, checks)
   expect report.verdict == :rejected
   expect report.clusters[0].suspects.map(each => each.amount.text()) == ["40", "45"]
+}
+
+// Adds a figure as the README does.
+fn add_as_text(amount: Str, precision: Str) {
+  table = Table { name: "T", rows: ["part"], columns: ["x"], precision: :exact }
+  var filing = Filing(["Q1"], [table])
+  part = Address { period: "Q1", table: "T", row: "part", column: "x" }
+  filing.add(part, Fraction.parse(amount), Precision.parse(precision))
+}
+
+test "text that can't be read doesn't become a blank, or the table's precision" {
+  expect add_as_text("1040", "1000") succeeds
+  expect add_as_text("1,040", "1000") fails Problem {
+    message: `the value "1,040" isn't a plain decimal such as -1200.50`,
+  }
+
+  expect add_as_text("1040", "1,000") fails Problem {
+    message: `the precision "1,000" is neither "exact" nor a step such as 1000 or 0.01`,
+  }
 }

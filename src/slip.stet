@@ -30,9 +30,8 @@ pub fn corrections(figure: Figure) -> List<Correction> {
     (first, second) = (digits[at - 1], digits[at])
     if first.is_digit() and second.is_digit() and first != second {
       swapped = "{digits[..at - 1]}{Char(second)}{Char(first)}{digits[at + 1..]}"
-      if Fraction.parse(swapped) is some(amount) {
-        found.push(Correction { slip: :swapped_digits, amount })
-      }
+      amount = Fraction.parse(swapped) catch _ { continue }  // It has too many digits to read.
+      found.push(Correction { slip: :swapped_digits, amount })
     }
   }
 

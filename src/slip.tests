@@ -1,10 +1,7 @@
-import ./helpers { number }
+import ./helpers { amount_of, number }
 
 fn slip_of(reported: Str, meant: Str, precision: Str = "1") -> Slip? {
-  figure = Figure {
-    amount: Fraction.parse(reported),
-    precision: Precision.parse(precision) else panic("that's a precision"),
-  }
+  figure = Figure { amount: amount_of(reported), precision: Precision.parse(precision) }
 
   Slip.between(figure, number(meant))
 }
