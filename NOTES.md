@@ -20,7 +20,8 @@ SPEC.md is silent on these. Each has the answer that the program gives today.
 - A figure stands for anything within half its step, and a tie may have been rounded either way. It needn't be a multiple of its step.
 - A blank that's taken for zero is exactly zero, with no allowance for rounding.
 - A check lacks data if a divisor could be zero within its rounding.
-- A cell that appears twice in one formula gets its allowance twice, so such a check is a little more lenient than it has to be.
+- Like terms are collected, across both sides and inside each operand, so a total gets the same allowance however its check is written. A cell that cancels out has no allowance, but still can't be blank.
+- A cell that's read inside `abs`, `min`, `max`, a product of figures or a division by one, and again elsewhere, gets its allowance each time. Such a check, as `a / (a + b) >= 0.1` is, can be more lenient than it has to be.
 
 **Suspects**
 - Failures are in one cluster if they read the same cell, or are linked by other failures that do. The largest cluster comes first.
@@ -34,4 +35,5 @@ SPEC.md is silent on these. Each has the answer that the program gives today.
 - Bad input gives no verdict. That includes an unknown field, column or name, a cell or a check id that's given twice, and a figure for a table that isn't due.
 - A number is a plain decimal of up to 5,000 digits, and a formula can be nested 200 deep.
 - Numbers are written exactly, except that a bound whose decimals never end is shown to about 12 digits.
+- A failure shows the range of each side. If they share a figure, and those ranges seem to allow the check, it shows the range of their `difference` too.
 - The text report names five items of a list, and counts the rest.

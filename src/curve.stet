@@ -33,6 +33,11 @@ pub fn Curve.each_constant(self, visit: fn(Range)) {
 // For each wanted cell that the equation reads, returns the curve of its left side minus its right.
 // A cell is left out if the equation would lack data whatever the cell held.
 pub fn gap_curves(equation: Equation, wanted: Set<Cell>) -> Map<Cell, Curve> {
+  if equation.repeats_a_cell() {
+    gap = fold(equation.difference(), equation.blanks, wanted)
+    return take gap.curves
+  }
+
   left = fold(equation.left, equation.blanks, wanted)
   right = fold(equation.right, equation.blanks, wanted)
   gap = fold_binary(:add, left, fold_unary(:negate, right))

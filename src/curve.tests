@@ -39,11 +39,19 @@ test "a curve gives the gap that the whole equation would have" (
   changed = equation_of(figures, recipe.text(), blanks)
   figure = Range { low: Fraction.from_int(amount - 1), high: Fraction.from_int(amount + 1) }
   gap = if curves.get(cell_a) is some(curve) { curve.range_at(figure) } else { none }
-  if (changed.left.range(blanks), changed.right.range(blanks)) is (some(left), some(right)) {
+  if changed.difference().range(blanks) is some(whole) {
     range = gap else panic("the curve lacks data")
-    expect range.low.compare(left.low.minus(right.high)) == 0
-    expect range.high.compare(left.high.minus(right.low)) == 0
+    expect range.low.compare(whole.low) == 0
+    expect range.high.compare(whole.high) == 0
   } else {
     expect gap is none
+  }
+
+  // `outcome` takes a shortcut where it can, and the search has to agree with that too.
+  zero = Range.exactly(Fraction.from_int(0))
+  expect gap.map(range => changed.comparison.could_hold(range, zero)) == match changed.outcome() {
+    :passed => some(true)
+    :failed => some(false)
+    :lacking_data => none
   }
 }

@@ -1,6 +1,8 @@
 // One check in one place, and whether it passes.
+import ./collect { collected, has_only_new_cells }
 import ./expression { Blanks, Books, Expression }
 import ./figure { Cell, Figure }
+import ./fraction { Fraction }
 import ./range { Range }
 import ./ratio { Ratio, order_is_transitive }
 
@@ -50,9 +52,27 @@ pub fn Equation.outcome(self) -> Outcome {
     result is not :lacking_data or @left.divides() or @right.divides()
   }
 
-  left = @left.range(@blanks) else return :lacking_data
-  right = @right.range(@blanks) else return :lacking_data
-  if @comparison.could_hold(left, right) { :passed } else { :failed }
+  // A cell that's read twice makes the sides' ranges too wide. Collecting terms mends that, but
+  // it's slow, and only matters if those ranges leave the outcome in doubt.
+  if (@left.range(@blanks), @right.range(@blanks)) is (some(left), some(right)) {
+    if not @comparison.could_hold(left, right) { return :failed }
+    if @comparison.must_hold(left, right) or not @repeats_a_cell() { return :passed }
+  } else if not @repeats_a_cell() {
+    return :lacking_data
+  }
+
+  gap = @difference().range(@blanks) else return :lacking_data
+  if @comparison.could_hold(gap, Range.exactly(Fraction.from_int(0))) { :passed } else { :failed }
+}
+
+pub fn Equation.repeats_a_cell(self) -> Bool {
+  var seen = Set<Cell>()
+  not (has_only_new_cells(@left, edit seen) and has_only_new_cells(@right, edit seen))
+}
+
+// Returns the left side minus the right, with like terms collected.
+pub fn Equation.difference(self) -> Expression {
+  collected(:binary(:add, @left, :unary(:negate, @right)))
 }
 
 pub fn Equation.each_cell(self, visit: fn(Cell, Figure)) {
@@ -81,6 +101,17 @@ pub fn Comparison.could_hold(self, left: Range, right: Range) -> Bool {
     :below => left.low.compare(right.high) < 0
     :above => left.high.compare(right.low) > 0
     :equal => left.low.compare(right.high) <= 0 and left.high.compare(right.low) >= 0
+  }
+}
+
+// Whether the comparison is true of every number in `left` and every number in `right`.
+fn Comparison.must_hold(self, left: Range, right: Range) -> Bool {
+  match self {
+    :at_most => left.high.compare(right.low) <= 0
+    :at_least => left.low.compare(right.high) >= 0
+    :below => left.high.compare(right.low) < 0
+    :above => left.low.compare(right.high) > 0
+    :equal => left.high.compare(right.low) <= 0 and left.low.compare(right.high) >= 0
   }
 }
 

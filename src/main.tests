@@ -92,6 +92,21 @@ test "a cluster says which failures each suspect clears, and which are left" wit
   })
 }
 
+test "a failure shows the difference, if the sides' ranges seem to allow it" with scenarios {
+  with_figures("100", "200", "320", () => {
+    write_file(
+      "rules",
+      rules.replace("T[total,x] = sum(T[a..b,x])", "2 * T[total,x] = sum(T[*,x])"),
+    )
+    stdout = run_command("rules figures").stdout
+    expect stdout.starts_with(
+      "failed          adds in Q1: (630 to 650) should be = (605 to 635), but they share a figure and differ by (5 to 35)\n"
+    )
+
+    expect stdout.contains("T[b, x] in Q1 is 200, and 220 would clear it\n")
+  })
+}
+
 test "a check that lacks data says what it lacks" with scenarios {
   with_figures("0", "", "0", () => {
     stdout = """

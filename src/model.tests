@@ -218,15 +218,15 @@ fn Part.cells(self, at: Label) -> List<Address> {
 
 // Compares the left side minus the right with what rounding allows. It counts in halves.
 fn Return.outcome(self, rule: Rule, at: Label) -> Outcome {
-  var weights = List<(Address, Int)>()
+  var weights = Map<Address, Int>()
   for (sign, parts) in [(1, rule.left), (-1, rule.right)] {
     for part in parts {
-      for cell in part.cells(at) { weights.push((cell, sign * part.factor)) }
+      for cell in part.cells(at) { weights.get_or_insert(cell, 0) += sign * part.factor }
     }
   }
 
   var difference = 0, allowance = 0
-  for (cell, weight) in weights {
+  for cell, weight in weights {
     entry = @entries[cell]
     if entry.amount is some(amount) {
       difference += 2 * weight * amount

@@ -25,6 +25,9 @@ fn result_line(checked: CheckResult) -> Text {
   var line = "{checked.outcome.name.replace("_", " ").pad_end(16)}{label(checked.at)}"
   if checked.mismatch is some(mismatch) {
     line += ": {bounds(mismatch.left)} should be {mismatch.comparison} {bounds(mismatch.right)}"
+    if mismatch.difference is some(difference) {
+      line += ", but they share a figure and differ by {bounds(difference)}"
+    }
   }
 
   if checked.lacks is some(lack) {

@@ -3,10 +3,12 @@
 import json { Json }
 import ./check { Check }
 import ./cluster { Cluster }
-import ./equation { Outcome }
+import ./collect { collected }
+import ./equation { Equation, Outcome }
 import ./expression { Blanks, Expression }
 import ./filing { Address, Filing }
 import ./finding { Finding }
+import ./range { Range }
 import ./report { Report, Verdict }
 import ./slip { Slip }
 
@@ -32,7 +34,9 @@ pub data CheckResult {
   lacks: Lack? = none,
 }
 
-pub data Mismatch { left: Bounds, comparison: Text, right: Bounds }
+// If the sides share a figure, their ranges may seem to allow the check. `difference` is then the
+// range of the left side minus the right.
+pub data Mismatch { left: Bounds, comparison: Text, right: Bounds, difference: Bounds? }
 pub data Bounds { low: Text, high: Text }
 pub type Lack = blank_cells(List<Address>) | divisor_could_be_zero
 
@@ -111,12 +115,7 @@ fn describe(filing: Filing, checks: [Check], finding: Finding) -> CheckResult {
   equation = finding.equation
   match finding.outcome {
     :passed => CheckResult { at, outcome: :passed }
-    :failed => {
-      left = bounds(equation.left, equation.blanks)
-      right = bounds(equation.right, equation.blanks)
-      mismatch = Mismatch { left, comparison: equation.comparison.symbol, right }
-      CheckResult { at, outcome: :failed, mismatch }
-    }
+    :failed => CheckResult { at, outcome: :failed, mismatch: mismatch_in(equation) }
     :lacking_data => {
       blanks = equation.blank_cells()
       lacks: Lack = if equation.blanks is :lacking and not blanks.is_empty() {
@@ -130,7 +129,21 @@ fn describe(filing: Filing, checks: [Check], finding: Finding) -> CheckResult {
   }
 }
 
-fn bounds(side: Expression, blanks: Blanks) -> Bounds {
-  range = side.range(blanks) else panic("both sides of a failed check have a range")
-  Bounds { low: range.low.text(), high: range.high.text() }
+fn mismatch_in(equation: Equation) -> Mismatch {
+  left = range_of(collected(equation.left), equation.blanks)
+  right = range_of(collected(equation.right), equation.blanks)
+  difference: Bounds? = if equation.comparison.could_hold(left, right) {
+    bounds(range_of(equation.difference(), equation.blanks))
+  } else {
+    none
+  }
+
+  comparison = equation.comparison.symbol
+  Mismatch { left: bounds(left), comparison, right: bounds(right), difference }
 }
+
+fn range_of(side: Expression, blanks: Blanks) -> Range {
+  side.range(blanks) else panic("each part of a failed check has a range")
+}
+
+fn bounds(range: Range) -> Bounds { Bounds { low: range.low.text(), high: range.high.text() } }
