@@ -1,9 +1,14 @@
 // Collects like terms, so that `t - (a + b + t - t)` becomes `t - a - b`. Arithmetic on ranges
 // takes each mention of a cell for a different number, and would allow for its rounding again each
 // time.
-import ./expression { Binary, Expression, Unary }
+part collect_proofs
+
+import ./expression { Binary, Books, Expression, Unary }
 import ./figure { Cell }
 import ./fraction { Fraction }
+import ./ratio {
+  Ratio, equality_is_transitive, inverses_are_equal, products_are_equal, sums_are_equal,
+}
 
 // One term of a sum. The item is a cell, a number or something that isn't a sum, such as a ratio.
 data Part { weight: Fraction, item: Expression }
@@ -26,54 +31,171 @@ pub fn has_only_new_cells(side: Expression, edit seen: Set<Cell>) -> Bool {
 // Returns an expression of the same value, in which no sum has a cell twice. A cell that cancels
 // out stays, times zero, so that a blank there is still noticed.
 pub fn collected(side: Expression) -> Expression {
-  sum_of(merged(parts_of(side, Fraction.from_int(1))))
+  claim every books: Books { result.is_like(side, books) }
+  claim result.has_blank() == side.has_blank()
+  claim side.divides() or not result.divides()
+
+  parts = parts_of(side, Fraction.from_int(1))
+  kept = merged(parts)
+  sum = sum_of(kept)
+  prove every books: Books { sum.is_like(side, books) } by {
+    round_trip(side, parts, kept, sum, books)
+  }
+
+  sum
 }
 
 // Writes `weight` times the expression as a sum.
 fn parts_of(side: Expression, weight: Fraction) -> List<Part> {
+  claim every books: Books { adds_up(result, weight.value(), side, books) }
+  claim result.any(part => part.item.has_blank()) == side.has_blank()
+  claim side.divides() or result.all(part => not part.item.divides())
+
+  if side is :unary(:negate, operand) {
+    parts = parts_of(operand, weight.negated())
+    prove every books: Books { adds_up(parts, weight.value(), side, books) } by {
+      negated_parts(parts, weight.value(), operand, books)
+    }
+
+    return parts
+  }
+
+  if side is :binary(:add, left, right) {
+    (first, rest) = (parts_of(left, weight), parts_of(right, weight))
+    prove every books: Books { adds_up(first + rest, weight.value(), side, books) } by {
+      joined_parts(first, rest, weight.value(), left, right, books)
+    }
+
+    return first + rest
+  }
+
+  if as_multiple(side) is some((factor, operand)) {
+    parts = parts_of(operand, weight.times(factor))
+    prove every books: Books { adds_up(parts, weight.value(), side, books) } by {
+      scaled_parts(parts, weight.value(), factor.value(), operand, side, books)
+    }
+
+    return parts
+  }
+
+  part = Part { weight: copy weight, item: with_operands_collected(side) }
+  prove every books: Books { adds_up([part], weight.value(), side, books) } by {
+    one_part(part, side, books)
+  }
+
+  [part]
+}
+
+fn with_operands_collected(side: Expression) -> Expression {
+  claim every books: Books { result.is_like(side, books) }
+  claim result.has_blank() == side.has_blank()
+  claim side.divides() or not result.divides()
+
   match side {
-    :number(_) | :cell(_, _) => [Part { weight: copy weight, item: side }]
-    :unary(:negate, operand) => parts_of(operand, weight.negated())
-    :unary(operator, operand) => [
-      Part { weight: copy weight, item: :unary(operator, collected(operand)) },
-    ]
-    :binary(:add, left, right) => parts_of(left, weight) + parts_of(right, weight)
-    :binary(operator, left, right) => {
-      if operator is :multiply and constant(left) is some(factor) {
-        return parts_of(right, weight.times(factor))
+    :number(_) | :cell(_, _) => side
+    :unary(operator, operand) => {
+      inner = collected(operand)
+      prove every books: Books { Expression.unary(operator, inner).is_like(side, books) } by {
+        like_unary(operator, inner, operand, books)
       }
 
-      if scale(operator, right) is some(factor) { return parts_of(left, weight.times(factor)) }
-      [Part { weight: copy weight, item: :binary(operator, collected(left), collected(right)) }]
+      :unary(operator, inner)
+    }
+    :binary(operator, left, right) => {
+      (first, second) = (collected(left), collected(right))
+      prove every books: Books {
+        Expression.binary(operator, first, second).is_like(side, books)
+      } by {
+        like_binary(operator, first, left, second, right, books)
+      }
+
+      :binary(operator, first, second)
     }
   }
 }
 
-// Returns the number that the left operand is multiplied by, if that's all that the operator does.
-fn scale(operator: Binary, right: Expression) -> Fraction? {
-  match operator {
-    :multiply => constant(right)
-    :divide => (try constant(right)).inverse()
-    :add | :lesser | :greater => none
+// If the expression multiplies or divides an operand by a constant, returns the factor and that
+// operand.
+fn as_multiple(side: Expression) -> (Fraction, read Expression)? {
+  claim if result is some((_, operand)) {
+    operand.has_blank() == side.has_blank() and (side.divides() or not operand.divides())
   }
+
+  claim if result is some((factor, operand)) {
+    every books: Books { is_multiple(side, factor.value(), operand, books) }
+  }
+
+  :binary(operator, left, right) = side else return none
+  if operator is :multiply and constant(left) is some(factor) {
+    prove every books: Books { is_multiple(side, factor.value(), right, books) } by {
+      product_is_multiple(left, factor.value(), right, books)
+    }
+
+    return (factor, right)
+  }
+
+  if operator is :multiply and constant(right) is some(factor) {
+    prove every books: Books { is_multiple(side, factor.value(), left, books) } by {
+      product_is_multiple(right, factor.value(), left, books)
+    }
+
+    return (factor, left)
+  }
+
+  if operator is :divide
+      and constant(right) is some(divisor)
+      and divisor.inverse() is some(factor) {
+    prove every books: Books { is_multiple(side, factor.value(), left, books) } by {
+      quotient_is_multiple(left, right, divisor.value(), factor.value(), books)
+    }
+
+    return (factor, left)
+  }
+
+  none
 }
 
 // Returns none if the expression reads a cell, or divides by zero.
 fn constant(side: Expression) -> Fraction? {
+  claim if result is some(number) {
+    not side.has_blank() and every books: Books { side.comes_to(number.value(), books) }
+  }
+
   match side {
     :number(number) => number
     :cell(_, _) => none
-    :unary(operator, operand) => unary_constant(operator, try constant(operand))
-    :binary(operator, left, right) =>
-      binary_constant(operator, try constant(left), try constant(right))
+    :unary(operator, operand) => {
+      x = try constant(operand)
+      number = unary_constant(operator, x)
+      prove every books: Books { side.comes_to(number.value(), books) } by {
+        operator.carries_value(operand, x.value(), books)
+      }
+
+      number
+    }
+    :binary(operator, left, right) => {
+      x = try constant(left)
+      y = try constant(right)
+      number = try binary_constant(operator, x, y)
+      prove every books: Books { side.comes_to(number.value(), books) } by {
+        operator.carries_values(left, x.value(), right, y.value(), number.value(), books)
+      }
+
+      number
+    }
   }
 }
 
 fn unary_constant(operator: Unary, x: Fraction) -> Fraction {
+  claim result.value() == operator.true_value(x.value())
+
   if operator is :negate or x.sign() < 0 { x.negated() } else { x }
 }
 
 fn binary_constant(operator: Binary, x: Fraction, y: Fraction) -> Fraction? {
+  claim (result is none) == (operator.true_value(x.value(), y.value()) is none)
+  claim if result is some(number) { operator.gives(x.value(), y.value(), number.value()) }
+
   match operator {
     :add => x.plus(y)
     :multiply => x.times(y)
@@ -85,11 +207,23 @@ fn binary_constant(operator: Binary, x: Fraction, y: Fraction) -> Fraction? {
 
 // Adds up the weights of each cell.
 fn merged(parts: [Part]) -> List<Part> {
+  claim every books: Books { total(result, books).equals(total(parts, books)) }
+  claim has_items_of(result, parts) and has_items_of(parts, result)
+
   var kept = List<Part>(), positions = Map<Cell, Size>()
-  for part in parts {
+  for done, part in parts {
+    invariant every books: Books { total(kept, books).equals(total(parts[..done], books)) }
+    invariant has_items_of(kept, parts[..done]) and has_items_of(parts[..done], kept)
+
+    spec before = kept
     if part.item is :cell(cell, _) {
       if positions.get(cell) is some(at) and kept[at].item == part.item {
         kept[at].weight = kept[at].weight.plus(part.weight)
+        prove every books: Books { total(kept, books).equals(total(parts[..done + 1], books)) } by {
+          adding_weight(before, at, kept[at], part, books)
+          next_part(before, kept, parts, done, books)
+        }
+
         continue
       }
 
@@ -97,6 +231,10 @@ fn merged(parts: [Part]) -> List<Part> {
     }
 
     kept.push(part)
+    prove every books: Books { total(kept, books).equals(total(parts[..done + 1], books)) } by {
+      total_of_pushed(before, part, books)
+      next_part(before, kept, parts, done, books)
+    }
   }
 
   kept
@@ -104,12 +242,29 @@ fn merged(parts: [Part]) -> List<Part> {
 
 // The tree is balanced, so that a sum of any length is shallow enough to walk by recursion.
 fn sum_of(parts: [Part]) -> Expression {
+  claim every books: Books { is_sum_of(result, parts, books) }
+  claim result.has_blank() == parts.any(part => part.item.has_blank())
+  claim result.divides() == parts.any(part => part.item.divides())
+
   if parts.size <= 1 { return parts[0].expression() }
   half = parts.size / 2
-  :binary(:add, sum_of(parts[..half]), sum_of(parts[half..]))
+  (left, right) = (sum_of(parts[..half]), sum_of(parts[half..]))
+  prove parts == parts[..half] + parts[half..]
+  prove every books: Books { is_sum_of(:binary(:add, left, right), parts, books) } by {
+    joined_sums(left, parts[..half], right, parts[half..], books)
+  }
+
+  :binary(:add, left, right)
 }
 
 fn Part.expression(self) -> Expression {
+  claim every books: Books { is_sum_of(result, [self], books) }
+  claim result.has_blank() == @item.has_blank() and result.divides() == @item.divides()
+
+  prove every books: Books { total([self], books) == @worth(books) } by {
+    total_of_one(self, books)
+  }
+
   if @weight.compare(Fraction.from_int(1)) == 0 { return @item }
   if @weight.compare(Fraction.from_int(-1)) == 0 { return :unary(:negate, @item) }
   :binary(:multiply, :number(@weight), @item)

@@ -4,7 +4,7 @@ import ./expression { Blanks, Books, Expression }
 import ./figure { Cell, Figure }
 import ./fraction { Fraction }
 import ./range { Range }
-import ./ratio { Ratio, order_is_transitive }
+import ./ratio { Ratio, order_is_kept, order_is_transitive }
 
 // Longer symbols come first, so that a parser can try them in order.
 pub table Comparison | symbol: Str {
@@ -61,8 +61,15 @@ pub fn Equation.outcome(self) -> Outcome {
     return :lacking_data
   }
 
-  gap = @difference().range(@blanks) else return :lacking_data
-  if @comparison.could_hold(gap, Range.exactly(Fraction.from_int(0))) { :passed } else { :failed }
+  difference = @difference()
+  gap = difference.range(@blanks) else return :lacking_data
+  if @comparison.could_hold(gap, Range.exactly(Fraction.from_int(0))) { return :passed }
+
+  prove every books: Books { not @is_explained_by(books) } by {
+    @compares_with_zero(difference, books)
+  }
+
+  :failed
 }
 
 pub fn Equation.repeats_a_cell(self) -> Bool {
@@ -72,7 +79,29 @@ pub fn Equation.repeats_a_cell(self) -> Bool {
 
 // Returns the left side minus the right, with like terms collected.
 pub fn Equation.difference(self) -> Expression {
+  claim every books: Books { result.is_like(@left_minus_right(), books) }
+  claim result.has_blank() == (@left.has_blank() or @right.has_blank())
+  claim @left.divides() or @right.divides() or not result.divides()
+
   collected(:binary(:add, @left, :unary(:negate, @right)))
+}
+
+spec fn Equation.left_minus_right(self) -> Expression {
+  :binary(:add, @left, :unary(:negate, @right))
+}
+
+proof fn Equation.compares_with_zero(self, difference: Expression, books: Books) {
+  require difference.is_like(@left_minus_right(), books)
+  claim @is_explained_by(books)
+    == (difference.fits(books) and @comparison.is_true_of(difference.worth(books), Ratio.zero()))
+
+  (x, y) = (@left.worth(books), @right.worth(books))
+  prove difference.fits(books) == (@left.fits(books) and @right.fits(books))
+  if difference.fits(books) {
+    prove @left_minus_right().worth(books) == x.plus(y.negated())
+    order_is_kept(difference.worth(books), x.plus(y.negated()), Ratio.zero(), Ratio.zero())
+    order_is_kept(Ratio.zero(), Ratio.zero(), difference.worth(books), x.plus(y.negated()))
+  }
 }
 
 pub fn Equation.each_cell(self, visit: fn(Cell, Figure)) {

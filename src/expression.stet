@@ -2,7 +2,10 @@
 import ./figure { Cell, Figure }
 import ./fraction { Fraction }
 import ./range { Range }
-import ./ratio { Ratio }
+import ./ratio {
+  Ratio, equality_is_transitive, inverses_are_equal, order_is_kept, products_are_equal,
+  sums_are_equal,
+}
 
 pub type Unary = negate | absolute
 pub type Binary = add | multiply | divide | lesser | greater
@@ -44,20 +47,83 @@ pub spec fn Expression.true_value(self, books: Books) -> Ratio? {
   }
 }
 
-spec fn Unary.true_value(self, x: Ratio) -> Ratio {
+pub spec fn Unary.true_value(self, x: Ratio) -> Ratio {
   match self {
     :negate => x.negated()
     :absolute => x.absolute()
   }
 }
 
-spec fn Binary.true_value(self, x: Ratio, y: Ratio) -> Ratio? {
+pub spec fn Binary.true_value(self, x: Ratio, y: Ratio) -> Ratio? {
   match self {
     :add => x.plus(y)
     :multiply => x.times(y)
     :divide => x.times(try y.inverse())
     :lesser => x.lesser(y)
     :greater => x.greater(y)
+  }
+}
+
+// Whether the books could lie behind the expression's figures, and it has a value in them.
+pub spec fn Expression.fits(self, books: Books) -> Bool {
+  @reports(books) and @true_value(books) is not none
+}
+
+pub spec fn Expression.worth(self, books: Books) -> Ratio { @true_value(books) else Ratio.zero() }
+
+pub spec fn Expression.comes_to(self, x: Ratio, books: Books) -> Bool {
+  @fits(books) and @worth(books).equals(x)
+}
+
+// Whether these books fit both expressions or neither, and give both the same value.
+pub spec fn Expression.is_like(self, other: Expression, books: Books) -> Bool {
+  @fits(books) == other.fits(books)
+    and (not @fits(books) or @worth(books).equals(other.worth(books)))
+}
+
+pub proof fn Unary.keeps_equal(self, a: Ratio, b: Ratio) {
+  claim if a.equals(b) { @true_value(a).equals(@true_value(b)) }
+}
+
+pub proof fn Binary.keeps_equal(self, a: Ratio, b: Ratio, c: Ratio, d: Ratio) {
+  require a.equals(b), c.equals(d)
+  claim (@true_value(a, c) is none) == (@true_value(b, d) is none)
+  claim if @true_value(a, c) is some(x) and @true_value(b, d) is some(y) { x.equals(y) }
+
+  sums_are_equal(a, b, c, d)
+  products_are_equal(a, b, c, d)
+  order_is_kept(a, b, c, d)
+  inverses_are_equal(c, d)
+  if c.inverse() is some(e) and d.inverse() is some(f) { products_are_equal(a, b, e, f) }
+}
+
+pub spec fn Binary.gives(self, x: Ratio, y: Ratio, z: Ratio) -> Bool {
+  @true_value(x, y) is some(answer) and answer.equals(z)
+}
+
+pub proof fn Unary.carries_value(self, operand: Expression, x: Ratio, books: Books) {
+  require operand.comes_to(x, books)
+  claim Expression.unary(self, operand).comes_to(@true_value(x), books)
+
+  @keeps_equal(operand.worth(books), x)
+}
+
+pub proof fn Binary.carries_values(
+  self,
+  left: Expression,
+  x: Ratio,
+  right: Expression,
+  y: Ratio,
+  z: Ratio,
+  books: Books,
+) {
+  require left.comes_to(x, books), right.comes_to(y, books), @gives(x, y, z)
+  claim Expression.binary(self, left, right).comes_to(z, books)
+
+  @keeps_equal(left.worth(books), x, right.worth(books), y)
+  if @true_value(left.worth(books), right.worth(books)) is some(a)
+      and @true_value(x, y) is some(b) {
+    equality_is_transitive(a, b, z)
   }
 }
 

@@ -53,3 +53,31 @@ pub proof fn scaling_orders(a: Ratio, b: Ratio, factor: Ratio) {
     mul_monotonic(a.top * b.bottom, b.top * a.bottom, factor.top.abs() * factor.bottom)
   }
 }
+
+// One number can be written as many ratios. These lemmas say that it doesn't matter which is used.
+
+pub proof fn equality_is_transitive(a: Ratio, b: Ratio, c: Ratio) {
+  claim if a.equals(b) and b.equals(c) { a.equals(c) }
+}
+
+pub proof fn sums_are_equal(a: Ratio, b: Ratio, c: Ratio, d: Ratio) {
+  claim if a.equals(b) and c.equals(d) { a.plus(c).equals(b.plus(d)) }
+}
+
+pub proof fn products_are_equal(a: Ratio, b: Ratio, c: Ratio, d: Ratio) {
+  claim if a.equals(b) and c.equals(d) { a.times(c).equals(b.times(d)) }
+}
+
+pub proof fn inverses_are_equal(a: Ratio, b: Ratio) {
+  claim if a.equals(b) { (a.inverse() is none) == (b.inverse() is none) }
+  claim if a.equals(b) and a.inverse() is some(x) and b.inverse() is some(y) { x.equals(y) }
+}
+
+pub proof fn order_is_kept(a: Ratio, b: Ratio, c: Ratio, d: Ratio) {
+  claim if a.equals(b) and c.equals(d) { a.at_most(c) == b.at_most(d) }
+
+  order_is_transitive(b, a, c)
+  order_is_transitive(b, c, d)
+  order_is_transitive(a, b, d)
+  order_is_transitive(a, d, c)
+}
