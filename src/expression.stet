@@ -1,10 +1,12 @@
 // One side of a check, with the reported figures filled in, and the range that it could come to.
+part expression_proofs
+
 import ./figure { Cell, Figure }
 import ./fraction { Fraction }
 import ./range { Range }
 import ./ratio {
-  Ratio, equality_is_transitive, inverses_are_equal, order_is_kept, products_are_equal,
-  sums_are_equal,
+  Ratio, equality_is_transitive, inverses_are_equal, order_is_kept, order_is_transitive,
+  scaling_orders, products_are_equal, sums_are_equal,
 }
 
 pub type Unary = negate | absolute
@@ -81,49 +83,38 @@ pub spec fn Expression.is_like(self, other: Expression, books: Books) -> Bool {
     and (not @fits(books) or @worth(books).equals(other.worth(books)))
 }
 
-pub proof fn Unary.keeps_equal(self, a: Ratio, b: Ratio) {
-  claim if a.equals(b) { @true_value(a).equals(@true_value(b)) }
-}
-
-pub proof fn Binary.keeps_equal(self, a: Ratio, b: Ratio, c: Ratio, d: Ratio) {
-  require a.equals(b), c.equals(d)
-  claim (@true_value(a, c) is none) == (@true_value(b, d) is none)
-  claim if @true_value(a, c) is some(x) and @true_value(b, d) is some(y) { x.equals(y) }
-
-  sums_are_equal(a, b, c, d)
-  products_are_equal(a, b, c, d)
-  order_is_kept(a, b, c, d)
-  inverses_are_equal(c, d)
-  if c.inverse() is some(e) and d.inverse() is some(f) { products_are_equal(a, b, e, f) }
-}
-
 pub spec fn Binary.gives(self, x: Ratio, y: Ratio, z: Ratio) -> Bool {
   @true_value(x, y) is some(answer) and answer.equals(z)
 }
 
-pub proof fn Unary.carries_value(self, operand: Expression, x: Ratio, books: Books) {
-  require operand.comes_to(x, books)
-  claim Expression.unary(self, operand).comes_to(@true_value(x), books)
-
-  @keeps_equal(operand.worth(books), x)
+pub spec fn Expression.can_be(self, x: Ratio) -> Bool {
+  any books: Books { @comes_to(x, books) }
 }
 
-pub proof fn Binary.carries_values(
-  self,
-  left: Expression,
-  x: Ratio,
-  right: Expression,
-  y: Ratio,
-  z: Ratio,
-  books: Books,
-) {
-  require left.comes_to(x, books), right.comes_to(y, books), @gives(x, y, z)
-  claim Expression.binary(self, left, right).comes_to(z, books)
+// Whether rounding could bring the expression to every number in the range.
+pub spec fn Expression.fills(self, range: Range) -> Bool {
+  every x: Ratio { not range.holds(x) or @can_be(x) }
+}
 
-  @keeps_equal(left.worth(books), x, right.worth(books), y)
-  if @true_value(left.worth(books), right.worth(books)) is some(a)
-      and @true_value(x, y) is some(b) {
-    equality_is_transitive(a, b, z)
+pub spec fn Expression.reads(self, target: Cell) -> Bool {
+  match self {
+    :number(_) => false
+    :cell(cell, _) => cell == target
+    :unary(_, operand) => operand.reads(target)
+    :binary(_, left, right) => left.reads(target) or right.reads(target)
+  }
+}
+
+pub spec fn Expression.shares_no_cell(self, other: Expression) -> Bool {
+  every cell: Cell { not (@reads(cell) and other.reads(cell)) }
+}
+
+pub spec fn Expression.reads_no_cell_twice(self) -> Bool {
+  match self {
+    :number(_) | :cell(_, _) => true
+    :unary(_, operand) => operand.reads_no_cell_twice()
+    :binary(_, left, right) =>
+      left.reads_no_cell_twice() and right.reads_no_cell_twice() and left.shares_no_cell(right)
   }
 }
 
@@ -158,16 +149,61 @@ pub fn Expression.range(self, blanks: Blanks) -> Range? {
     result is not none or @divides()
   }
 
+  // If it reads no cell twice, the range is no wider than it has to be.
+  claim if result is some(range) {
+    range.is_ordered() and (not @reads_no_cell_twice() or @fills(range))
+  }
+
   match self {
-    :number(number) => Range.exactly(number)
-    :cell(_, figure) => figure_range(figure, blanks)
-    :unary(operator, operand) => operator.apply(try operand.range(blanks))
-    :binary(operator, left, right) =>
-      operator.apply(try left.range(blanks), try right.range(blanks))
+    :number(number) => {
+      prove every z: Ratio {
+        if number.value().equals(z) { @can_be(z) }
+      } by {
+        number_fills(number, z)
+      }
+
+      Range.exactly(number)
+    }
+    :cell(cell, figure) => {
+      range = try figure_range(figure, blanks)
+      prove every z: Ratio {
+        if range.holds(z) { @can_be(z) }
+      } by {
+        cell_fills(cell, figure, z)
+      }
+
+      range
+    }
+    :unary(operator, operand) => {
+      inner = try operand.range(blanks)
+      range = operator.apply(inner)
+      prove every z: Ratio {
+        if @reads_no_cell_twice() and range.holds(z) { @can_be(z) }
+      } by {
+        operator.is_tight(inner, z)
+        operator.fills(operand, inner, z)
+      }
+
+      range
+    }
+    :binary(operator, left, right) => {
+      (first, second) = (try left.range(blanks), try right.range(blanks))
+      range = try operator.apply(first, second)
+      prove every z: Ratio {
+        if @reads_no_cell_twice() and range.holds(z) { @can_be(z) }
+      } by {
+        operator.is_tight(first, second, z)
+        operator.fills(left, first, right, second, z)
+      }
+
+      range
+    }
   }
 }
 
 fn figure_range(figure: Figure, blanks: Blanks) -> Range? {
+  claim if result is some(range) { range.is_ordered() }
+
   if figure.amount is some(value) { return figure.precision.range_around(value) }
   match blanks {
     :lacking => none
@@ -178,6 +214,10 @@ fn figure_range(figure: Figure, blanks: Blanks) -> Range? {
 pub fn Unary.apply(self, operand: Range) -> Range {
   claim every x: Ratio {
     if operand.holds(x) { result.holds(@true_value(x)) }
+  }
+
+  claim if operand.is_ordered() { result.is_ordered() } by {
+    prove operand.holds(operand.low.value())
   }
 
   match self {
@@ -194,6 +234,11 @@ pub fn Binary.apply(self, left: Range, right: Range) -> Range? {
   }
 
   claim result is not none or self is :divide
+  claim if left.is_ordered() and right.is_ordered() and result is some(range) {
+    range.is_ordered()
+  } by {
+    prove left.holds(left.low.value()) and right.holds(right.low.value())
+  }
 
   match self {
     :add => left.plus(right)

@@ -10,6 +10,8 @@ pub spec fn Range.holds(self, x: Ratio) -> Bool {
   @low.value().at_most(x) and x.at_most(@high.value())
 }
 
+pub spec fn Range.is_ordered(self) -> Bool { @low.value().at_most(@high.value()) }
+
 pub fn Range.exactly(value: Fraction) -> Range {
   claim result.holds(value.value())
 

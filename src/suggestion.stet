@@ -40,7 +40,7 @@ spec fn changed_equation(equation: Equation, cell: Cell, amount: Fraction) -> Eq
 }
 
 spec fn changed(side: Expression, target: Cell, amount: Fraction) -> Expression {
-  claim reads(side, target) or result == side
+  claim side.reads(target) or result == side
 
   match side {
     :cell(cell, figure) if cell == target =>
@@ -52,17 +52,8 @@ spec fn changed(side: Expression, target: Cell, amount: Fraction) -> Expression 
   }
 }
 
-spec fn reads(side: Expression, target: Cell) -> Bool {
-  match side {
-    :number(_) => false
-    :cell(cell, _) => cell == target
-    :unary(_, operand) => reads(operand, target)
-    :binary(_, left, right) => reads(left, target) or reads(right, target)
-  }
-}
-
 spec fn depends_on(finding: Finding, cell: Cell) -> Bool {
-  reads(finding.equation.left, cell) or reads(finding.equation.right, cell)
+  finding.equation.left.reads(cell) or finding.equation.right.reads(cell)
 }
 
 // The findings, and for each cell, the positions of those that read it.
@@ -94,7 +85,7 @@ pub fn Readers.new(findings: [Finding]) -> Readers {
 
 fn list_reader(edit by_cell: Map<Cell, List<Size>>, side: Expression, at: Size) {
   claim every cell: Cell {
-    if reads(side, cell) { is_listed(by_cell, cell, at) }
+    if side.reads(cell) { is_listed(by_cell, cell, at) }
   }
 
   claim every cell: Cell, other: Int {
