@@ -15,6 +15,13 @@ data Part { weight: Fraction, item: Expression }
 
 // Adds the expression's cells to `seen`. It stops and returns false at one that's already there.
 pub fn has_only_new_cells(side: Expression, edit seen: Set<Cell>) -> Bool {
+  claim result
+    == (side.reads_no_cell_twice()
+      and every cell: Cell { not (side.reads(cell) and (old seen).has(cell)) })
+  claim if result {
+    every cell: Cell { seen.has(cell) == ((old seen).has(cell) or side.reads(cell)) }
+  }
+
   match side {
     :number(_) => true
     :cell(cell, _) => {
@@ -34,9 +41,14 @@ pub fn collected(side: Expression) -> Expression {
   claim every books: Books { result.is_like(side, books) }
   claim result.has_blank() == side.has_blank()
   claim side.divides() or not result.divides()
+  claim if side.is_sum() and side.is_consistent() { result.reads_no_cell_twice() }
 
   parts = parts_of(side, Fraction.from_int(1))
   kept = merged(parts)
+  prove if side.is_sum() and side.is_consistent() { are_distinct_leaves(kept) } by {
+    prove are_consistent(parts)
+  }
+
   sum = sum_of(kept)
   prove every books: Books { sum.is_like(side, books) } by {
     round_trip(side, parts, kept, sum, books)
@@ -50,6 +62,7 @@ fn parts_of(side: Expression, weight: Fraction) -> List<Part> {
   claim every books: Books { adds_up(result, weight.value(), side, books) }
   claim result.any(part => part.item.has_blank()) == side.has_blank()
   claim side.divides() or result.all(part => not part.item.divides())
+  claim if side.is_sum() { result.all(part => is_leaf_of(part.item, side)) }
 
   if side is :unary(:negate, operand) {
     parts = parts_of(operand, weight.negated())
@@ -125,6 +138,10 @@ fn as_multiple(side: Expression) -> (Fraction, read Expression)? {
     every books: Books { is_multiple(side, factor.value(), operand, books) }
   }
 
+  claim if side.is_sum() and side is :binary(:multiply | :divide, left, right) {
+    result is some((_, operand)) and (operand == left or operand == right)
+  }
+
   :binary(operator, left, right) = side else return none
   if operator is :multiply and constant(left) is some(factor) {
     prove every books: Books { is_multiple(side, factor.value(), right, books) } by {
@@ -159,6 +176,10 @@ fn as_multiple(side: Expression) -> (Fraction, read Expression)? {
 fn constant(side: Expression) -> Fraction? {
   claim if result is some(number) {
     not side.has_blank() and every books: Books { side.comes_to(number.value(), books) }
+  }
+
+  claim if side.constant() is some(value) {
+    result is some(number) and number.value().top.sign() == value.top.sign()
   }
 
   match side {
@@ -209,11 +230,21 @@ fn binary_constant(operator: Binary, x: Fraction, y: Fraction) -> Fraction? {
 fn merged(parts: [Part]) -> List<Part> {
   claim every books: Books { total(result, books).equals(total(parts, books)) }
   claim has_items_of(result, parts) and has_items_of(parts, result)
+  claim if are_consistent(parts) { have_distinct_cells(result) }
 
   var kept = List<Part>(), positions = Map<Cell, Size>()
   for done, part in parts {
     invariant every books: Books { total(kept, books).equals(total(parts[..done], books)) }
     invariant has_items_of(kept, parts[..done]) and has_items_of(parts[..done], kept)
+    invariant every cell, at in positions {
+      at < kept.size and cell_of(kept[at].item) == some(cell)
+    }
+
+    invariant if are_consistent(parts) {
+      every at, each in kept {
+        if cell_of(each.item) is some(cell) { positions.get(cell) == at }
+      }
+    }
 
     spec before = kept
     if part.item is :cell(cell, _) {
@@ -245,6 +276,11 @@ fn sum_of(parts: [Part]) -> Expression {
   claim every books: Books { is_sum_of(result, parts, books) }
   claim result.has_blank() == parts.any(part => part.item.has_blank())
   claim result.divides() == parts.any(part => part.item.divides())
+  claim every cell: Cell {
+    result.reads(cell) == parts.any(part => part.item.reads(cell))
+  }
+
+  claim if are_distinct_leaves(parts) { result.reads_no_cell_twice() }
 
   if parts.size <= 1 { return parts[0].expression() }
   half = parts.size / 2
@@ -260,6 +296,8 @@ fn sum_of(parts: [Part]) -> Expression {
 fn Part.expression(self) -> Expression {
   claim every books: Books { is_sum_of(result, [self], books) }
   claim result.has_blank() == @item.has_blank() and result.divides() == @item.divides()
+  claim every cell: Cell { result.reads(cell) == @item.reads(cell) }
+  claim result.reads_no_cell_twice() == @item.reads_no_cell_twice()
 
   prove every books: Books { total([self], books) == @worth(books) } by {
     total_of_one(self, books)

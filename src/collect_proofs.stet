@@ -30,6 +30,32 @@ spec fn is_multiple(side: Expression, factor: Ratio, operand: Expression, books:
     and (not side.fits(books) or side.worth(books).equals(factor.times(operand.worth(books))))
 }
 
+spec fn is_leaf_of(item: Expression, side: Expression) -> Bool {
+  item is :number(_) or (item is :cell(cell, figure) and side.shows(cell, figure))
+}
+
+spec fn cell_of(item: Expression) -> Cell? {
+  if item is :cell(cell, _) { cell } else { none }
+}
+
+spec fn are_consistent(parts: [Part]) -> Bool {
+  every a in parts, b in parts {
+    cell_of(a.item) is none or cell_of(a.item) != cell_of(b.item) or a.item == b.item
+  }
+}
+
+spec fn have_distinct_cells(parts: [Part]) -> Bool {
+  every i, a in parts {
+    every j, b in parts {
+      cell_of(a.item) is none or cell_of(a.item) != cell_of(b.item) or i == j
+    }
+  }
+}
+
+spec fn are_distinct_leaves(parts: [Part]) -> Bool {
+  parts.all(part => part.item is :number(_) | :cell(_, _)) and have_distinct_cells(parts)
+}
+
 proof fn total_of_pushed(parts: [Part], part: Part, books: Books) {
   claim total(parts + [part], books) == total(parts, books).plus(part.worth(books))
 }

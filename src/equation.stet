@@ -1,4 +1,6 @@
 // One check in one place, and whether it passes.
+part equation_proofs
+
 import ./collect { collected, has_only_new_cells }
 import ./expression { Blanks, Books, Expression }
 import ./figure { Cell, Figure }
@@ -38,11 +40,24 @@ pub spec fn Equation.is_explained_by(self, books: Books) -> Bool {
     and @comparison.is_true_of(x, y)
 }
 
+pub spec fn Equation.is_explicable(self) -> Bool {
+  any books: Books { @is_explained_by(books) }
+}
+
+// Whether the check reads no cell twice, or is a sum, which may read a cell any number of times.
+pub spec fn Equation.is_judged_exactly(self) -> Bool {
+  whole = @left_minus_right()
+  whole.reads_no_cell_twice() or (whole.is_sum() and whole.is_consistent())
+}
+
 pub fn Equation.outcome(self) -> Outcome {
   // A difference that rounding alone could explain never fails a check.
   claim if result is :failed {
     every books: Books { not @is_explained_by(books) }
   }
+
+  // A total that's further from its parts than rounding allows never passes.
+  claim if result is :passed and @is_judged_exactly() { @is_explicable() }
 
   // A blank is never taken for a zero unless the check says so, and only a blank or a divisor can
   // leave a check lacking data.
@@ -56,14 +71,28 @@ pub fn Equation.outcome(self) -> Outcome {
   // it's slow, and only matters if those ranges leave the outcome in doubt.
   if (@left.range(@blanks), @right.range(@blanks)) is (some(left), some(right)) {
     if not @comparison.could_hold(left, right) { return :failed }
-    if @comparison.must_hold(left, right) or not @repeats_a_cell() { return :passed }
+    if @comparison.must_hold(left, right) or not @repeats_a_cell() {
+      spec whole = @left_minus_right()
+      proof if whole.reads_no_cell_twice() {
+        @explain_by_sides(left, right)
+      } else if whole.is_consistent() {
+        whole.reports_face_values()
+        prove @is_explained_by(whole.face_values())
+      }
+
+      return :passed
+    }
   } else if not @repeats_a_cell() {
     return :lacking_data
   }
 
   difference = @difference()
   gap = difference.range(@blanks) else return :lacking_data
-  if @comparison.could_hold(gap, Range.exactly(Fraction.from_int(0))) { return :passed }
+  zero = Range.exactly(Fraction.from_int(0))
+  if @comparison.could_hold(gap, zero) {
+    proof if @is_judged_exactly() { @explain_by_difference(difference, gap, zero) }
+    return :passed
+  }
 
   prove every books: Books { not @is_explained_by(books) } by {
     @compares_with_zero(difference, books)
@@ -73,6 +102,8 @@ pub fn Equation.outcome(self) -> Outcome {
 }
 
 pub fn Equation.repeats_a_cell(self) -> Bool {
+  claim result == not @left_minus_right().reads_no_cell_twice()
+
   var seen = Set<Cell>()
   not (has_only_new_cells(@left, edit seen) and has_only_new_cells(@right, edit seen))
 }
@@ -82,26 +113,15 @@ pub fn Equation.difference(self) -> Expression {
   claim every books: Books { result.is_like(@left_minus_right(), books) }
   claim result.has_blank() == (@left.has_blank() or @right.has_blank())
   claim @left.divides() or @right.divides() or not result.divides()
+  claim if @left_minus_right().is_sum() and @left_minus_right().is_consistent() {
+    result.reads_no_cell_twice()
+  }
 
   collected(:binary(:add, @left, :unary(:negate, @right)))
 }
 
 spec fn Equation.left_minus_right(self) -> Expression {
   :binary(:add, @left, :unary(:negate, @right))
-}
-
-proof fn Equation.compares_with_zero(self, difference: Expression, books: Books) {
-  require difference.is_like(@left_minus_right(), books)
-  claim @is_explained_by(books)
-    == (difference.fits(books) and @comparison.is_true_of(difference.worth(books), Ratio.zero()))
-
-  (x, y) = (@left.worth(books), @right.worth(books))
-  prove difference.fits(books) == (@left.fits(books) and @right.fits(books))
-  if difference.fits(books) {
-    prove @left_minus_right().worth(books) == x.plus(y.negated())
-    order_is_kept(difference.worth(books), x.plus(y.negated()), Ratio.zero(), Ratio.zero())
-    order_is_kept(Ratio.zero(), Ratio.zero(), difference.worth(books), x.plus(y.negated()))
-  }
 }
 
 pub fn Equation.each_cell(self, visit: fn(Cell, Figure)) {
@@ -135,6 +155,13 @@ pub fn Comparison.could_hold(self, left: Range, right: Range) -> Bool {
 
 // Whether the comparison is true of every number in `left` and every number in `right`.
 fn Comparison.must_hold(self, left: Range, right: Range) -> Bool {
+  claim every x: Ratio, y: Ratio {
+    if result and left.holds(x) and right.holds(y) { @is_true_of(x, y) }
+  } by {
+    ends_keep_order(left, x, right, y)
+    ends_keep_order(right, y, left, x)
+  }
+
   match self {
     :at_most => left.high.compare(right.low) <= 0
     :at_least => left.low.compare(right.high) >= 0
@@ -142,11 +169,4 @@ fn Comparison.must_hold(self, left: Range, right: Range) -> Bool {
     :above => left.low.compare(right.high) > 0
     :equal => left.high.compare(right.low) <= 0 and left.low.compare(right.high) >= 0
   }
-}
-
-proof fn ends_keep_order(a: Range, x: Ratio, b: Range, y: Ratio) {
-  spec low = a.low.value()
-  spec high = b.high.value()
-  claim if a.holds(x) and b.holds(y) and x.at_most(y) { low.at_most(high) }
-  claim if a.holds(x) and b.holds(y) and not y.at_most(x) { not high.at_most(low) }
 }

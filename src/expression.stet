@@ -118,6 +118,39 @@ pub spec fn Expression.reads_no_cell_twice(self) -> Bool {
   }
 }
 
+// Whether it only adds, subtracts, and multiplies or divides by constants.
+pub spec fn Expression.is_sum(self) -> Bool {
+  match self {
+    :number(_) | :cell(_, _) => true
+    :unary(operator, operand) => operator is :negate and operand.is_sum()
+    :binary(operator, left, right) => left.is_sum() and right.is_sum() and match operator {
+      :add => true
+      :multiply => left.constant() is not none or right.constant() is not none
+      :divide => right.constant() is some(divisor) and divisor.top != 0
+      :lesser | :greater => false
+    }
+  }
+}
+
+// Its value, if that needs no books.
+pub spec fn Expression.constant(self) -> Ratio? { @true_value(Books()) }
+
+pub spec fn Expression.shows(self, target: Cell, shown: Frozen<Figure>) -> Bool {
+  match self {
+    :number(_) => false
+    :cell(cell, figure) => cell == target and figure == shown
+    :unary(_, operand) => operand.shows(target, shown)
+    :binary(_, left, right) => left.shows(target, shown) or right.shows(target, shown)
+  }
+}
+
+// Whether a cell has the same figure wherever it's read.
+pub spec fn Expression.is_consistent(self) -> Bool {
+  every cell: Cell, a: Frozen<Figure>, b: Frozen<Figure> {
+    not (@shows(cell, a) and @shows(cell, b)) or a == b
+  }
+}
+
 pub spec fn Expression.has_blank(self) -> Bool {
   match self {
     :number(_) => false

@@ -305,3 +305,56 @@ proof fn greater_is_tight(left: Range, right: Range, z: Ratio) {
   prove (left.holds(z) and right.holds(c) and Binary.greater.gives(z, c, z))
     or (left.holds(a) and right.holds(z) and Binary.greater.gives(a, z, z))
 }
+
+// The books in which nothing was rounded.
+pub spec fn Expression.face_values(self) -> Books {
+  claim every cell: Cell { result.has(cell) == @reads(cell) }
+  claim every cell: Cell {
+    if result.get(cell) is some(value) {
+      any figure: Frozen<Figure> { @shows(cell, figure) and value == face_value(figure) }
+    }
+  }
+
+  match self {
+    :number(_) => Books()
+    :cell(cell, figure) => {
+      prove @shows(cell, figure)
+      Books().with_entry(cell, face_value(figure))
+    }
+    :unary(_, operand) => operand.face_values()
+    :binary(_, left, right) => left.face_values().union(right.face_values())
+  }
+}
+
+spec fn face_value(figure: Frozen<Figure>) -> Ratio {
+  if figure.amount is some(amount) { amount.value() } else { Ratio.zero() }
+}
+
+pub proof fn Expression.reports_face_values(self) {
+  require @is_consistent()
+  claim @reports(@face_values())
+
+  @shows_what_it_reads()
+  @reports_unrounded(@face_values())
+}
+
+proof fn Expression.shows_what_it_reads(self) {
+  claim every cell: Cell, figure: Frozen<Figure> {
+    if @shows(cell, figure) { @reads(cell) }
+  }
+}
+
+proof fn Expression.reports_unrounded(self, books: Books) {
+  require every cell: Cell, figure: Frozen<Figure> {
+    not @shows(cell, figure) or books.get(cell) == some(face_value(figure))
+  }
+
+  claim @reports(books)
+
+  if self is :cell(cell, figure) { prove @shows(cell, figure) }
+  if self is :unary(_, operand) { operand.reports_unrounded(books) }
+  if self is :binary(_, left, right) {
+    left.reports_unrounded(books)
+    right.reports_unrounded(books)
+  }
+}
