@@ -8,15 +8,23 @@ pub type Axis {
   owner: Text,
   noun: Text,
 }
+  claim @names.size > 0
+  claim every position, name in @names { @positions.get(name) == position }
+  claim every name, position in @positions { position < @names.size and @names[position] == name }
 
 // Some of an axis's names. A span includes both ends, and follows the axis's own order.
 pub type Selection = all | one(Text) | span(first: Text, last: Text)
 
 pub fn Axis.new(owner: Str, noun: Str, names: [Text]) -> Axis {
+  claim if succeeds { result.names == names }
+
   if names.is_empty() { fail Problem { message: "{owner} has no {noun}s" } }
 
   var positions = Map<Text, Size>()
   for position, name in names {
+    invariant every at in 0..position { positions.get(names[at]) == at }
+    invariant every known, at in positions { at < position and names[at] == known }
+
     if name.is_blank() {
       fail Problem { message: "{owner} has a {noun} with no name" }
     }
@@ -31,14 +39,39 @@ pub fn Axis.new(owner: Str, noun: Str, names: [Text]) -> Axis {
   Axis { names, positions, owner, noun }
 }
 
-pub fn Axis.has(self, name: Str) -> Bool { @positions.has(name) }
+pub fn Axis.has(self, name: Str) -> Bool {
+  claim result == @names.has(name)
+
+  @positions.has(name)
+}
 
 pub fn Axis.position(self, name: Str) -> Size {
+  claim succeeds == @names.has(name)
+  claim if succeeds { @names.find(name) == result }
+
   @positions.get(name) else fail Problem { message: "{@owner} has no {@noun} {name}" }
+}
+
+// The positions that a selection stands for. There are none if it has a name that the axis lacks.
+pub spec fn Axis.selected(self, selection: Selection) -> [Int] {
+  claim every position in result { 0 <= position < @names.size }
+
+  match selection {
+    :all => range_list(0, @names.size)
+    :one(name) => if @names.find(name) is some(position) { [position] } else { [] }
+    :span(first, last) => {
+      start = @names.find(first) else return []
+      end = @names.find(last) else return []
+      range_list(start, end + 1)
+    }
+  }
 }
 
 // Returns the selected positions in order. There's always at least one.
 pub fn Axis.select(self, selection: Selection) -> List<Size> {
+  claim succeeds == (@selected(selection).size > 0)
+  claim if succeeds { result == @selected(selection) }
+
   (start, end) = match selection {
     :all => (0, @names.size - 1)
     :one(name) => (@position(name), @position(name))
@@ -50,7 +83,12 @@ pub fn Axis.select(self, selection: Selection) -> List<Size> {
   }
 
   var selected = List<Size>()
-  for position in start..=end { selected.push(position) }
+  for position in start..end + 1 {
+    invariant selected == range_list(start, position)
+
+    selected.push(position)
+  }
+
   selected
 }
 

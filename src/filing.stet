@@ -24,6 +24,7 @@ pub type Layout {
   pub readonly due: Set<Size>,
   blank: Frozen<Figure>,
 }
+  claim @blank.amount is none
 
 pub type Filing {
   pub readonly periods: Axis,
@@ -31,9 +32,46 @@ pub type Filing {
   pub readonly layouts: List<Layout>,
   figures: Map<Cell, Frozen<Figure>>,
 }
+  claim @layouts.size == @tables.names.size
+
+// What the filing has in a cell.
+pub spec fn Filing.reported(self, cell: Cell) -> Frozen<Figure> {
+  @figures.get(cell)
+    else @layouts.get(cell.table)?.blank
+    else Frozen.of(Figure { amount: none, precision: :exact })
+}
+
+pub spec fn Filing.is_address_of(self, address: Address, cell: Cell) -> Bool {
+  @periods.names.get(cell.period) == address.period
+    and @tables.names.get(cell.table) == address.table
+    and @layouts[cell.table].rows.names.get(cell.row) == address.row
+    and @layouts[cell.table].columns.names.get(cell.column) == address.column
+}
+
+spec fn Layout.is_for(self, table: Table, periods: [Text]) -> Bool {
+  @rows.names == table.rows
+    and @columns.names == table.columns
+    and @blank.precision == table.precision
+    and every period: Size {
+      @due.has(period)
+        == (period < periods.size and (table.periods else periods).has(periods[period]))
+    }
+}
 
 // Returns a filing in which every cell is blank. The periods go from the earliest to the latest.
 pub fn Filing.new(period_names: [Text], tables: [Table]) -> Filing {
+  claim if succeeds {
+    result.periods.names == period_names and result.tables.names == tables.map(each => each.name)
+  }
+
+  claim if succeeds {
+    every at, table in tables { result.layouts[at].is_for(table, period_names) }
+  }
+
+  claim if succeeds {
+    every cell: Cell { result.reported(cell).amount is none }
+  }
+
   periods = Axis("the return", "period", period_names)
   names = Axis("the return", "table", tables.map(each => each.name))
   layouts = tables.map(each => each.layout(periods))
@@ -41,6 +79,8 @@ pub fn Filing.new(period_names: [Text], tables: [Table]) -> Filing {
 }
 
 fn Table.layout(self, periods: Axis) -> Layout {
+  claim if succeeds { result.is_for(self, periods.names) }
+
   owner = "table {@name}"
   due_names = @periods else periods.names
   due = due_names.map(name => periods.position(name)) catch e { fail e.within(owner) }
@@ -54,6 +94,21 @@ fn Table.layout(self, periods: Axis) -> Layout {
 
 // Records a cell's figure, or with no amount, that it's blank. A cell can only be given once.
 pub fn Filing.add(edit self, address: Address, amount: Fraction?, precision: Precision? = none) {
+  // The figure goes in the cell that was named, and nothing else changes.
+  claim if succeeds {
+    every cell: Cell {
+      if @is_address_of(address, cell) {
+        @reported(cell).amount == amount
+          and @reported(cell).precision == (precision else @layouts[cell.table].blank.precision)
+      } else {
+        @reported(cell) == (old self).reported(cell)
+      }
+    }
+  }
+
+  claim identical(self, Filing { ..old self, figures: @figures })
+  claim if fails { identical(self, old self) }
+
   cell = @locate(address)
   if @figures.has(cell) { fail Problem { message: "{address.text()} is given twice" } }
 
@@ -62,6 +117,10 @@ pub fn Filing.add(edit self, address: Address, amount: Fraction?, precision: Pre
 }
 
 fn Filing.locate(self, address: Address) -> Cell {
+  claim if succeeds {
+    every cell: Cell { @is_address_of(address, cell) == (cell == result) }
+  }
+
   period = @periods.position(address.period)
   table = @tables.position(address.table)
   layout = @layouts[table]
@@ -76,10 +135,14 @@ fn Filing.locate(self, address: Address) -> Cell {
 }
 
 pub fn Filing.figure(self, cell: Cell) -> Frozen<Figure> {
+  claim result == @reported(cell)
+
   @figures.get(cell) else @layouts[cell.table].blank
 }
 
 pub fn Filing.address(self, cell: Cell) -> Address {
+  claim @is_address_of(result, cell)
+
   layout = @layouts[cell.table]
   Address {
     period: @periods.names[cell.period],
