@@ -1,10 +1,12 @@
 // A supplied check: where it applies, and the equation that it makes in each of those places.
+part check_meaning
+
 import ./axis { Axis, Selection }
 import ./coverage { Coverage, Place }
 import ./equation { Equation }
 import ./expression { Binary, Blanks, Expression }
 import ./figure { Cell }
-import ./filing { Filing }
+import ./filing { Filing, Layout }
 import ./formula { Formula, Index, Reference, Term }
 import ./problem { Problem }
 
@@ -23,9 +25,19 @@ type Direction = row | column
 
 // Fails if the check names anything that the filing lacks, even if it applies in no period.
 pub fn Check.coverage(self, filing: Filing) -> Coverage {
+  claim if succeeds {
+    every place: Place { result.has(place) == @applies(filing, place) }
+  }
+
   references = @formula.references()
   var periods = Set.of(select_all(filing.periods, @periods))
-  for reference in references {
+  for done, reference in references {
+    invariant every period: Size {
+      periods.has(period)
+        == (is_listed(filing.periods, @periods, period)
+          and references[..done].all(each => is_due(filing, each, period)))
+    }
+
     due = filing.layouts[filing.tables.position(reference.table)].due
     periods.retain(
       period => Size.of(period - reference.periods_back) is some(source) and due.has(source)
@@ -46,8 +58,22 @@ fn covered_names(
   direction: Direction,
   entries: List<Text>?,
 ) -> Set<Text?> {
+  claim if succeeds {
+    every name: Text? {
+      result.has(name) == steps_through(filing, references, direction, entries, name)
+    }
+  }
+
   var covered: List<Text>? = none
-  for reference in references {
+  for done, reference in references {
+    invariant (covered is none)
+      == references[..done].all(each => direction.index(each) is not :current)
+    invariant if covered is some(names) {
+      every name: Text {
+        names.has(name) == steps_through(filing, references, direction, entries, some(name))
+      }
+    }
+
     layout = filing.layouts[filing.tables.position(reference.table)]
     axis = if direction is :row { layout.rows } else { layout.columns }
     index = if direction is :row { reference.rows } else { reference.columns }
@@ -70,14 +96,29 @@ fn covered_names(
 
 // Returns the positions that the entries name, in order and once each.
 fn select_all(axis: Axis, entries: List<Text>?) -> List<Size> {
+  claim if succeeds {
+    every position: Size { result.has(position) == is_listed(axis, entries, position) }
+  }
+
   listed = entries else return axis.select(:all)
   var positions = listed.flat_map(entry => axis.select(read_entry(axis, entry)))
+  prove positions == listed.flat_map(entry => axis.selected(read_entry(axis, entry)))
+  prove every position: Size {
+    positions.has(position) == is_listed(axis, entries, position)
+  }
+
   positions.sort()
+  prove every position: Size {
+    positions.has(position) == is_listed(axis, entries, position)
+  }
+
   positions.dedup()
   positions
 }
 
 fn read_entry(axis: Axis, entry: Str) -> Selection {
+  claim if axis.names.has(entry) { result is :one(name) and name == entry }
+
   if not axis.has(entry) and entry.cut_text("..") is (first, some(last)) {
     return :span(first, last)
   }

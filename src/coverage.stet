@@ -7,7 +7,7 @@ pub data Place { check: Size, period: Size, row: Text?, column: Text? }
 // A check applies to every combination of these.
 pub data Coverage { periods: Set<Size>, rows: Set<Text?>, columns: Set<Text?> }
 
-spec fn Coverage.has(self, place: Place) -> Bool {
+pub spec fn Coverage.has(self, place: Place) -> Bool {
   @periods.has(place.period) and @rows.has(place.row) and @columns.has(place.column)
 }
 

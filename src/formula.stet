@@ -37,9 +37,26 @@ pub fn Formula.parse(text: Str) -> Formula {
 }
 
 // Lists the formula's references from left to right.
-pub fn Formula.references(self) -> List<Reference> { @left.references() + @right.references() }
+pub fn Formula.references(self) -> List<Reference> {
+  claim result == @mentions()
+
+  @left.references() + @right.references()
+}
+
+pub spec fn Formula.mentions(self) -> [Reference] { @left.mentions() + @right.mentions() }
+
+pub spec fn Term.mentions(self) -> [Reference] {
+  match self {
+    :number(_) => []
+    :cells(reference) => [reference]
+    :unary(_, operand) => operand.mentions()
+    :combined(_, terms) => terms.flat_map(term => term.mentions())
+  }
+}
 
 fn Term.references(self) -> List<Reference> {
+  claim result == @mentions()
+
   match self {
     :number(_) => []
     :cells(reference) => [reference]

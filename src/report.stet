@@ -1,7 +1,7 @@
 // The library's entry: `judge` takes a filing and its checks, and returns a Report.
 import ./check { Check }
 import ./cluster { Cluster, Quota, explain, usual_quota }
-import ./coverage { Coverage, Place, is_covered, list_places }
+import ./coverage { Coverage, Place, list_places }
 import ./filing { Filing }
 import ./finding { Finding }
 import ./problem { Problem }
@@ -18,13 +18,18 @@ pub data Report {
 // Fails with a Problem if two checks have one id, or a check names something that the filing lacks.
 pub fn judge(filing: Filing, checks: [Check], suspects_per_failure: Quota = usual_quota) -> Report {
   // Every applicable check is reported exactly once, and nothing else is.
-  claim if succeeds { result.coverages.size == checks.size }
   claim if succeeds {
     every place: Place {
       result.findings.map(finding => finding.place).count_of(place)
-        == if is_covered(result.coverages, place) { 1 } else { 0 }
+        == if place.check < checks.size and checks[place.check].applies(filing, place) {
+          1
+        } else {
+          0
+        }
     }
   }
+
+  claim if succeeds { are_coverages_of(result.coverages, filing, checks) }
 
   // A return is ready just when something was checked and all of it passed.
   claim if succeeds {
@@ -50,7 +55,15 @@ pub fn judge(filing: Filing, checks: [Check], suspects_per_failure: Quota = usua
   Report { verdict: verdict_on(findings), coverages, findings, clusters }
 }
 
+spec fn are_coverages_of(coverages: [Coverage], filing: Filing, checks: [Check]) -> Bool {
+  coverages.size == checks.size and every at, check in checks {
+    every place: Place { coverages[at].has(place) == check.applies(filing, place) }
+  }
+}
+
 fn cover(filing: Filing, checks: [Check]) -> List<Coverage> {
+  claim if succeeds { are_coverages_of(result, filing, checks) }
+
   var ids = Set<Text>()
   for check in checks {
     if ids.has(check.id) {
