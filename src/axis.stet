@@ -53,8 +53,8 @@ pub fn Axis.position(self, name: Str) -> Size {
 }
 
 // The positions that a selection stands for. There are none if it has a name that the axis lacks.
-pub spec fn Axis.selected(self, selection: Selection) -> [Int] {
-  claim every position in result { 0 <= position < @names.size }
+pub spec fn Axis.selected(self, selection: Selection) -> [Size] {
+  claim every position in result { position < @names.size }
 
   match selection {
     :all => range_list(0, @names.size)

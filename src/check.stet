@@ -1,14 +1,15 @@
 // A supplied check: where it applies, and the equation that it makes in each of those places.
-part check_meaning
+part check_meaning, check_proofs
 
 import ./axis { Axis, Selection }
 import ./coverage { Coverage, Place }
 import ./equation { Equation }
-import ./expression { Binary, Blanks, Expression }
-import ./figure { Cell }
+import ./expression { Binary, Blanks, Books, Expression }
+import ./figure { Cell, Figure }
 import ./filing { Filing, Layout }
 import ./formula { Formula, Index, Reference, Term }
 import ./problem { Problem }
+import ./ratio { Ratio, order_is_transitive }
 
 // `periods`, `rows` and `columns` narrow the check, which otherwise covers all of them. Each entry
 // is a name, or a span such as "r010..r050".
@@ -128,6 +129,8 @@ fn read_entry(axis: Axis, entry: Str) -> Selection {
 
 // Fills in the figures for a place that the check covers.
 pub fn Check.equation(self, filing: Filing, place: Place) -> Equation {
+  claim if succeeds { @is_filled_as(result, filing, place) }
+
   Equation {
     left: join(:add, fill(@formula.left, filing, place)),
     comparison: @formula.comparison,
@@ -138,25 +141,60 @@ pub fn Check.equation(self, filing: Filing, place: Place) -> Equation {
 
 // Returns one expression, or for a range of cells, one for each cell.
 fn fill(term: Term, filing: Filing, place: Place) -> List<Expression> {
+  claim if succeeds { are_filled_from(result, term, filing, place) }
+
   match term {
     :number(number) => [:number(number)]
-    :cells(reference) =>
-      cells_of(reference, filing, place).map(cell => Expression.cell(cell, filing.figure(cell)))
+    :cells(reference) => fill_cells(reference, filing, place)
     :unary(operator, operand) => [:unary(operator, join(:add, fill(operand, filing, place)))]
-    :combined(operator, terms) => [
-      join(operator, terms.flat_map(each => fill(each, filing, place))),
-    ]
+    :combined(operator, terms) => [join(operator, fill_each(terms, filing, place))]
   }
+}
+
+fn fill_cells(reference: Reference, filing: Filing, place: Place) -> List<Expression> {
+  claim if succeeds { are_filled_from(result, :cells(reference), filing, place) }
+
+  proof named_cells_have(reference, filing, place)
+  cells_of(reference, filing, place).map(cell => Expression.cell(cell, filing.figure(cell)))
+}
+
+fn fill_each(terms: [Term], filing: Filing, place: Place) -> List<Expression> {
+  claim if succeeds { are_filled_from_each(result, terms, filing, place) }
+
+  var operands = List<Expression>()
+  for done, term in terms {
+    invariant are_filled_from_each(operands, terms[..done], filing, place)
+
+    more = fill(term, filing, place)
+    proof one_more_term(operands, terms[..done], more, term, filing, place)
+    prove terms[..done + 1] == terms[..done] + [term]
+    operands.append(more)
+  }
+
+  operands
 }
 
 // The tree is balanced, so that a sum of any length is shallow enough to walk by recursion.
 fn join(operator: Binary, take operands: List<Expression>) -> Expression {
-  if operands.size <= 1 { return operands.remove(0) }
+  require operands.size > 0, operator is not :divide or operands.size <= 2
+  claim every books: Books {
+    result.true_value(books) == folded(operator, true_values(operands, books))
+  }
+
+  claim every cell: Cell, figure: Frozen<Figure> {
+    result.shows(cell, figure) == operands.any(each => each.shows(cell, figure))
+  }
+
+  if operands.size == 1 { return operands.remove(0) }
   later = operands.split_off(operands.size / 2)
+  prove old operands == operands + later
+  proof halves_fold(operator, operands, later)
   :binary(operator, join(operator, operands), join(operator, later))
 }
 
 fn cells_of(reference: Reference, filing: Filing, place: Place) -> List<Cell> {
+  claim if succeeds { result == named_cells(reference, filing, place) }
+
   table = filing.tables.position(reference.table)
   layout = filing.layouts[table]
   period: Size = place.period - reference.periods_back
@@ -166,6 +204,8 @@ fn cells_of(reference: Reference, filing: Filing, place: Place) -> List<Cell> {
 }
 
 fn positions_of(index: Index, axis: Axis, current: Text?) -> List<Size> {
+  claim if succeeds { result == named_positions(index, axis, current) }
+
   match index {
     :fixed(selection) => axis.select(selection)
     :current => [axis.position(current else panic("the place comes from the check's coverage"))]

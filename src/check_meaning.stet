@@ -54,3 +54,90 @@ spec fn Direction.axis(self, layout: Layout) -> Axis {
     :column => layout.columns
   }
 }
+
+// Whether the equation is this check in this place. Its sides come to what the formula's do,
+// whatever the books hold, and it has the filing's figure for each cell that the formula reads, and
+// no other.
+pub spec fn Check.is_filled_as(self, equation: Equation, filing: Filing, place: Place) -> Bool {
+  equation.blanks == @blanks
+    and equation.comparison == @formula.comparison
+    and is_side_for(equation.left, @formula.left, filing, place)
+    and is_side_for(equation.right, @formula.right, filing, place)
+}
+
+spec fn is_side_for(side: Expression, term: Term, filing: Filing, place: Place) -> Bool {
+  (every books: Books {
+    side.true_value(books) == folded(:add, values_of(term, filing, place, books))
+  })
+    and every cell: Cell, figure: Frozen<Figure> {
+      side.shows(cell, figure) == calls_for(term.mentions(), filing, place, cell, figure)
+    }
+}
+
+spec fn calls_for(
+  references: [Reference],
+  filing: Filing,
+  place: Place,
+  cell: Cell,
+  figure: Frozen<Figure>,
+) -> Bool {
+  references.any(each => refers_to(each, filing, place, cell)) and figure == filing.reported(cell)
+}
+
+// What a term comes to in the books: one value, or for a range of cells, one for each cell.
+spec fn values_of(term: Term, filing: Filing, place: Place, books: Books) -> [Ratio?] {
+  match term {
+    :number(number) => [some(number.value())]
+    :cells(reference) => named_cells(reference, filing, place).map(cell => books.get(cell))
+    :unary(operator, operand) => [
+      folded(:add, values_of(operand, filing, place, books)).map(x => operator.true_value(x)),
+    ]
+    :combined(operator, terms) => [
+      folded(operator, terms.flat_map(each => values_of(each, filing, place, books))),
+    ]
+  }
+}
+
+// Applies the operator from left to right.
+spec fn folded(operator: Binary, values: [Ratio?]) -> Ratio? {
+  if values.size <= 1 {
+    return if values.size == 1 { values[0] } else { none }
+  }
+
+  applied(operator, folded(operator, values[..values.size - 1]), values[values.size - 1])
+}
+
+spec fn applied(operator: Binary, x: Ratio?, y: Ratio?) -> Ratio? {
+  operator.true_value(try x, try y)
+}
+
+spec fn named_cells(reference: Reference, filing: Filing, place: Place) -> [Cell] {
+  table = filing.tables.names.find(reference.table) else return []
+  period = Size.of(place.period - reference.periods_back) else return []
+  rows = named_positions(reference.rows, filing.layouts[table].rows, place.row)
+  columns = named_positions(reference.columns, filing.layouts[table].columns, place.column)
+  rows.flat_map(row => columns.map(column => Cell { period, table, row, column }))
+}
+
+spec fn named_positions(index: Index, axis: Axis, current: Text?) -> [Size] {
+  match index {
+    :fixed(selection) => axis.selected(selection)
+    :current => if current is some(name) { axis.selected(:one(name)) } else { [] }
+  }
+}
+
+// Whether the formula reads a blank in this place.
+pub spec fn Check.reads_a_blank(self, filing: Filing, place: Place) -> Bool {
+  any cell: Cell {
+    @formula.mentions().any(each => refers_to(each, filing, place, cell))
+      and filing.reported(cell).amount is none
+  }
+}
+
+spec fn refers_to(reference: Reference, filing: Filing, place: Place, cell: Cell) -> Bool {
+  cell.period + reference.periods_back == place.period
+    and filing.tables.names.find(reference.table) == cell.table
+    and named_positions(reference.rows, filing.layouts[cell.table].rows, place.row).has(cell.row)
+    and named_positions(reference.columns, filing.layouts[cell.table].columns, place.column)
+      .has(cell.column)
+}

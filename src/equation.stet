@@ -46,8 +46,21 @@ pub spec fn Equation.is_explicable(self) -> Bool {
 
 // Whether the check reads no cell twice, or is a sum, which may read a cell any number of times.
 pub spec fn Equation.is_judged_exactly(self) -> Bool {
-  whole = @left_minus_right()
-  whole.reads_no_cell_twice() or (whole.is_sum() and whole.is_consistent())
+  (@left.is_sum() and @right.is_sum())
+    or (@left.reads_no_cell_twice()
+      and @right.reads_no_cell_twice()
+      and @left.shares_no_cell(@right))
+}
+
+// Whether a cell has the same figure wherever it's read.
+pub spec fn Equation.is_consistent(self) -> Bool {
+  every cell: Cell, a: Frozen<Figure>, b: Frozen<Figure> {
+    not (@shows(cell, a) and @shows(cell, b)) or a == b
+  }
+}
+
+spec fn Equation.shows(self, cell: Cell, figure: Frozen<Figure>) -> Bool {
+  @left.shows(cell, figure) or @right.shows(cell, figure)
 }
 
 pub fn Equation.outcome(self) -> Outcome {
@@ -57,7 +70,7 @@ pub fn Equation.outcome(self) -> Outcome {
   }
 
   // A total that's further from its parts than rounding allows never passes.
-  claim if result is :passed and @is_judged_exactly() { @is_explicable() }
+  claim if result is :passed and @is_judged_exactly() and @is_consistent() { @is_explicable() }
 
   // A blank is never taken for a zero unless the check says so, and only a blank or a divisor can
   // leave a check lacking data.
@@ -90,7 +103,10 @@ pub fn Equation.outcome(self) -> Outcome {
   gap = difference.range(@blanks) else return :lacking_data
   zero = Range.exactly(Fraction.from_int(0))
   if @comparison.could_hold(gap, zero) {
-    proof if @is_judged_exactly() { @explain_by_difference(difference, gap, zero) }
+    proof if @is_judged_exactly() and @is_consistent() {
+      @explain_by_difference(difference, gap, zero)
+    }
+
     return :passed
   }
 

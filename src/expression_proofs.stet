@@ -358,3 +358,15 @@ proof fn Expression.reports_unrounded(self, books: Books) {
     right.reports_unrounded(books)
   }
 }
+
+pub proof fn Expression.shows_its_blanks(self) {
+  claim @has_blank()
+    == any cell: Cell, figure: Frozen<Figure> { @shows(cell, figure) and figure.amount is none }
+
+  if self is :cell(cell, figure) { prove @shows(cell, figure) }
+  if self is :unary(_, operand) { operand.shows_its_blanks() }
+  if self is :binary(_, left, right) {
+    left.shows_its_blanks()
+    right.shows_its_blanks()
+  }
+}

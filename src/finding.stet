@@ -10,7 +10,7 @@ pub type Finding {
   claim @outcome == @equation.outcome()
 
 pub fn Finding.new(take place: Place, take equation: Equation) -> Finding {
-  claim result.place == old place
+  claim result.place == old place and result.equation == old equation
 
   outcome = equation.outcome()
   Finding { place, equation, outcome }

@@ -31,6 +31,12 @@ pub fn judge(filing: Filing, checks: [Check], suspects_per_failure: Quota = usua
 
   claim if succeeds { are_coverages_of(result.coverages, filing, checks) }
 
+  // Each finding is of its check as it was written, on the filing's figures, and keeps the rules on
+  // rounding and blanks.
+  claim if succeeds {
+    every finding in result.findings { is_fair(finding, filing, checks) }
+  }
+
   // A return is ready just when something was checked and all of it passed.
   claim if succeeds {
     (result.verdict is :ready)
@@ -53,6 +59,17 @@ pub fn judge(filing: Filing, checks: [Check], suspects_per_failure: Quota = usua
   findings = examine(filing, checks, list_places(coverages))
   clusters = explain(findings, suspects_per_failure)
   Report { verdict: verdict_on(findings), coverages, findings, clusters }
+}
+
+spec fn is_fair(finding: Finding, filing: Filing, checks: [Check]) -> Bool {
+  check = checks.get(finding.place.check) else return false
+  equation = finding.equation
+  lacks_a_figure = check.blanks is :lacking and check.reads_a_blank(filing, finding.place)
+  check.is_filled_as(equation, filing, finding.place) and match finding.outcome {
+    :failed => not lacks_a_figure and not equation.is_explicable()
+    :passed => not lacks_a_figure and (equation.is_explicable() or not equation.is_judged_exactly())
+    :lacking_data => lacks_a_figure or equation.left.divides() or equation.right.divides()
+  }
 }
 
 spec fn are_coverages_of(coverages: [Coverage], filing: Filing, checks: [Check]) -> Bool {
@@ -78,8 +95,20 @@ fn cover(filing: Filing, checks: [Check]) -> List<Coverage> {
 
 fn examine(filing: Filing, checks: [Check], places: [Place]) -> List<Finding> {
   claim if succeeds { result.map(finding => finding.place) == places }
+  claim if succeeds {
+    every finding in result { is_fair(finding, filing, checks) }
+  }
 
-  places.map(place => Finding(place, checks[place.check].equation(filing, place)))
+  places.map(place => examine_place(filing, checks, place))
+}
+
+fn examine_place(filing: Filing, checks: [Check], place: Place) -> Finding {
+  claim if succeeds { result.place == place and is_fair(result, filing, checks) }
+
+  check = checks[place.check]
+  equation = check.equation(filing, place)
+  proof check.keeps_to_the_filing(equation, filing, place)
+  Finding(place, equation)
 }
 
 fn verdict_on(findings: [Finding]) -> Verdict {
