@@ -24,9 +24,13 @@ pub fn Fraction.from_int(n: Int) -> Fraction {
 // Reads a plain decimal, such as 1200 or -0.25. It fails on any other text, since `Filing.add`
 // would take a none for a blank.
 pub fn Fraction.parse(text: Str) -> Fraction {
+  claim if succeeds { result.is_read_from(text) }
+
   read_decimal(text)
     else fail Problem { message: "the value \"{text}\" isn't a plain decimal such as -1200.50" }
 }
+
+pub spec fn Fraction.is_read_from(self, text: Str) -> Bool { read_decimal(text) == some(self) }
 
 fn read_decimal(text: Str) -> Fraction? {
   (whole, after_point) = text.cut('.')

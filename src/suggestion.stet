@@ -6,13 +6,15 @@ import ./figure { Cell, Figure }
 import ./finding { Finding }
 import ./fraction { Fraction }
 
-// A new amount for one cell, at that cell's precision. `clears` has positions in the findings.
-pub data Suggestion { cell: Cell, amount: Fraction, clears: List<Size> }
+// A new amount for one cell, at that cell's precision. `text` is how the report writes the amount,
+// and `clears` has positions in the findings.
+pub data Suggestion { cell: Cell, amount: Fraction, text: Text, clears: List<Size> }
 
-// With this one change, the failures that it lists pass, what passed still passes, and nothing
-// starts to fail.
+// Typing in its text gives its amount. With that one change, the failures that it lists pass, what
+// passed still passes, and nothing starts to fail.
 pub spec fn Suggestion.is_sound(self, findings: [Finding]) -> Bool {
-  @clears.size > 0
+  @amount.is_read_from(@text)
+    and @clears.size > 0
     and @clears.all(at => at < findings.size and is_cleared(findings[at], @cell, @amount))
     and findings.all(finding => is_unharmed(finding, @cell, @amount))
 }
@@ -111,9 +113,13 @@ pub fn Readers.of(self, cell: Cell) -> [Size] {
   if @by_cell.get(cell) is some(positions) { positions[..] } else { [] }
 }
 
-// Returns none if the amount would do harm, or would clear nothing.
-pub fn Readers.confirm(self, cell: Cell, amount: Fraction) -> Suggestion? {
+// Returns none if the amount would do harm, would clear nothing or has too many digits to read.
+pub fn Readers.confirm(self, cell: Cell, proposed: Fraction) -> Suggestion? {
   claim if result is some(suggestion) { suggestion.is_sound(@findings) }
+
+  // The user will type in what the report says, so that's the amount to judge.
+  text = proposed.text()
+  amount = Fraction.parse(text) catch _ { return none }
 
   var clears = List<Size>()
   positions = @of(cell)
@@ -134,7 +140,7 @@ pub fn Readers.confirm(self, cell: Cell, amount: Fraction) -> Suggestion? {
   }
 
   if clears.is_empty() { return none }
-  Suggestion { cell, amount, clears }
+  Suggestion { cell, amount, text, clears }
 }
 
 fn outcome_with(equation: Equation, cell: Cell, amount: Fraction) -> Outcome {

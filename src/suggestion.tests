@@ -28,3 +28,17 @@ test "a value that makes a check fail where it lacked data is refused" {
   expect cleared_by("5", ["0"], ["#a = 5", "10 / #a = 2"]) == [0]
   expect cleared_by("5", ["0"], ["#a = 5", "10 / #a = 7"]) is none
 }
+
+test "a value is judged as it's written" {
+  third = number("3").inverse() else panic("three isn't zero")
+  findings = judge(column_of(["7~exact"]), checks_of(["3 * #a = 1", "#a <= 1"])).findings
+  suggestion = Readers(findings).confirm(cell_a, third) else panic("it clears the bound")
+  expect (suggestion.text, suggestion.clears) == ("0.333333333333", [1])
+}
+
+test "a value that's too long to type back in isn't suggested" {
+  long = number("1" + "0".repeat(2600))
+  findings = judge(column_of(["0"]), checks_of(["#a >= 5"])).findings
+  expect Readers(findings).confirm(cell_a, long) is not none
+  expect Readers(findings).confirm(cell_a, long.times(long)) is none
+}

@@ -4,6 +4,7 @@ import json { Json }
 import ./check { Check }
 import ./cluster { Cluster }
 import ./collect { collected }
+import ./coverage { Place }
 import ./equation { Equation, Outcome }
 import ./expression { Blanks, Expression }
 import ./filing { Address, Filing }
@@ -11,6 +12,7 @@ import ./finding { Finding }
 import ./range { Range }
 import ./report { Report, Verdict }
 import ./slip { Slip }
+import ./suggestion { Suggestion }
 
 pub data Summary {
   verdict: Verdict,
@@ -58,10 +60,60 @@ pub data Suspect {
   clears: List<Label>,
 }
 
+spec fn Label.is_for(self, place: Place, filing: Filing, checks: [Check]) -> Bool {
+  checks.get(place.check)?.id == @check
+    and filing.periods.names.get(place.period) == @period
+    and @row == place.row
+    and @column == place.column
+}
+
+spec fn CheckResult.is_for(self, finding: Finding, filing: Filing, checks: [Check]) -> Bool {
+  @outcome == finding.outcome and @at.is_for(finding.place, filing, checks)
+}
+
+spec fn Suspect.is_for(
+  self,
+  suggestion: Suggestion,
+  filing: Filing,
+  results: [CheckResult],
+) -> Bool {
+  filing.is_address_of(@cell, suggestion.cell)
+    and @suggested == suggestion.text
+    and are_labels_of(@clears, suggestion.clears, results)
+}
+
+spec fn Explanation.is_for(self, cluster: Cluster, filing: Filing, results: [CheckResult]) -> Bool {
+  are_labels_of(@failures, cluster.failures, results)
+    and @suspects.size == cluster.suspects.size
+    and every at, suspect in @suspects { suspect.is_for(cluster.suspects[at], filing, results) }
+}
+
+spec fn are_labels_of(named: [Label], positions: [Size], results: [CheckResult]) -> Bool {
+  named.size == positions.size
+    and every at, label in named { results.get(positions[at])?.at == label }
+}
+
 // The filing and the checks have to be the ones that were judged.
 pub fn summarize(filing: Filing, checks: [Check], report: Report) -> Summary {
+  claim result.verdict == report.verdict
+
+  // It has each finding once, under the right names, and counts them.
+  claim result.results.size == report.findings.size
+    and every at, each in result.results { each.is_for(report.findings[at], filing, checks) }
+  claim result.counts.passed == report.findings.count(each => each.outcome is :passed)
+  claim result.counts.failed == report.findings.count(each => each.outcome is :failed)
+  claim result.counts.lacking_data == report.findings.count(each => each.outcome is :lacking_data)
+
+  // Each suspect has the cell, the value and the failures that were confirmed.
+  claim result.clusters.size == report.clusters.size and every at, each in result.clusters {
+    each.is_for(report.clusters[at], filing, result.results)
+  }
+
   var results = List<CheckResult>(), has_applied = List.filled(checks.size, false)
-  for finding in report.findings {
+  for done, finding in report.findings {
+    invariant results.size == done
+      and every at, each in results { each.is_for(report.findings[at], filing, checks) }
+
     results.push(describe(filing, checks, finding))
     has_applied[finding.place.check] = true
   }
@@ -82,10 +134,12 @@ pub fn summarize(filing: Filing, checks: [Check], report: Report) -> Summary {
 }
 
 fn explain(filing: Filing, results: [CheckResult], cluster: Cluster) -> Explanation {
+  claim result.is_for(cluster, filing, results)
+
   suspects = cluster.suspects.map(suggestion => Suspect {
     cell: filing.address(suggestion.cell),
     reported: filing.figure(suggestion.cell).amount.map(amount => amount.text()),
-    suggested: suggestion.amount.text(),
+    suggested: suggestion.text,
     slip: Slip.between(filing.figure(suggestion.cell), suggestion.amount),
     clears: labels(results, suggestion.clears),
   })
@@ -100,10 +154,14 @@ fn explain(filing: Filing, results: [CheckResult], cluster: Cluster) -> Explanat
 }
 
 fn labels(results: [CheckResult], positions: [Size]) -> List<Label> {
+  claim are_labels_of(result, positions, results)
+
   positions.map(position => copy results[position].at)
 }
 
 fn describe(filing: Filing, checks: [Check], finding: Finding) -> CheckResult {
+  claim result.is_for(finding, filing, checks)
+
   place = finding.place
   at = Label {
     check: checks[place.check].id,
