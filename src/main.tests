@@ -62,6 +62,14 @@ test "a figure that looks mistyped is the first suspect" with scenarios {
   })
 }
 
+test "a suggested value keeps its sign" with scenarios {
+  with_figures("100", "200", "50", () => {
+    expect run_command("rules figures").stdout
+      .contains("T[b, x] in Q1 is 200, and -50 would clear it\n")
+    expect run_command("rules figures --json").stdout.contains(`"reported":"200","suggested":"-50"`)
+  })
+}
+
 // Returns what's said about the first cluster, once `checks` have been added to the rules.
 fn first_cluster(checks: Str) -> Text {
   write_file("rules", rules.replace(`"checks": [`, `"checks": [` + checks))
