@@ -126,6 +126,7 @@ test "a check that lacks data says what it lacks" with scenarios {
 
       """
     expect run_command("rules figures") == CommandResult { exit_code: 3, stdout }
+    expect run_command("rules figures --brief") == CommandResult { exit_code: 3, stdout }
   })
 }
 
@@ -160,6 +161,20 @@ test "bad input gives no verdict" with scenarios {
     expect run_command("rules x")
       == CommandResult { exit_code: 2, stderr: "crosscheck: x: no such file or folder\n" }
     expect run_command("rules").exit_code == 2
+  })
+}
+
+test "a check that can't be read or expanded gives no verdict" with scenarios {
+  with_figures("100", "200", "300", () => {
+    write_file("rules", rules.replace("T[a..b,x]", "T[a..c,x]"))
+    expect run_command("rules figures") == CommandResult {
+      exit_code: 2,
+      stderr: "crosscheck: rules: check adds: table T has no row c\n",
+    }
+
+    write_file("rules", rules.replace("sum(", "total("))
+    stderr = "crosscheck: rules: check adds: expected sum, min, max or abs, at character 14\n"
+    expect run_command("rules figures") == CommandResult { exit_code: 2, stderr }
   })
 }
 
