@@ -46,17 +46,24 @@ Without `--brief` it lists the checks that passed too. `--json` writes JSON, wit
 `Fraction.parse` and `Precision.parse` fail with a `Problem` on text that they can't read, such as "1,040" or "". For a blank, pass `none` or leave the cell out.
 
 ## How sure it is
-**Proved**, once a check's figures have been filled in:
+**Proved** of every report that `judge` returns, from the filing and the parsed checks that it was given:
+- Each check is reported exactly once for every period, row and column where it applies, and for no others, as passed, failed or lacking data. It applies where it's listed and each table is due in the period that it's read for.
+- Each result is of the check's own formula, on the figures that the filing has in the cells that the formula names.
 - A difference that rounding alone could explain never fails a check. If any true amounts round to the reported figures and meet the check exactly, it doesn't fail.
-- A check with a blank cell lacks data, unless it takes blanks for zero. Only a blank or a division can leave a check lacking data.
-- Each check is reported exactly once for every period, row and column that it was found to cover, and for no others, as passed, failed or lacking data.
+- A check passes only if there are such amounts, so a total that's too far from its parts never passes. That holds of any *sum*, which adds, subtracts, and multiplies or divides by constants, however often it reads a cell. It also holds of any formula that reads no cell twice.
+- A check that reads a blank lacks data, unless it takes blanks for zero. Only a blank or a division can leave a check lacking data.
 - A return is ready just when something was checked and all of it passed, and is rejected just when something failed.
 
-**Checked on every call**, by code that's proved: a suggested value clears all the failures that it lists, breaks no passing check, and makes no check fail that lacked data. A value that falls short is never shown.
+It's also proved that `Filing.add` puts a figure in the cell that was named and changes no other, and that `summarize` keeps the verdict, each result with its name, the counts, and each suspect's cell, value and cleared failures.
+
+**Checked on every call**, by code that's proved: a suggested value, read back from the text that's shown for it, clears all the failures that it lists, breaks no passing check, and makes no check fail that lacked data. A value that falls short is never shown.
+
+**A limit.** If a formula reads a cell inside `abs`, `min`, `max`, a product of figures or a division by one, and again elsewhere, it allows for that cell's rounding each time. So `a / (a + b) >= 0.1` can pass, or lack data, where no true amounts would meet it. It never fails wrongly.
 
 **Only tested:**
-- That a difference which is too large for rounding does fail.
-- Reading the files and formulas, finding what a check covers, filling in its figures, and writing the report.
+- Reading the files, the numbers, the formulas and spans such as `"cash..bonds"`, and that valid input is accepted. Random returns go from the two files to their results, and are compared with a plain model (src/model.tests).
+- That like terms are collected inside `abs`, `min`, `max` and divisors too, and that a division only lacks data if its divisor could be zero.
+- Writing the text and the JSON, the ranges that a failure shows, the list of checks that apply nowhere, and the exit code. src/prose.tests types in the values that the text suggests, and judges the return again.
 - Grouping the failures, finding the best value for a cell, and ranking the suspects.
 
-A return of 160,000 figures and 600 checks (209,360 results) takes about a second and 230 MB with 160 wrong figures in it, and 12 seconds with 40,000.
+A return of 160,000 figures and 600 checks (209,360 results) takes about a second and 250 MB with 160 wrong figures in it, and 12 seconds with 40,000.
