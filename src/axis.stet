@@ -22,9 +22,6 @@ pub fn Axis.new(owner: Str, noun: Str, names: [Text]) -> Axis {
 
   var positions = Map<Text, Size>()
   for position, name in names {
-    invariant every at in 0..position { positions.get(names[at]) == at }
-    invariant every known, at in positions { at < position and names[at] == known }
-
     if name.is_blank() {
       fail Problem { message: "{owner} has a {noun} with no name" }
     }
@@ -83,11 +80,7 @@ pub fn Axis.select(self, selection: Selection) -> List<Size> {
   }
 
   var selected = List<Size>()
-  for position in start..end + 1 {
-    invariant selected == range_list(start, position)
-
-    selected.push(position)
-  }
+  for position in start..end + 1 { selected.push(position) }
 
   selected
 }

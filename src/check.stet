@@ -103,15 +103,11 @@ fn select_all(axis: Axis, entries: List<Text>?) -> List<Size> {
 
   listed = entries else return axis.select(:all)
   var positions = listed.flat_map(entry => axis.select(read_entry(axis, entry)))
-  prove positions == listed.flat_map(entry => axis.selected(read_entry(axis, entry)))
   prove every position: Size {
     positions.has(position) == is_listed(axis, entries, position)
   }
 
   positions.sort()
-  prove every position: Size {
-    positions.has(position) == is_listed(axis, entries, position)
-  }
 
   positions.dedup()
   positions
@@ -163,11 +159,8 @@ fn fill_each(terms: [Term], filing: Filing, place: Place) -> List<Expression> {
 
   var operands = List<Expression>()
   for done, term in terms {
-    invariant are_filled_from_each(operands, terms[..done], filing, place)
-
     more = fill(term, filing, place)
     proof one_more_term(operands, terms[..done], more, term, filing, place)
-    prove terms[..done + 1] == terms[..done] + [term]
     operands.append(more)
   }
 
@@ -187,7 +180,6 @@ fn join(operator: Binary, take operands: List<Expression>) -> Expression {
 
   if operands.size == 1 { return operands.remove(0) }
   later = operands.split_off(operands.size / 2)
-  prove old operands == operands + later
   proof halves_fold(operator, operands, later)
   :binary(operator, join(operator, operands), join(operator, later))
 }

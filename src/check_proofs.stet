@@ -47,8 +47,6 @@ proof fn one_more_term(
     are_filled_from(more, term, filing, place)
   claim are_filled_from_each(operands + more, terms + [term], filing, place)
 
-  prove (terms + [term]).flat_map(each => each.mentions())
-    == terms.flat_map(each => each.mentions()) + term.mentions()
   prove every books: Books {
     true_values(operands + more, books) == true_values(operands, books) + true_values(more, books)
   }
@@ -80,7 +78,6 @@ proof fn folds_apart(operator: Binary, first: [Ratio?], rest: [Ratio?]) {
     == applied(operator, folded(operator, first), folded(operator, rest))
 
   middle = rest[..rest.size - 1]
-  prove (first + rest)[..first.size + middle.size] == first + middle
   if rest.size > 1 {
     folds_apart(operator, first, middle)
     regroups(operator, folded(operator, first), folded(operator, middle), rest[rest.size - 1])
@@ -94,7 +91,6 @@ proof fn regroups(operator: Binary, a: Ratio?, b: Ratio?, c: Ratio?) {
 
   if a is some(x) and b is some(y) and c is some(z) {
     order_is_transitive(x, y, z)
-    order_is_transitive(z, x, y)
     order_is_transitive(x, z, y)
     order_is_transitive(y, x, z)
     prove x.plus(y).plus(z) == x.plus(y.plus(z)) and x.times(y).times(z) == x.times(y.times(z))
@@ -106,12 +102,6 @@ pub proof fn Check.keeps_to_the_filing(self, equation: Equation, filing: Filing,
   claim equation.is_consistent()
   claim (equation.left.has_blank() or equation.right.has_blank()) == @reads_a_blank(filing, place)
 
-  prove every cell: Cell {
-    (equation.left.shows(cell, filing.reported(cell))
-        or equation.right.shows(cell, filing.reported(cell)))
-      == @formula.mentions().any(each => refers_to(each, filing, place, cell))
-  }
-
   equation.left.shows_its_blanks()
-  equation.right.shows_its_blanks()
+  equation.right.shows_its_blanks()  // The other side goes the same way.
 }

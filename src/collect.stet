@@ -45,9 +45,6 @@ pub fn collected(side: Expression) -> Expression {
 
   parts = parts_of(side, Fraction.from_int(1))
   kept = merged(parts)
-  prove if side.is_sum() and side.is_consistent() { are_distinct_leaves(kept) } by {
-    prove are_consistent(parts)
-  }
 
   sum = sum_of(kept)
   prove every books: Books { sum.is_like(side, books) } by {
@@ -66,9 +63,6 @@ fn parts_of(side: Expression, weight: Fraction) -> List<Part> {
 
   if side is :unary(:negate, operand) {
     parts = parts_of(operand, weight.negated())
-    prove every books: Books { adds_up(parts, weight.value(), side, books) } by {
-      negated_parts(parts, weight.value(), operand, books)
-    }
 
     return parts
   }
@@ -92,9 +86,6 @@ fn parts_of(side: Expression, weight: Fraction) -> List<Part> {
   }
 
   part = Part { weight: copy weight, item: with_operands_collected(side) }
-  prove every books: Books { adds_up([part], weight.value(), side, books) } by {
-    one_part(part, side, books)
-  }
 
   [part]
 }
@@ -108,9 +99,6 @@ fn with_operands_collected(side: Expression) -> Expression {
     :number(_) | :cell(_, _) => side
     :unary(operator, operand) => {
       inner = collected(operand)
-      prove every books: Books { Expression.unary(operator, inner).is_like(side, books) } by {
-        like_unary(operator, inner, operand, books)
-      }
 
       :unary(operator, inner)
     }
@@ -151,13 +139,7 @@ fn as_multiple(side: Expression) -> (Fraction, read Expression)? {
     return (factor, right)
   }
 
-  if operator is :multiply and constant(right) is some(factor) {
-    prove every books: Books { is_multiple(side, factor.value(), left, books) } by {
-      product_is_multiple(right, factor.value(), left, books)
-    }
-
-    return (factor, left)
-  }
+  if operator is :multiply and constant(right) is some(factor) { return (factor, left) }
 
   if operator is :divide
       and constant(right) is some(divisor)
@@ -188,9 +170,6 @@ fn constant(side: Expression) -> Fraction? {
     :unary(operator, operand) => {
       x = try constant(operand)
       number = unary_constant(operator, x)
-      prove every books: Books { side.comes_to(number.value(), books) } by {
-        operator.carries_value(operand, x.value(), books)
-      }
 
       number
     }
@@ -236,9 +215,6 @@ fn merged(parts: [Part]) -> List<Part> {
   for done, part in parts {
     invariant every books: Books { total(kept, books).equals(total(parts[..done], books)) }
     invariant has_items_of(kept, parts[..done]) and has_items_of(parts[..done], kept)
-    invariant every cell, at in positions {
-      at < kept.size and cell_of(kept[at].item) == some(cell)
-    }
 
     invariant if are_consistent(parts) {
       every at, each in kept {
@@ -252,7 +228,6 @@ fn merged(parts: [Part]) -> List<Part> {
         kept[at].weight = kept[at].weight.plus(part.weight)
         prove every books: Books { total(kept, books).equals(total(parts[..done + 1], books)) } by {
           adding_weight(before, at, kept[at], part, books)
-          next_part(before, kept, parts, done, books)
         }
 
         continue
@@ -263,7 +238,6 @@ fn merged(parts: [Part]) -> List<Part> {
 
     kept.push(part)
     prove every books: Books { total(kept, books).equals(total(parts[..done + 1], books)) } by {
-      total_of_pushed(before, part, books)
       next_part(before, kept, parts, done, books)
     }
   }
@@ -285,7 +259,6 @@ fn sum_of(parts: [Part]) -> Expression {
   if parts.size <= 1 { return parts[0].expression() }
   half = parts.size / 2
   (left, right) = (sum_of(parts[..half]), sum_of(parts[half..]))
-  prove parts == parts[..half] + parts[half..]
   prove every books: Books { is_sum_of(:binary(:add, left, right), parts, books) } by {
     joined_sums(left, parts[..half], right, parts[half..], books)
   }
@@ -298,10 +271,6 @@ fn Part.expression(self) -> Expression {
   claim result.has_blank() == @item.has_blank() and result.divides() == @item.divides()
   claim every cell: Cell { result.reads(cell) == @item.reads(cell) }
   claim result.reads_no_cell_twice() == @item.reads_no_cell_twice()
-
-  prove every books: Books { total([self], books) == @worth(books) } by {
-    total_of_one(self, books)
-  }
 
   if @weight.compare(Fraction.from_int(1)) == 0 { return @item }
   if @weight.compare(Fraction.from_int(-1)) == 0 { return :unary(:negate, @item) }

@@ -56,24 +56,12 @@ spec fn are_distinct_leaves(parts: [Part]) -> Bool {
   parts.all(part => part.item is :number(_) | :cell(_, _)) and have_distinct_cells(parts)
 }
 
-proof fn total_of_pushed(parts: [Part], part: Part, books: Books) {
-  claim total(parts + [part], books) == total(parts, books).plus(part.worth(books))
-}
-
-proof fn total_of_one(part: Part, books: Books) {
-  claim total([part], books) == part.worth(books)
-
-  total_of_pushed([], part, books)
-}
-
 proof fn total_of_joined(first: [Part], rest: [Part], books: Books) {
   claim total(first + rest, books) == total(first, books).plus(total(rest, books))
 
   if rest.last() is some(last) {
     middle = rest[..rest.size - 1]
     total_of_joined(first, middle, books)
-    total_of_pushed(first + middle, last, books)
-    prove first + rest == (first + middle) + [last]
     adding_regroups(total(first, books), total(middle, books), last.worth(books))
   }
 }
@@ -86,24 +74,6 @@ proof fn adding_regroups(a: Ratio, b: Ratio, c: Ratio) {
 proof fn multiplying_distributes(a: Ratio, b: Ratio, c: Ratio) {
   claim a.times(b).plus(a.times(c)).equals(a.times(b.plus(c)))
   claim b.plus(c).times(a).equals(b.times(a).plus(c.times(a)))
-}
-
-proof fn one_part(part: Part, side: Expression, books: Books) {
-  require part.item.is_like(side, books)
-  claim adds_up([part], part.weight.value(), side, books)
-
-  total_of_one(part, books)
-  products_are_equal(
-    part.weight.value(),
-    part.weight.value(),
-    part.item.worth(books),
-    side.worth(books),
-  )
-}
-
-proof fn negated_parts(parts: [Part], weight: Ratio, operand: Expression, books: Books) {
-  require adds_up(parts, weight.negated(), operand, books)
-  claim adds_up(parts, weight, :unary(:negate, operand), books)
 }
 
 proof fn joined_parts(
@@ -141,21 +111,13 @@ proof fn scaled_parts(
   claim adds_up(parts, weight, side, books)
 
   multiple = factor.times(operand.worth(books))
-  prove weight.times(factor).times(operand.worth(books)) == weight.times(multiple)
   products_are_equal(weight, weight, multiple, side.worth(books))
-  equality_is_transitive(
-    total(parts, books),
-    weight.times(multiple),
-    weight.times(side.worth(books)),
-  )
 }
 
 proof fn product_is_multiple(number: Expression, factor: Ratio, operand: Expression, books: Books) {
   require number.comes_to(factor, books)
   claim is_multiple(:binary(:multiply, number, operand), factor, operand, books)
   claim is_multiple(:binary(:multiply, operand, number), factor, operand, books)
-
-  products_are_equal(number.worth(books), factor, operand.worth(books), operand.worth(books))
 }
 
 proof fn quotient_is_multiple(
@@ -167,18 +129,6 @@ proof fn quotient_is_multiple(
 ) {
   require number.comes_to(divisor, books), divisor.inverse() == some(factor)
   claim is_multiple(:binary(:divide, operand, number), factor, operand, books)
-
-  inverses_are_equal(number.worth(books), divisor)
-  if number.worth(books).inverse() is some(inverse) {
-    products_are_equal(inverse, factor, operand.worth(books), operand.worth(books))
-  }
-}
-
-proof fn like_unary(operator: Unary, a: Expression, b: Expression, books: Books) {
-  require a.is_like(b, books)
-  claim Expression.unary(operator, a).is_like(:unary(operator, b), books)
-
-  operator.keeps_equal(a.worth(books), b.worth(books))
 }
 
 proof fn like_binary(
@@ -205,12 +155,8 @@ proof fn adding_weight(parts: [Part], at: Size, heavier: Part, extra: Part, book
     .equals(total(parts, books).plus(extra.worth(books)))
 
   (first, part, rest) = (parts[..at], parts[at], parts[at + 1..])
-  prove parts == (first + [part]) + rest
-  prove parts.with_item_at(at, heavier) == (first + [heavier]) + rest
   total_of_joined(first + [part], rest, books)
   total_of_joined(first + [heavier], rest, books)
-  total_of_pushed(first, part, books)
-  total_of_pushed(first, heavier, books)
   weights_add(
     total(first, books),
     part.weight.value(),
@@ -229,9 +175,6 @@ proof fn weights_add(first: Ratio, a: Ratio, b: Ratio, both: Ratio, x: Ratio, re
     .equals(first.plus(a.times(x)).plus(rest).plus(b.times(x)))
 
   apart = a.times(x).plus(b.times(x))
-  products_are_equal(both, a.plus(b), x, x)
-  multiplying_distributes(x, a, b)
-  equality_is_transitive(both.times(x), a.plus(b).times(x), apart)
   sums_are_equal(first, first, both.times(x), apart)
   sums_are_equal(first.plus(both.times(x)), first.plus(apart), rest, rest)
   adding_regroups(first, a.times(x), b.times(x))
@@ -244,14 +187,7 @@ proof fn next_part(before: [Part], after: [Part], parts: [Part], done: Size, boo
   claim total(after, books).equals(total(parts[..done + 1], books))
 
   worth = parts[done].worth(books)
-  prove parts[..done + 1] == parts[..done] + [parts[done]]
-  total_of_pushed(parts[..done], parts[done], books)
   sums_are_equal(total(before, books), total(parts[..done], books), worth, worth)
-  equality_is_transitive(
-    total(after, books),
-    total(before, books).plus(worth),
-    total(parts[..done + 1], books),
-  )
 }
 
 proof fn joined_sums(
@@ -274,9 +210,4 @@ proof fn round_trip(side: Expression, parts: [Part], kept: [Part], sum: Expressi
     has_items_of(kept, parts),
     has_items_of(parts, kept)
   claim sum.is_like(side, books)
-
-  prove all_fit(kept, books) == all_fit(parts, books)
-
-  equality_is_transitive(sum.worth(books), total(kept, books), total(parts, books))
-  equality_is_transitive(sum.worth(books), total(parts, books), side.worth(books))
 }

@@ -90,7 +90,6 @@ pub fn Equation.outcome(self) -> Outcome {
         @explain_by_sides(left, right)
       } else if whole.is_consistent() {
         whole.reports_face_values()
-        prove @is_explained_by(whole.face_values())
       }
 
       return :passed

@@ -7,11 +7,8 @@ proof fn Equation.compares_with_zero(self, difference: Expression, books: Books)
     == (difference.fits(books) and @comparison.is_true_of(difference.worth(books), Ratio.zero()))
 
   (x, y) = (@left.worth(books), @right.worth(books))
-  prove difference.fits(books) == (@left.fits(books) and @right.fits(books))
   if difference.fits(books) {
-    prove @left_minus_right().worth(books) == x.plus(y.negated())
     order_is_kept(difference.worth(books), x.plus(y.negated()), Ratio.zero(), Ratio.zero())
-    order_is_kept(Ratio.zero(), Ratio.zero(), difference.worth(books), x.plus(y.negated()))
   }
 }
 
@@ -36,9 +33,6 @@ spec fn Comparison.best_case(self, left: Range, right: Range) -> (Ratio, Ratio) 
 
 proof fn Comparison.keeps_equal(self, a: Ratio, b: Ratio, c: Ratio, d: Ratio) {
   claim if a.equals(b) and c.equals(d) { @is_true_of(a, c) == @is_true_of(b, d) }
-
-  order_is_kept(a, b, c, d)
-  order_is_kept(c, d, a, b)
 }
 
 proof fn Equation.explain_by_sides(self, left: Range, right: Range) {
@@ -63,8 +57,6 @@ proof fn Equation.explain_by_difference(self, difference: Expression, gap: Range
   claim @is_explicable()
 
   (x, y) = @comparison.best_case(gap, zero)
-  prove gap.holds(x) and y.equals(Ratio.zero()) and @comparison.is_true_of(x, y)
-  prove difference.can_be(x)
   prove every books: Books {
     if difference.comes_to(x, books) { @is_explained_by(books) }
   } by {

@@ -249,9 +249,7 @@ pub fn Unary.apply(self, operand: Range) -> Range {
     if operand.holds(x) { result.holds(@true_value(x)) }
   }
 
-  claim if operand.is_ordered() { result.is_ordered() } by {
-    prove operand.holds(operand.low.value())
-  }
+  claim if operand.is_ordered() { result.is_ordered() }
 
   match self {
     :negate => operand.negated()

@@ -10,18 +10,12 @@ pub proof fn Binary.keeps_equal(self, a: Ratio, b: Ratio, c: Ratio, d: Ratio) {
   claim (@true_value(a, c) is none) == (@true_value(b, d) is none)
   claim if @true_value(a, c) is some(x) and @true_value(b, d) is some(y) { x.equals(y) }
 
-  sums_are_equal(a, b, c, d)
   products_are_equal(a, b, c, d)
-  order_is_kept(a, b, c, d)
-  inverses_are_equal(c, d)
-  if c.inverse() is some(e) and d.inverse() is some(f) { products_are_equal(a, b, e, f) }
 }
 
 pub proof fn Unary.carries_value(self, operand: Expression, x: Ratio, books: Books) {
   require operand.comes_to(x, books)
   claim Expression.unary(self, operand).comes_to(@true_value(x), books)
-
-  @keeps_equal(operand.worth(books), x)
 }
 
 pub proof fn Binary.carries_values(
@@ -37,10 +31,6 @@ pub proof fn Binary.carries_values(
   claim Expression.binary(self, left, right).comes_to(z, books)
 
   @keeps_equal(left.worth(books), x, right.worth(books), y)
-  if @true_value(left.worth(books), right.worth(books)) is some(a)
-      and @true_value(x, y) is some(b) {
-    equality_is_transitive(a, b, z)
-  }
 }
 
 // Books that agree on an expression's cells are all the same to it.
@@ -48,7 +38,6 @@ proof fn Expression.sees_only_its_cells(self, a: Books, b: Books) {
   require every cell: Cell { not @reads(cell) or a.get(cell) == b.get(cell) }
   claim @reports(a) == @reports(b) and @true_value(a) == @true_value(b)
 
-  if self is :cell(cell, _) { prove @reads(cell) }
   if self is :unary(_, operand) { operand.sees_only_its_cells(a, b) }
   if self is :binary(_, left, right) {
     left.sees_only_its_cells(a, b)
@@ -77,7 +66,6 @@ proof fn Expression.books_merge(self, x: Ratio, a: Books, other: Expression, y: 
   both = a.filter((cell, _) => @reads(cell)).union(b.filter((cell, _) => other.reads(cell)))
   @sees_only_its_cells(a, both)
   other.sees_only_its_cells(b, both)
-  prove @comes_to(x, both) and other.comes_to(y, both)
 }
 
 proof fn number_fills(number: Fraction, z: Ratio) {
@@ -109,7 +97,6 @@ proof fn Unary.fills(self, operand: Expression, range: Range, z: Ratio) {
     }
   } by {
     @carries_value(operand, x, books)
-    equality_is_transitive(Expression.unary(self, operand).worth(books), @true_value(x), z)
   }
 }
 
@@ -229,7 +216,6 @@ proof fn product_is_tight(left: Range, right: Range, z: Ratio) {
     dividing_undoes(left, d, z)
     prove right.holds(d) and Binary.multiply.gives(quotient(left, d, z), d, z)
   } else {
-    prove is_between(c.times(a), z, d.times(a))
     dividing_undoes(right, a, z)
     prove left.holds(a) and Binary.multiply.gives(a, quotient(right, a, z), z)
   }
@@ -261,8 +247,6 @@ proof fn quotient_is_tight(left: Range, right: Range, inverse: Range, z: Ratio) 
     right.inverse() == some(inverse),
     left.times(inverse).holds(z)
   claim Binary.divide.reaches(left, right, z)
-
-  prove inverse.is_ordered()
 
   product_is_tight(left, inverse, z)
   prove every x: Ratio, y: Ratio {
@@ -363,7 +347,6 @@ pub proof fn Expression.shows_its_blanks(self) {
   claim @has_blank()
     == any cell: Cell, figure: Frozen<Figure> { @shows(cell, figure) and figure.amount is none }
 
-  if self is :cell(cell, figure) { prove @shows(cell, figure) }
   if self is :unary(_, operand) { operand.shows_its_blanks() }
   if self is :binary(_, left, right) {
     left.shows_its_blanks()

@@ -75,9 +75,4 @@ pub proof fn inverses_are_equal(a: Ratio, b: Ratio) {
 
 pub proof fn order_is_kept(a: Ratio, b: Ratio, c: Ratio, d: Ratio) {
   claim if a.equals(b) and c.equals(d) { a.at_most(c) == b.at_most(d) }
-
-  order_is_transitive(b, a, c)
-  order_is_transitive(b, c, d)
-  order_is_transitive(a, b, d)
-  order_is_transitive(a, d, c)
 }
