@@ -80,7 +80,7 @@ pub fn Axis.select(self, selection: Selection) -> List<Size> {
   }
 
   var selected = List<Size>()
-  for position in start..end + 1 { selected.push(position) }
+  for position in start..=end { selected.push(position) }
 
   selected
 }

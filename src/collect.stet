@@ -45,7 +45,6 @@ pub fn collected(side: Expression) -> Expression {
 
   parts = parts_of(side, Fraction.from_int(1))
   kept = merged(parts)
-
   sum = sum_of(kept)
   prove every books: Books { sum.is_like(side, books) } by {
     round_trip(side, parts, kept, sum, books)
@@ -61,11 +60,7 @@ fn parts_of(side: Expression, weight: Fraction) -> List<Part> {
   claim side.divides() or result.all(part => not part.item.divides())
   claim if side.is_sum() { result.all(part => is_leaf_of(part.item, side)) }
 
-  if side is :unary(:negate, operand) {
-    parts = parts_of(operand, weight.negated())
-
-    return parts
-  }
+  if side is :unary(:negate, operand) { return parts_of(operand, weight.negated()) }
 
   if side is :binary(:add, left, right) {
     (first, rest) = (parts_of(left, weight), parts_of(right, weight))
@@ -85,9 +80,7 @@ fn parts_of(side: Expression, weight: Fraction) -> List<Part> {
     return parts
   }
 
-  part = Part { weight: copy weight, item: with_operands_collected(side) }
-
-  [part]
+  [Part { weight: copy weight, item: with_operands_collected(side) }]
 }
 
 fn with_operands_collected(side: Expression) -> Expression {
@@ -97,11 +90,7 @@ fn with_operands_collected(side: Expression) -> Expression {
 
   match side {
     :number(_) | :cell(_, _) => side
-    :unary(operator, operand) => {
-      inner = collected(operand)
-
-      :unary(operator, inner)
-    }
+    :unary(operator, operand) => :unary(operator, collected(operand))
     :binary(operator, left, right) => {
       (first, second) = (collected(left), collected(right))
       prove every books: Books {
@@ -167,12 +156,7 @@ fn constant(side: Expression) -> Fraction? {
   match side {
     :number(number) => number
     :cell(_, _) => none
-    :unary(operator, operand) => {
-      x = try constant(operand)
-      number = unary_constant(operator, x)
-
-      number
-    }
+    :unary(operator, operand) => unary_constant(operator, try constant(operand))
     :binary(operator, left, right) => {
       x = try constant(left)
       y = try constant(right)
