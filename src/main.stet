@@ -1,13 +1,8 @@
 // crosscheck RULES FIGURES [--json] [--brief] [--suspects N]
 import cli
+import crosscheck { Problem, Quota, Summary, Verdict, judge, summarize, usual_quota }
 import io
 import json
-import ./cluster { Quota, usual_quota }
-import ./input
-import ./problem { Problem }
-import ./prose
-import ./report { Verdict, judge }
-import ./summary { Summary, summarize }
 
 // Judges whether a return's tables agree within rounding. Exits with 0 if it's ready to file, 1 if
 // it's rejected, 3 if it's incomplete, 2 for bad input and 4 if the report couldn't be written.
@@ -34,12 +29,15 @@ fn read_text(file: cli.File) -> Text {
 fn judge_files(options: Options) -> Summary {
   rules_text = read_text(options.rules)
   figures_text = read_text(options.figures)
-  (empty_filing, checks) = input.read_rules(rules_text) catch e {
+  (empty_filing, checks) = crosscheck.read_rules(rules_text) catch e {
     fail e.within(options.rules.text())
   }
 
   var filing = take empty_filing
-  input.read_figures(figures_text, edit filing) catch e { fail e.within(options.figures.text()) }
+  crosscheck.read_figures(figures_text, edit filing) catch e {
+    fail e.within(options.figures.text())
+  }
+
   report = judge(filing, checks, options.suspects) catch e { fail e.within(options.rules.text()) }
   summarize(filing, checks, report)
 }
@@ -49,7 +47,7 @@ fn main() -> u8 {
   var summary = judge_files(options) catch e { return io.report(2, "crosscheck: {e}") }
   if options.brief { summary.results.retain(each => each.outcome is not :passed) }
 
-  output = if options.as_json { "{json.encode(summary)}\n" } else { prose.write(summary) }
+  output = if options.as_json { "{json.encode(summary)}\n" } else { crosscheck.write_text(summary) }
   io.with_stdout(add => add(output)) catch e {
     return io.report(4, "crosscheck: the report is incomplete: {e}")
   }
