@@ -34,7 +34,7 @@ Without `--brief` it lists the checks that passed too. `--json` writes JSON, wit
 | `"F 01.01"[r010, c010]` | a name with more in it than ASCII letters, digits, `_` and single dots. Single quotes work too. |
 
 ## The library
-`judge`, in [src/report.stet](src/report.stet), is the entry. It returns the verdict, a finding for each check in each place, and the clusters with their suspects. `summarize` puts names on those, and src/input.stet reads the two formats.
+Add it to a project with `stet add DIR bank/crosscheck`, and `import bank/crosscheck`. [crosscheck.stet](crosscheck.stet) has all that a caller can use. `judge` returns the verdict, a finding for each check in each place, and the clusters with their suspects. `summarize` puts names on those, and `read_rules` and `read_figures` read the two formats.
 
     table = Table { name: "T", rows: ["part", "total"], columns: ["x"], precision: :exact }
     var filing = Filing(["Q1"], [table])

@@ -25,7 +25,7 @@ pub data Check {
 type Direction = row | column
 
 // Fails if the check names anything that the filing lacks, even if it applies in no period.
-pub fn Check.coverage(self, filing: Filing) -> Coverage {
+internal fn Check.coverage(self, filing: Filing) -> Coverage {
   claim if succeeds {
     every place: Place { result.has(place) == @applies(filing, place) }
   }
@@ -124,7 +124,7 @@ fn read_entry(axis: Axis, entry: Str) -> Selection {
 }
 
 // Fills in the figures for a place that the check covers.
-pub fn Check.equation(self, filing: Filing, place: Place) -> Equation {
+internal fn Check.equation(self, filing: Filing, place: Place) -> Equation {
   claim if succeeds { @is_filled_as(result, filing, place) }
 
   Equation {

@@ -3,7 +3,7 @@ part of check
 
 // A check applies in the periods, rows and columns that it lists, if each table is due in the
 // period that the formula reads it for.
-pub spec fn Check.applies(self, filing: Filing, place: Place) -> Bool {
+internal spec fn Check.applies(self, filing: Filing, place: Place) -> Bool {
   references = @formula.mentions()
   is_listed(filing.periods, @periods, place.period)
     and references.all(reference => is_due(filing, reference, place.period))
@@ -58,7 +58,12 @@ spec fn Direction.axis(self, layout: Layout) -> Axis {
 // Whether the equation is this check in this place. Its sides come to what the formula's do,
 // whatever the books hold, and it has the filing's figure for each cell that the formula reads, and
 // no other.
-pub spec fn Check.is_filled_as(self, equation: Equation, filing: Filing, place: Place) -> Bool {
+internal spec fn Check.is_filled_as(
+  self,
+  equation: Equation,
+  filing: Filing,
+  place: Place,
+) -> Bool {
   equation.blanks == @blanks
     and equation.comparison == @formula.comparison
     and is_side_for(equation.left, @formula.left, filing, place)
@@ -127,7 +132,7 @@ spec fn named_positions(index: Index, axis: Axis, current: Text?) -> [Size] {
 }
 
 // Whether the formula reads a blank in this place.
-pub spec fn Check.reads_a_blank(self, filing: Filing, place: Place) -> Bool {
+internal spec fn Check.reads_a_blank(self, filing: Filing, place: Place) -> Bool {
   any cell: Cell {
     @formula.mentions().any(each => refers_to(each, filing, place, cell))
       and filing.reported(cell).amount is none

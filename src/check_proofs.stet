@@ -97,7 +97,12 @@ proof fn regroups(operator: Binary, a: Ratio?, b: Ratio?, c: Ratio?) {
   }
 }
 
-pub proof fn Check.keeps_to_the_filing(self, equation: Equation, filing: Filing, place: Place) {
+internal proof fn Check.keeps_to_the_filing(
+  self,
+  equation: Equation,
+  filing: Filing,
+  place: Place,
+) {
   require @is_filled_as(equation, filing, place)
   claim equation.is_consistent()
   claim (equation.left.has_blank() or equation.right.has_blank()) == @reads_a_blank(filing, place)

@@ -16,7 +16,7 @@ pub type Precision = exact | rounded(Step)
 
 // Reads "exact", or a step such as 1000 or 0.01. It fails on any other text, since `Filing.add`
 // would take a none for the table's precision.
-pub fn Precision.parse(text: Str) -> Precision {
+pub fn Precision.parse(text: Str) -> Precision fails Problem {
   if text == "exact" { return :exact }
   step = Step.of(Fraction.parse(text)) catch _ { none }
   :rounded(step else fail Problem {
@@ -28,7 +28,7 @@ pub fn Precision.parse(text: Str) -> Precision {
 pub data Figure { amount: Fraction?, precision: Precision }
 
 // Whether `truth` could have been reported as `value`. A tie may have been rounded either way.
-pub spec fn Precision.could_round(self, truth: Ratio, value: Ratio) -> Bool {
+internal spec fn Precision.could_round(self, truth: Ratio, value: Ratio) -> Bool {
   match self {
     :exact => truth.equals(value)
     :rounded(step) => {
@@ -38,7 +38,7 @@ pub spec fn Precision.could_round(self, truth: Ratio, value: Ratio) -> Bool {
   }
 }
 
-pub fn Precision.range_around(self, value: Fraction) -> Range {
+internal fn Precision.range_around(self, value: Fraction) -> Range {
   claim every truth: Ratio { result.holds(truth) == @could_round(truth, value.value()) }
 
   :rounded(step) = self else return Range.exactly(value)

@@ -27,21 +27,21 @@ pub type Layout {
   claim @blank.amount is none
 
 pub type Filing {
-  pub readonly periods: Axis,
-  pub readonly tables: Axis,
-  pub readonly layouts: List<Layout>,
+  internal readonly periods: Axis,
+  internal readonly tables: Axis,
+  internal readonly layouts: List<Layout>,
   figures: Map<Cell, Frozen<Figure>>,
 }
   claim @layouts.size == @tables.names.size
 
 // What the filing has in a cell.
-pub spec fn Filing.reported(self, cell: Cell) -> Frozen<Figure> {
+internal spec fn Filing.reported(self, cell: Cell) -> Frozen<Figure> {
   @figures.get(cell)
     else @layouts.get(cell.table)?.blank
     else Frozen.of(Figure { amount: none, precision: :exact })
 }
 
-pub spec fn Filing.is_address_of(self, address: Address, cell: Cell) -> Bool {
+internal spec fn Filing.is_address_of(self, address: Address, cell: Cell) -> Bool {
   @periods.names.get(cell.period) == address.period
     and @tables.names.get(cell.table) == address.table
     and @layouts[cell.table].rows.names.get(cell.row) == address.row
@@ -59,7 +59,7 @@ spec fn Layout.is_for(self, table: Table, periods: [Text]) -> Bool {
 }
 
 // Returns a filing in which every cell is blank. The periods go from the earliest to the latest.
-pub fn Filing.new(period_names: [Text], tables: [Table]) -> Filing {
+pub fn Filing.new(period_names: [Text], tables: [Table]) -> Filing fails Problem {
   claim if succeeds {
     result.periods.names == period_names and result.tables.names == tables.map(each => each.name)
   }
@@ -93,7 +93,8 @@ fn Table.layout(self, periods: Axis) -> Layout {
 }
 
 // Records a cell's figure, or with no amount, that it's blank. A cell can only be given once.
-pub fn Filing.add(edit self, address: Address, amount: Fraction?, precision: Precision? = none) {
+pub fn Filing.add(edit self, address: Address, amount: Fraction?, precision: Precision? = none)
+    fails Problem {
   // The figure goes in the cell that was named, and nothing else changes.
   claim if succeeds {
     every cell: Cell {

@@ -4,12 +4,12 @@ import ./equation { Equation, Outcome }
 
 pub type Finding {
   pub readonly place: Place,
-  pub readonly equation: Equation,
+  internal readonly equation: Equation,
   pub readonly outcome: Outcome,
 }
   claim @outcome == @equation.outcome()
 
-pub fn Finding.new(take place: Place, take equation: Equation) -> Finding {
+internal fn Finding.new(take place: Place, take equation: Equation) -> Finding {
   claim result.place == old place and result.equation == old equation
 
   outcome = equation.outcome()

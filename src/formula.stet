@@ -7,7 +7,11 @@ import ./expression { Binary, Unary }
 import ./fraction { Fraction }
 import ./problem { Problem }
 
-pub data Formula { left: Term, comparison: Comparison, right: Term }
+pub type Formula {
+  internal readonly left: Term,
+  internal readonly comparison: Comparison,
+  internal readonly right: Term,
+}
 
 pub type Term =
   | number(Fraction)
@@ -24,7 +28,7 @@ const name_chars = ascii_set_where(c => c.is_letter() or c.is_digit() or c == '_
 const digits = ascii_set("0123456789")
 const number_chars = ascii_set("0123456789.")
 
-pub fn Formula.parse(text: Str) -> Formula {
+pub fn Formula.parse(text: Str) -> Formula fails Problem {
   var input = scan.new(text)
   parse_formula(edit input) catch e {
     fail match e {
@@ -37,13 +41,13 @@ pub fn Formula.parse(text: Str) -> Formula {
 }
 
 // Lists the formula's references from left to right.
-pub fn Formula.references(self) -> List<Reference> {
+internal fn Formula.references(self) -> List<Reference> {
   claim result == @mentions()
 
   @left.references() + @right.references()
 }
 
-pub spec fn Formula.mentions(self) -> [Reference] { @left.mentions() + @right.mentions() }
+internal spec fn Formula.mentions(self) -> [Reference] { @left.mentions() + @right.mentions() }
 
 pub spec fn Term.mentions(self) -> [Reference] {
   match self {

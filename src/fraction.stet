@@ -7,9 +7,11 @@ import ./ratio { Ratio }
 pub type Fraction { top: Integer, bottom: Integer }
   claim @bottom.value() > 0
 
-pub spec fn Fraction.value(self) -> Ratio { Ratio { top: @top.value(), bottom: @bottom.value() } }
+internal spec fn Fraction.value(self) -> Ratio {
+  Ratio { top: @top.value(), bottom: @bottom.value() }
+}
 
-pub fn Fraction.whole(take n: Integer) -> Fraction {
+internal fn Fraction.whole(take n: Integer) -> Fraction {
   claim result.value() == Ratio { top: (old n).value(), bottom: 1 }
 
   Fraction { top: n, bottom: Integer.from_int(1) }
@@ -23,14 +25,14 @@ pub fn Fraction.from_int(n: Int) -> Fraction {
 
 // Reads a plain decimal, such as 1200 or -0.25. It fails on any other text, since `Filing.add`
 // would take a none for a blank.
-pub fn Fraction.parse(text: Str) -> Fraction {
+pub fn Fraction.parse(text: Str) -> Fraction fails Problem {
   claim if succeeds { result.is_read_from(text) }
 
   read_decimal(text)
     else fail Problem { message: "the value \"{text}\" isn't a plain decimal such as -1200.50" }
 }
 
-pub spec fn Fraction.is_read_from(self, text: Str) -> Bool { read_decimal(text) == some(self) }
+internal spec fn Fraction.is_read_from(self, text: Str) -> Bool { read_decimal(text) == some(self) }
 
 fn read_decimal(text: Str) -> Fraction? {
   (whole, after_point) = text.cut('.')
@@ -110,7 +112,7 @@ pub fn Fraction.times(self, other: Fraction) -> Fraction {
   Fraction { top: @top.mul(other.top), bottom: @bottom.mul(other.bottom) }
 }
 
-pub fn Fraction.halved(self) -> Fraction {
+internal fn Fraction.halved(self) -> Fraction {
   claim result.value() == Ratio { top: @value().top, bottom: 2 * @value().bottom }
 
   Fraction { top: @top, bottom: @bottom.mul_int(2) }
@@ -126,13 +128,13 @@ pub fn Fraction.inverse(self) -> Fraction? {
   none
 }
 
-pub fn Fraction.floor(self) -> Integer {
+internal fn Fraction.floor(self) -> Integer {
   division = @top.div_rem_floor(@bottom) else panic("the denominator is positive")
   division.quotient
 }
 
 // The bits in its numerator and denominator together.
-pub fn Fraction.bit_length(self) -> Int {
+internal fn Fraction.bit_length(self) -> Int {
   @top.magnitude.bit_length() + @bottom.magnitude.bit_length()
 }
 
@@ -157,7 +159,7 @@ fn Fraction.exact_text(self) -> Text? {
 }
 
 // Returns the worth of its last digit, as 0.01 for 2.75 and 1 for 200, or none if it never ends.
-pub fn Fraction.last_place(self) -> Fraction? {
+internal fn Fraction.last_place(self) -> Fraction? {
   text = try @exact_text()
   places = text.cut('.').1 else ""
   Fraction { top: Integer.from_int(1), bottom: power_of_ten(places.size) }

@@ -3,6 +3,7 @@ import cli
 import crosscheck { Problem, Quota, Summary, Verdict, judge, summarize, usual_quota }
 import io
 import json
+import system
 
 // Judges whether a return's tables agree within rounding. Exits with 0 if it's ready to file, 1 if
 // it's rejected, 3 if it's incomplete, 2 for bad input and 4 if the report couldn't be written.
@@ -44,7 +45,10 @@ fn judge_files(options: Options) -> Summary {
 
 fn main() -> u8 {
   options = cli.read<Options>("crosscheck") catch e { return cli.report(e) }
-  var summary = judge_files(options) catch e { return io.report(2, "crosscheck: {e}") }
+  var summary = judge_files(options) catch e {
+    return io.report(2, "crosscheck: {system.unquoted_line(e.message)}")
+  }
+
   if options.brief { summary.results.retain(each => each.outcome is not :passed) }
 
   output = if options.as_json { "{json.encode(summary)}\n" } else { crosscheck.write_text(summary) }

@@ -1,10 +1,9 @@
 // A mistake in the tables, figures or checks that were given, in words for whoever wrote them.
-import system
 
 pub data Problem { message: Text }
 
 pub Problem is Shown {
-  fn text(self) -> LogLine { system.unquoted_line(@message) }
+  fn text(self) -> Text { @message }
 }
 
 // Says where the mistake is, as in "check v12: …".

@@ -12,7 +12,7 @@ pub data Suggestion { cell: Cell, amount: Fraction, text: Text, clears: List<Siz
 
 // Typing in its text gives its amount. With that one change, the failures that it lists pass, what
 // passed still passes, and nothing starts to fail.
-pub spec fn Suggestion.is_sound(self, findings: [Finding]) -> Bool {
+internal spec fn Suggestion.is_sound(self, findings: [Finding]) -> Bool {
   @amount.is_read_from(@text)
     and @clears.size > 0
     and @clears.all(at => at < findings.size and is_cleared(findings[at], @cell, @amount))
