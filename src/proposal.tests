@@ -42,6 +42,14 @@ test "an exact figure only gains decimals if it needs them" {
   expect proposed(["7~exact"], ["3 * #a = 1"]) is none
 }
 
+test "an exact rate gets more decimals than the amounts that it links have" {
+  formulas: List<Text> = ["#c = #b * #a", "#e = #d * #a"]
+  amounts: List<Text> = ["1000000~1000", "42500~100", "2000000~1000", "85000~100"]
+  expect proposed(["4.25~exact"] + amounts, formulas) == ("0.0425", [0, 1])
+  expect proposed(["7~exact"], ["8 * #a = 1"]) == ("0.125", [0])
+  expect proposed(["7~exact"], ["#a > 1", "#a < 2"]) == ("1.9", [1])
+}
+
 test "a blank that's taken for zero gets an amount, unless a check that lacks it would then fail" {
   expect proposed(["", "5", "12"], ["#a + #b = #c"], :zero) == ("7", [0])
 
