@@ -1,5 +1,5 @@
 import ./expression { Blanks }
-import ./helpers { Entry, Letter, Recipe, Small, cell_a, checks_of, column_of }
+import ./helpers { Entry, Letter, Recipe, Small, cell_a, checks_of, column_of, number }
 import ./report { judge }
 
 // The amount that's proposed for #a, and the checks that it should clear.
@@ -92,4 +92,36 @@ test "no amount clears more than the one that's proposed" (
       expect other_clears.size <= clears.size
     }
   }
+}
+
+type Places = Int where 0 <= it <= 8
+
+// Each of these is true if #c is #a times #b.
+table Link | formula: Str {
+  product  | "#c = #a * #b"
+  share    | "#a = #c / #b"
+  base     | "#b = #c / #a"
+  doubled  | "#a * #b + #b * #a = 2 * #c"
+  at_least | "#a * #b >= #c"
+  at_most  | "#a * #b <= #c"
+}
+
+test "a wrong exact figure has a cure, however many decimals the right one has" (
+  reported: Small,
+  units: u16,
+  places: Places,
+  links: [Link; 3],
+) {
+  scale = number("{Int(10).pow(places)}")
+  product = Fraction.from_int(Int(units) + 1)
+  others: List<Text> = ["{scale.text()}~exact", "{product.text()}~exact"]
+  checks = checks_of(links.map(link => link.formula))
+  before = judge(column_of(["{reported}~exact"] + others), checks)
+  if before.verdict is not :rejected { return }
+
+  // The right figure passes every check, so the proposal has to clear every failure.
+  proposal = propose(before.findings).first_where(each => each.cell == cell_a)
+    else panic("the wrong figure has no proposal")
+  after = judge(column_of(["{proposal.amount.text()}~exact"] + others), checks)
+  expect after.verdict is not :rejected
 }
