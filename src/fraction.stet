@@ -158,11 +158,10 @@ fn Fraction.exact_text(self) -> Text? {
   decimal_text(try exact_quotient(@top.mul(power_of_ten(places)), @bottom), places)
 }
 
-// Returns the worth of its last digit, as 0.01 for 2.75 and 1 for 200, or none if it never ends.
-internal fn Fraction.last_place(self) -> Fraction? {
+// Returns how many decimals it has, as 2 for 2.75 and 0 for 200, or none if they never end.
+internal fn Fraction.decimals(self) -> Size? {
   text = try @exact_text()
-  places = text.cut('.').1 else ""
-  Fraction { top: Integer.from_int(1), bottom: power_of_ten(places.size) }
+  (text.cut('.').1 else "").size
 }
 
 fn power_of_ten(exponent: Size) -> Integer { Integer.from_int(10).pow(exponent) }

@@ -6,6 +6,12 @@ import ./range { Range }
 
 pub data Grid { step: Step, precision: Precision }
 
+// The exact amounts that have at most this many decimals.
+pub fn Grid.exact(decimals: Size) -> Grid {
+  step = Fraction.whole(Integer.from_int(10).pow(decimals)).inverse() else panic("it isn't zero")
+  Grid { step: Step.of(step) else panic("it's positive"), precision: :exact }
+}
+
 pub fn Grid.amount(self, position: Integer) -> Fraction { Fraction.whole(position).times(@step) }
 
 pub fn Grid.range(self, position: Integer) -> Range { @precision.range_around(@amount(position)) }

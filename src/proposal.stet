@@ -3,7 +3,7 @@
 import big { Integer }
 import ./curve { Curve, gap_curves }
 import ./equation { Outcome }
-import ./figure { Cell, Figure, Step }
+import ./figure { Cell, Figure }
 import ./finding { Finding }
 import ./fraction { Fraction }
 import ./grid { Grid, Stretch }
@@ -40,34 +40,47 @@ pub fn propose(findings: [Finding]) -> List<Proposal> {
 
   figures.filter_map((cell, figure) => {
     readers = dependents.get(cell) else panic("a failed check has a curve for each of its cells")
-    var best: Proposal? = none
-    for grid in grids_for(figure, readers) {
-      proposal = propose_on(grid, cell, figure, readers, findings) else continue
-      if proposal.clears.size > (best?.clears.size else 0) { best = proposal }
+    match figure.precision {
+      :rounded(step) =>
+        propose_on(Grid { step, precision: figure.precision }, cell, figure, readers, findings)
+      :exact => propose_exact(cell, figure, readers, findings)
     }
-
-    best
   })
 }
 
-// A rounded figure stays a multiple of its step. An exact one is tried with the decimals that it
-// has, and then with as many as anything that it's compared with.
-fn grids_for(figure: Figure, dependents: [Dependent]) -> List<Grid> {
-  if figure.precision is :rounded(step) { return [Grid { step, precision: figure.precision }] }
+// How many more decimals an exact figure may get than it or anything beside it has. A rate can need
+// any number, so the search has to stop somewhere, and a spreadsheet keeps no more digits.
+const extra_decimals = 17
 
-  own = figure.amount?.last_place() else Fraction.from_int(1)
-  var finest = own
+// An exact figure is tried with the decimals that it has, then with as many as anything that it's
+// compared with, and then with more. It only gains decimals if that clears more failures.
+fn propose_exact(
+  cell: Cell,
+  figure: Figure,
+  dependents: [Dependent],
+  findings: [Finding],
+) -> Proposal? {
+  own = figure.amount?.decimals() else 0
+  var nearby = own
   for dependent in dependents {
-    dependent.gap.each_constant(range => {
-      if range.low.last_place() is some(place) { finest = finest.lesser(place) }
-    })
+    dependent.gap.each_constant(range => { nearby = max(nearby, range.low.decimals() else 0) })
   }
 
-  steps: List<Fraction> = if finest.compare(own) < 0 { [own, finest] } else { [own] }
-  steps.map(step => Grid {
-    step: Step.of(step) else panic("a place is positive"),
-    precision: :exact,
-  })
+  plain = propose_on(Grid.exact(own), cell, figure, dependents, findings)
+  cleared = plain?.clears.size else 0
+  if cleared == dependents.count(each => findings[each.at].outcome is :failed) { return plain }
+
+  // Each grid holds the coarser ones, so the finest shows how many failures can be cleared.
+  limit = nearby + extra_decimals
+  finest = propose_on(Grid.exact(limit), cell, figure, dependents, findings) else return plain
+  if finest.clears.size <= cleared { return plain }
+
+  for decimals in nearby..limit {
+    proposal = propose_on(Grid.exact(decimals), cell, figure, dependents, findings) else continue
+    if proposal.clears.size >= finest.clears.size { return proposal }
+  }
+
+  finest
 }
 
 // A profile costs far more than trying one amount, and most checks that didn't fail never get in
