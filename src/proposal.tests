@@ -15,6 +15,17 @@ test "a total gets the amount that balances it, at its own precision" {
   expect proposed(["0~100", "20~100", "280~100"], ["#a = #b + #c", "#a >= 0"]) == ("300", [0])
 }
 
+test "an equality is balanced on the figures as they were reported" {
+  expect proposed(["5", "0.1~0.1", "100~exact"], ["#b = #c / #a"]) == ("1000", [0])
+  expect proposed(["0.7~0.1", "5", "100~exact"], ["#a = #c / #b"]) == ("20", [0])
+  expect proposed(["0~100", "4000~100", "380~10"], ["#a = #b + #c"]) == ("4400", [0])
+  expect proposed(["0", "0~100"], ["#b = max(0, 100 - #a)"]) == ("100", [0])
+}
+
+test "an amount that balances an equality wins over a nearer one that clears as many" {
+  expect proposed(["5"], ["#a <= 3", "#a = 12"]) == ("12", [1])
+}
+
 test "a bound gets the nearest amount that meets it" {
   expect proposed(["7", "20"], ["#a >= #b"]) == ("19", [0])
   expect proposed(["7"], ["abs(#a - 5) >= 30"]) == ("35", [0])
