@@ -136,3 +136,28 @@ test "a wrong exact figure has a cure, however many decimals the right one has" 
   after = judge(column_of(["{proposal.amount.text()}~exact"] + others), checks)
   expect after.verdict is not :rejected
 }
+
+// Whether the formula holds with #a at this amount, and no allowance for any other figure.
+fn balances(amount: Str, others: [Entry], formula: Text) -> Bool {
+  as_reported = others.map(entry => Entry { ..entry, step: 0 }.text())
+  judge(column_of(["{amount}"] + as_reported), checks_of([formula], :zero)).verdict is :ready
+}
+
+test "if an amount would balance a failed equality, so does the proposal, or it undoes a slip" (
+  reported: Small,
+  others: [Entry; 3],
+  recipe: Recipe,
+) {
+  formula = Recipe { ..recipe, comparison: :equal }.reading_a_once()
+  filing = column_of(["{reported}"] + others.map(entry => entry.text()))
+  findings = judge(filing, checks_of([formula], :zero)).findings
+  proposal = propose(findings).first_where(each => each.cell == cell_a) else return
+  if proposal.undoes_slip or balances(proposal.amount.text(), others, formula) { return }
+
+  for amount in -20..=20 {
+    changed = column_of(["{amount}"] + others.map(entry => entry.text()))
+    if judge(changed, checks_of([formula], :zero)).verdict is :ready {
+      expect not balances("{amount}", others, formula)
+    }
+  }
+}
