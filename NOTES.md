@@ -25,7 +25,7 @@ SPEC.md is silent on these. Each has the answer that the program gives today.
 
 **Suspects**
 - Failures are in one cluster if they read the same cell, or are linked by other failures that do. The largest cluster comes first.
-- A cell gets one suggested value: of those that do no harm, one that clears the most failures. That's the one that undoes a slip (a sign, a factor of 10, 100, 1,000 or 1,000,000, or two neighbouring digits), or else the one that balances an equality, or else the nearest.
+- A cell gets one suggested value: of those that do no harm, one that clears the most failures. That's the one that undoes a slip (a sign, a factor of 10, 100, 1,000 or 1,000,000, or two neighbouring digits), or else the one that comes closest to balancing an equality on the figures as reported, or else the nearest.
 - A cell is a suspect if, for some failure that it clears, no other cell's value clears that one and more in all. Ties go to a slip, then to the cell with fewer passing checks, then to the later period. Those beyond the quota are counted.
 - A suggested value is a multiple of the cell's step. An exact figure only gains decimals if that clears more, and at most 17 more than the numbers in its checks have.
 - A value is judged as the report writes it, so one of more than 5,000 digits is never suggested.

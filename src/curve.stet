@@ -2,7 +2,7 @@
 // folded into constants, so trying an amount costs no more in a long sum than in a short one.
 import ./equation { Equation }
 import ./expression { Binary, Blanks, Expression, Unary }
-import ./figure { Cell }
+import ./figure { Cell, Figure }
 import ./range { Range }
 
 pub type Curve = figure | constant(Range) | unary(Unary, Curve) | binary(Binary, Curve, Curve)
@@ -42,6 +42,25 @@ pub fn gap_curves(equation: Equation, wanted: Set<Cell>) -> Map<Cell, Curve> {
   right = fold(equation.right, equation.blanks, wanted)
   gap = fold_binary(:add, left, fold_unary(:negate, right))
   take gap.curves
+}
+
+// Like `gap_curves`, but the other figures are taken just as they were reported.
+pub fn face_value_curves(equation: Equation, wanted: Set<Cell>) -> Map<Cell, Curve> {
+  (left, right) = (at_face_value(equation.left), at_face_value(equation.right))
+  gap_curves(
+    Equation { left, comparison: equation.comparison, right, blanks: equation.blanks },
+    wanted,
+  )
+}
+
+fn at_face_value(side: Expression) -> Expression {
+  match side {
+    :number(_) => side
+    :cell(cell, figure) =>
+      :cell(cell, Frozen.of(Figure { amount: figure.amount, precision: :exact }))
+    :unary(operator, operand) => :unary(operator, at_face_value(operand))
+    :binary(operator, left, right) => :binary(operator, at_face_value(left), at_face_value(right))
+  }
 }
 
 // A part of an equation: its range as it was reported, and its curve for each wanted cell in it.

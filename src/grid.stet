@@ -29,3 +29,17 @@ pub fn Stretch.nearest(self, position: Integer) -> Integer {
   if @last is some(last) and position.compare(last) > 0 { return last }
   position
 }
+
+pub fn Stretch.has(self, position: Integer) -> Bool { @nearest(position) == position }
+
+// A sort key that puts the narrowest first, and those that go on forever last.
+pub fn Stretch.width(self) -> (Bool, (Int, Text)) {
+  (some(first), some(last)) = (@first, @last) else return (true, (0, ""))
+  (false, distance(first, last))
+}
+
+// An Integer can't be a sort key, so this returns its length and digits, which sort as it would.
+pub fn distance(a: Integer, b: Integer) -> (Int, Text) {
+  digits = a.sub(b).abs().decimal()
+  (digits.size, digits)
+}

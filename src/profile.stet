@@ -40,6 +40,20 @@ pub fn Profile.around(self, position: Integer) -> (Outcome, Stretch) {
   (@shifts[next - 1].outcome, Stretch { first: @shifts[next - 1].at, last })
 }
 
+// Returns the stretches in which the check passes.
+pub fn Profile.passes(self) -> List<Stretch> {
+  var passes = List<Stretch>()
+  if @first is :passed {
+    passes.push(Stretch { first: none, last: @shifts.first()?.at.sub_int(1) })
+  }
+
+  for shift in @shifts {
+    if shift.outcome is :passed { passes.push(@around(shift.at).1) }
+  }
+
+  passes
+}
+
 pub fn outcome_at(gap: Curve, comparison: Comparison, figure: Range) -> Outcome {
   range = gap.range_at(figure) else return :lacking_data
   if comparison.could_hold(range, Range.exactly(Fraction.from_int(0))) { :passed } else { :failed }

@@ -1,12 +1,12 @@
 // For each cell in a failed check, searches for the amount that clears most failures and does no
 // harm.
 import big { Integer }
-import ./curve { Curve, gap_curves }
+import ./curve { Curve, face_value_curves, gap_curves }
 import ./equation { Outcome }
 import ./figure { Cell, Figure }
 import ./finding { Finding }
 import ./fraction { Fraction }
-import ./grid { Grid, Stretch }
+import ./grid { Grid, Stretch, distance }
 import ./profile { Profile, outcome_at }
 import ./slip { corrections }
 
@@ -14,9 +14,10 @@ import ./slip { corrections }
 // findings.
 pub data Proposal { cell: Cell, amount: Fraction, clears: List<Size>, undoes_slip: Bool }
 
-// A finding that reads the cell, and how it depends on it.
-data Dependent { at: Size, gap: Curve }
-data Response { at: Size, was: Outcome, is_equality: Bool, profile: Profile }
+// A finding that reads the cell, and how it depends on it. Only a failed equality has an
+// `imbalance`, which is its gap if the other figures are taken just as they were reported.
+data Dependent { at: Size, gap: Curve, imbalance: Curve? }
+data Response { at: Size, was: Outcome, profile: Profile, imbalance: Curve? }
 
 pub fn propose(findings: [Finding]) -> List<Proposal> {
   var figures = Map<Cell, Figure>()
@@ -33,8 +34,15 @@ pub fn propose(findings: [Finding]) -> List<Proposal> {
     finding.equation.each_cell((cell, _) => if wanted.has(cell) { is_involved = true })
     if not is_involved { continue }
 
+    var imbalances = if finding.outcome is :failed and finding.equation.comparison is :equal {
+      face_value_curves(finding.equation, wanted)
+    } else {
+      Map<Cell, Curve>()
+    }
+
     for cell, gap in take gap_curves(finding.equation, wanted) {
-      dependents.get_or_insert(cell, []).push(Dependent { at, gap })
+      imbalance = imbalances.swap_remove(cell)
+      dependents.get_or_insert(cell, []).push(Dependent { at, gap, imbalance })
     }
   }
 
@@ -117,18 +125,17 @@ fn Dependent.matters(self, finding: Finding, grid: Grid, proposal: read Proposal
 }
 
 fn Dependent.response(self, finding: Finding, grid: Grid) -> Response {
-  comparison = finding.equation.comparison
-  profile = Profile(@gap, comparison, grid)
-  Response { at: @at, was: finding.outcome, is_equality: comparison is :equal, profile }
+  profile = Profile(@gap, finding.equation.comparison, grid)
+  Response { at: @at, was: finding.outcome, profile, imbalance: @imbalance }
 }
 
 fn best_proposal(grid: Grid, cell: Cell, figure: Figure, responses: [Response]) -> Proposal? {
   reported = grid.nearest(figure.amount else Fraction.from_int(0))
-  stretches = best_stretches(responses)
-  stretch = try stretches.min_by(each => distance(each.nearest(reported), reported))
-  nearest = stretch.nearest(reported)
+  var stretches = best_stretches(responses)
+  stretches.sort_by(each => distance(each.nearest(reported), reported))
+  nearest = try stretches.first()?.nearest(reported)
   meant = meant_position(figure, grid, stretches, responses, nearest.sign() != reported.sign())
-  position = meant else stretch.nearest(balancing_position(responses, nearest) else nearest)
+  position = meant else balancing_position(grid, reported, stretches, responses) else nearest
   clears = responses.filter_map(each => if each.is_cleared_at(position) { each.at } else { none })
   Proposal { cell, amount: grid.amount(position), clears, undoes_slip: meant is not none }
 }
@@ -144,11 +151,11 @@ fn meant_position(
 ) -> Integer? {
   for correction in corrections(figure) {
     position = grid.nearest(correction.amount)
-    if not stretches.any(each => each.nearest(position) == position) { continue }
+    if not stretches.any(each => each.has(position)) { continue }
     if grid.amount(position).compare(correction.amount) != 0 { continue }
 
     if correction.slip is :wrong_sign and must_change_sign { return position }
-    if responses.any(each => each.is_equality and each.is_cleared_at(position)) { return position }
+    if responses.any(each => each.clears_an_equality_at(position)) { return position }
   }
 
   none
@@ -158,10 +165,8 @@ fn Response.is_cleared_at(self, position: Integer) -> Bool {
   @was is :failed and @profile.around(position).0 is :passed
 }
 
-// An Integer can't be a sort key, so this returns its length and digits, which sort as it would.
-fn distance(a: Integer, b: Integer) -> (Int, Text) {
-  digits = a.sub(b).abs().decimal()
-  (digits.size, digits)
+fn Response.clears_an_equality_at(self, position: Integer) -> Bool {
+  @imbalance is not none and @is_cleared_at(position)
 }
 
 data Effect { clears: Int = 0, harms: Int = 0 }
@@ -216,14 +221,31 @@ fn best_stretches(responses: [Response]) -> List<Stretch> {
 }
 
 // An equality passes for a few amounts around the one that balances it, which is the likeliest.
-// Returns the middle of the narrowest such stretch that holds `position`.
-fn balancing_position(responses: [Response], position: Integer) -> Integer? {
-  bounded = responses.filter_map(response => {
-    if not response.is_equality or not response.is_cleared_at(position) { return none }
-    (_, stretch) = response.profile.around(position)
-    (try stretch.first, try stretch.last)
-  })
+// Returns the position that's closest to that, in the first stretch that clears such an equality.
+fn balancing_position(
+  grid: Grid,
+  reported: Integer,
+  stretches: [Stretch],
+  responses: [Response],
+) -> Integer? {
+  for stretch in stretches {
+    position = stretch.nearest(reported)
 
-  (first, last) = try bounded.min_by(((first, last)) => distance(first, last))
-  first.add(last).shr(1)
+    // If it clears several, the one that fewest amounts meet says most about the right one.
+    var cleared = responses.filter(each => each.clears_an_equality_at(position))
+    cleared.sort_by(each => each.profile.around(position).1.width())
+    for equality in cleared {
+      if equality.balance_near(position, grid) is some(balance) { return stretch.nearest(balance) }
+    }
+  }
+
+  none
+}
+
+// Looks only among the positions around this one at which the equality passes.
+fn Response.balance_near(self, position: Integer, grid: Grid) -> Integer? {
+  rounding = Grid { step: grid.step, precision: :rounded(grid.step) }
+  (_, passing) = @profile.around(position)
+  balances = Profile(try @imbalance, :equal, rounding).passes().map(each => each.nearest(position))
+  balances.filter(each => passing.has(each)).min_by(each => distance(each, position))
 }

@@ -20,6 +20,9 @@ test "an equality is balanced on the figures as they were reported" {
   expect proposed(["0.7~0.1", "5", "100~exact"], ["#a = #c / #b"]) == ("20", [0])
   expect proposed(["0~100", "4000~100", "380~10"], ["#a = #b + #c"]) == ("4400", [0])
   expect proposed(["0", "0~100"], ["#b = max(0, 100 - #a)"]) == ("100", [0])
+
+  // 8 is nearer, and would balance it too, but its divisor could be zero.
+  expect proposed(["0", "9~2", "7"], ["abs(#b / (#b - #a) - 6) = #c"]) == ("18", [0])
 }
 
 test "an amount that balances an equality wins over a nearer one that clears as many" {
