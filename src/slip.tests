@@ -18,3 +18,9 @@ test "other differences aren't slips" {
   expect slip_of("425", each("524", "426", "0", "-452")) is none
   expect slip_of("", "10") is none
 }
+
+test "a swap is recognized across the point, and where it moved a zero to one end" {
+  expect slip_of("1234.50", "1234.05", each("0.01", "exact")) == :swapped_digits
+  expect slip_of("13.24", "12.34", "0.01") == :swapped_digits
+  expect slip_of("-015", "-105") == :swapped_digits
+}
