@@ -24,3 +24,25 @@ test "a swap is recognized across the point, and where it moved a zero to one en
   expect slip_of("13.24", "12.34", "0.01") == :swapped_digits
   expect slip_of("-015", "-105") == :swapped_digits
 }
+
+type Digit = Int where 0 <= it <= 9
+type Point = Int where 1 <= it <= 4
+type Pair = Int where 0 <= it <= 3
+
+fn written(is_negative: Bool, digits: [Digit], point: Point) -> Text {
+  text = digits.map(digit => "{digit}").join("")
+  "{if is_negative { "-" } else { "" }}{text[..point]}.{text[point..]}"
+}
+
+test "swapping any two neighbouring digits is a slip" (
+  is_negative: Bool,
+  digits: [Digit; 5],
+  point: Point,
+  pair: Pair,
+) {
+  if digits[pair] == digits[pair + 1] { return }
+  var typed = digits
+  typed.swap(pair, pair + 1)
+  (reported, meant) = (written(is_negative, typed, point), written(is_negative, digits, point))
+  expect slip_of(reported, meant, "0.0001") is not none
+}
