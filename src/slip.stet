@@ -25,17 +25,33 @@ pub fn corrections(figure: Figure) -> List<Correction> {
     }
   }
 
-  digits = reported.text()
+  found + swaps(reported).map(amount => Correction { slip: :swapped_digits, amount })
+}
+
+// Returns the amounts that differ from this one by a swap of two neighbouring digits.
+fn swaps(reported: Fraction) -> List<Fraction> {
+  text = reported.text()
+  sign = if reported.sign() < 0 { "-" } else { "" }
+  (whole, decimals) = text.trim_prefix("-").cut('.')
+
+  // A swap may have moved a zero to either end, where it isn't written.
+  digits = "0{whole}{decimals else ""}0"
+  point = whole.size + 1
+
+  var amounts = List<Fraction>()
   for at in 1..digits.size {
     (first, second) = (digits[at - 1], digits[at])
-    if first.is_digit() and second.is_digit() and first != second {
-      swapped = "{digits[..at - 1]}{Char(second)}{Char(first)}{digits[at + 1..]}"
-      amount = Fraction.parse(swapped) catch _ { continue }  // It has too many digits to read.
-      found.push(Correction { slip: :swapped_digits, amount })
+    if first == second { continue }
+
+    swapped = "{digits[..at - 1]}{Char(second)}{Char(first)}{digits[at + 1..]}"
+    amount = Fraction.parse("{sign}{swapped[..point]}.{swapped[point..]}") catch _ {
+      continue  // It has too many digits to read.
     }
+
+    amounts.push(amount)
   }
 
-  found
+  amounts
 }
 
 fn round(amount: Fraction, precision: Precision) -> Fraction {
