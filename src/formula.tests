@@ -46,6 +46,11 @@ test "a reference has rows, columns and perhaps an earlier period" {
   ]
 }
 
+test "a table's name may begin with a digit" {
+  name = each("2052a", "32.01")
+  expect Formula.parse("{name}[a,x] >= 0").references().map(reference => reference.table) == [name]
+}
+
 test "a mistake is reported with its position" {
   expect refusal("T[a,x]") == "expected =, <=, >=, < or >, at character 7"
   expect refusal("1 = 2 = 3") == "expected an operator or the end, at character 7"
