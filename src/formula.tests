@@ -51,6 +51,23 @@ test "a table's name may begin with a digit" {
   expect Formula.parse("{name}[a,x] >= 0").references().map(reference => reference.table) == [name]
 }
 
+table Piece  | text: Str {
+  letter     | "a"
+  digit      | "7"
+  underscore | "_"
+  dotted     | "0.1"
+}
+
+test "a plain name means the same without its quotes, wherever it's used" (
+  first: Piece,
+  rest: [Piece?; 3],
+) {
+  name = first.text + rest.map(piece => piece?.text else "").join("")
+  pattern = "2.5 * N[N, N] <= sum(N [N..N, N, -1]) - 1"
+  expect Formula.parse(pattern.replace("N", name))
+    == Formula.parse(pattern.replace("N", "'{name}'"))
+}
+
 test "a mistake is reported with its position" {
   expect refusal("T[a,x]") == "expected =, <=, >=, < or >, at character 7"
   expect refusal("1 = 2 = 3") == "expected an operator or the end, at character 7"
