@@ -153,7 +153,7 @@ fn parse_factor(edit input: Scanner) -> Term {
   }
 
   start = input.offset()
-  if input.peek_byte() is some(first) and first.is_digit() {
+  if input.peek_byte() is some(first) and first.is_digit() and not is_at_table(input) {
     return :number(Fraction.parse(input.eat_while(number_chars)) catch _ {
       fail input.error_at(start, "expected a number")
     })
@@ -172,6 +172,13 @@ fn parse_factor(edit input: Scanner) -> Term {
 
   input.expect_token(")")
   call
+}
+
+// A table's name may look like a number, as 32.01 does, so only the bracket after it tells.
+fn is_at_table(input: Scanner) -> Bool {
+  var ahead = scan.new(input.rest)
+  _ = parse_name(edit ahead, "a table") catch _ { return false }
+  ahead.eat_token("[")
 }
 
 fn parse_arguments(edit input: Scanner) -> List<Term> {
