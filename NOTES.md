@@ -6,6 +6,9 @@ SPEC.md is silent on these. Each has the answer that the program gives today.
 - **What if a check reads a table that isn't due, or a period before the first?** It doesn't apply in that period. A check that applies nowhere is named in the report.
 - **Should a check that counts blanks as zero pass when all its cells are blank?** It compares zeros, so it usually does. Only the checks that need figures notice a table that was left empty.
 - **Do suggested values have to work together?** No. Each holds when it's the only change, so make one change and judge the return again.
+- **Must a check that reads a cell twice, and isn't a sum, be as strict as rounding allows?** It isn't: a cell that's read inside `abs`, `min`, `max`, a product of figures or a division by one, and again elsewhere, gets its allowance each time. With 2000 and 1000 rounded to thousands, a share of 1.2 passes `share = a / (a + b)`. The alternatives are to refuse such a formula, or to search its ranges piece by piece, which is slower.
+- **Must a cure be found where a formula reads a cell twice, and its value rises and falls with it?** It may be missed. For `min(a, 100 - a) >= 40` with 500 in `a`, no suspect is named, though 50 would do. The verdict isn't affected.
+- **Will supplied checks sum a long column again for each of its rows?** They're taken not to, and work that grows with the square of the rows is accepted. README.md has the cost. Otherwise findings would have to share their sums.
 
 ## Rules that must always hold
 1. A difference that rounding alone could explain never fails a check.
@@ -21,7 +24,6 @@ SPEC.md is silent on these. Each has the answer that the program gives today.
 - A blank that's taken for zero is exactly zero, with no allowance for rounding.
 - A check lacks data if a divisor could be zero within its rounding.
 - Like terms are collected, across both sides and inside each operand, so a total gets the same allowance however its check is written. A cell that cancels out has no allowance, but still can't be blank.
-- A cell that's read inside `abs`, `min`, `max`, a product of figures or a division by one, and again elsewhere, gets its allowance each time. Such a check, as `a / (a + b) >= 0.1` is, can be more lenient than it has to be.
 
 **Suspects**
 - Failures are in one cluster if they read the same cell, or are linked by other failures that do. The largest cluster comes first.
@@ -29,12 +31,11 @@ SPEC.md is silent on these. Each has the answer that the program gives today.
 - A cell is a suspect if, for some failure that it clears, no other cell's value clears that one and more in all. Ties go to a slip, then to the cell with fewer passing checks, then to the later period. Those beyond the quota are counted.
 - A suggested value is a multiple of the cell's step. An exact figure only gains decimals if that clears more, and at most 17 more than the numbers in its checks have.
 - A value is judged as the report writes it, so one of more than 5,000 digits is never suggested.
-- Where a formula reads a cell twice and its value rises and falls with it, as in `a * (10 - a) = 21`, a cure may be missed.
 - Where failures are left that no suspect clears, the cells that most of them read are named, if any two share one.
 
 **Input and output**
 - Bad input gives no verdict. That includes an unknown field, column or name, a cell or a check id that's given twice, and a figure for a table that isn't due.
-- A number is a plain decimal of up to 5,000 digits, and a formula can be nested 200 deep.
+- A number is a plain decimal of up to 5,000 digits, and a formula can be nested 199 deep.
 - Numbers are written exactly, except that a bound whose decimals never end is shown to about 12 digits.
 - A failure shows the range of each side. If they share a figure, and those ranges seem to allow the check, it shows the range of their `difference` too.
 - The text report names five items of a list, and counts the rest.

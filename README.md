@@ -58,12 +58,15 @@ It's also proved that `Filing.add` puts a figure in the cell that was named and 
 
 **Checked on every call**, by code that's proved: a suggested value, read back from the text that's shown for it, clears all the failures that it lists, breaks no passing check, and makes no check fail that lacked data. A value that falls short is never shown.
 
-**A limit.** If a formula reads a cell inside `abs`, `min`, `max`, a product of figures or a division by one, and again elsewhere, it allows for that cell's rounding each time. So `a / (a + b) >= 0.1` can pass, or lack data, where no true amounts would meet it. It never fails wrongly.
+**A limit.** If a formula reads a cell inside `abs`, `min`, `max`, a product of figures or a division by one, and again elsewhere, it allows for that cell's rounding each time. So `a / (a + b) >= 0.1` can pass, or lack data, where no true amounts would meet it, and the return can then be called ready. It never fails wrongly. To have it judged exactly, write it as a sum, `a >= 0.1 * (a + b)`, or so that it reads each cell once.
 
 **Only tested:**
 - Reading the files, the numbers, the formulas and spans such as `"cash..bonds"`, and that valid input is accepted. Random returns go from the two files to their results, and are compared with a plain model (src/model.tests).
 - That like terms are collected inside `abs`, `min`, `max` and divisors too, and that a division only lacks data if its divisor could be zero.
 - Writing the text and the JSON, the ranges that a failure shows, the list of checks that apply nowhere, and the exit code. src/prose.tests types in the values that the text suggests, and judges the return again.
+- That crosscheck.stet passes each call on unchanged to the code that's proved, and that another project can add the library.
 - Grouping the failures, finding the best value for a cell, and ranking the suspects.
 
-A return of 160,000 figures and 600 checks (209,360 results) takes about a second and 250 MB with 160 wrong figures in it, and 12 seconds with 40,000.
+A return of 160,000 figures and 600 checks (209,360 results) takes about a second and 250 MB with 160 wrong figures in it, and 12 to 24 seconds and 400 MB with 40,000.
+
+A check that sums a column again for each of its rows, as `T[$row, x] <= 0.25 * sum(T[*, x])` does, costs far more. With 2,000 rows it takes 4 seconds and 500 MB, or nearly a minute and 4.5 GB if one row fails. Where the return has a cell for the total, compare with that.

@@ -1,4 +1,4 @@
-// The library's entry: `judge` takes a filing and its checks, and returns a Report.
+// The heart of the library: `judge` takes a filing and its checks, and returns a Report.
 import ./check { Check }
 import ./cluster { Cluster, Quota, explain, usual_quota }
 import ./coverage { Coverage, Place, list_places }
