@@ -185,3 +185,83 @@ test "a reader that goes away ends the tool with 141" with scenarios {
     expect process.wait_for_exit(1m) == 141
   })
 }
+
+const header = "period,table,row,column,value,precision\n"
+
+// Runs the command on a return of its own. `figures` has the lines below the header.
+fn expect_report(own_rules: Str, figures: Str, options: Str, expected: CommandResult) {
+  scenarios.run(main, autostart: false, () => {
+    write_file("rules", own_rules)
+    write_file("figures", header + figures)
+    expect run_command("rules figures {options}") == expected
+  })
+}
+
+const loans =
+  `{"name": "Loans", "rows": ["firms", "banks", "total"], "columns": ["v"], "precision": "1000"}`
+
+const loans_add =
+  `{"id": "adds", "blanks": "zero", "formula": "Loans[total, v] = sum(Loans[firms..banks, v])"}`
+
+fn rules_of(periods: Str, tables: [Text], checks: [Text]) -> Text {
+  "\{\"periods\": {periods}, \"tables\": [{tables.join(",")}], \"checks\": [{checks.join(",")}]}"
+}
+
+test "a return with no figures is incomplete, though its checks take blanks for zero"
+    with scenarios {
+  stdout = """
+    passed          adds in Q1
+    empty table     Loans in Q1
+
+    Verdict: incomplete (1 passed, 0 failed, 0 lacking data)
+
+    """
+  expect_report(rules_of(`["Q1"]`, [loans], [loans_add]), "", "", CommandResult {
+    exit_code: 3,
+    stdout,
+  })
+}
+
+test "a table isn't empty if it has a 0, or isn't due" with scenarios {
+  due_later = loans.replace("}", `, "periods": ["Q2"]}`)
+  stdout = `{"verdict":"ready","counts":{"passed":1,"failed":0,"lacking_data":0},`
+    + `"results":[{"at":{"check":"adds","period":"Q2"},"outcome":"passed"}],`
+    + `"not_applicable":[],"empty_tables":[],"clusters":[]}`
+    + "\n"
+  own_rules = rules_of(`["Q1", "Q2"]`, [due_later], [loans_add])
+  expect_report(own_rules, "Q2,Loans,total,v,0,\n", "--json", CommandResult { stdout })
+}
+
+test "empty tables go by period and then as in the rules, even if no check reads them"
+    with scenarios {
+  memo = `{"name": "Memo", "rows": ["staff"], "columns": ["v"], "precision": "exact"}`
+  figures = "Q1,Loans,total,v,,\nQ2,Loans,firms,v,5000,\nQ2,Loans,total,v,5000,\n"
+  stdout = `{"verdict":"incomplete","counts":{"passed":2,"failed":0,"lacking_data":0},`
+    + `"results":[],"not_applicable":[],"empty_tables":[{"period":"Q1","table":"Memo"},`
+    + `{"period":"Q1","table":"Loans"},{"period":"Q2","table":"Memo"}],"clusters":[]}`
+    + "\n"
+  own_rules = rules_of(`["Q1", "Q2"]`, [memo, loans], [loans_add])
+  expect_report(own_rules, figures, "--json --brief", CommandResult { exit_code: 3, stdout })
+}
+
+test "a failure rejects a return that has an empty table, and both are reported" with scenarios {
+  assets = `{"name": "Assets", "rows": ["loans"], "columns": ["v"], "precision": "1000"}`
+  tie = `{"id": "tie", "blanks": "zero", "formula": "Assets[loans, v] = Loans[total, v]"}`
+  kept = `{"id": "kept", "formula": "Loans[total, v] >= Loans[total, v, -1]"}`
+  stdout = """
+    failed          tie in Q1: (6500 to 7500) should be = 0
+    not applicable  kept
+    empty table     Loans in Q1
+
+    1 failure: tie in Q1
+      Assets[loans, v] in Q1 is 7000, and 0 would clear it
+
+    Verdict: rejected (1 passed, 1 failed, 0 lacking data)
+
+    """
+  own_rules = rules_of(`["Q1"]`, [assets, loans], [loans_add, tie, kept])
+  expect_report(own_rules, "Q1,Assets,loans,v,7000,\n", "--brief", CommandResult {
+    exit_code: 1,
+    stdout,
+  })
+}
