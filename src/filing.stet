@@ -41,6 +41,16 @@ internal spec fn Filing.reported(self, cell: Cell) -> Frozen<Figure> {
     else Frozen.of(Figure { amount: none, precision: :exact })
 }
 
+// Whether the table is due in the period, and none of its cells has a figure.
+internal spec fn Filing.is_empty_in(self, period: Size, table: Size) -> Bool {
+  period < @periods.names.size
+    and @layouts.get(table) is some(layout)
+    and layout.due.has(period)
+    and every cell: Cell {
+      cell.period != period or cell.table != table or @reported(cell).amount is none
+    }
+}
+
 internal spec fn Filing.is_address_of(self, address: Address, cell: Cell) -> Bool {
   @periods.names.get(cell.period) == address.period
     and @tables.names.get(cell.table) == address.table

@@ -37,11 +37,12 @@ pub fn judge(filing: Filing, checks: [Check], suspects_per_failure: Quota = usua
     every finding in result.findings { is_fair(finding, filing, checks) }
   }
 
-  // A return is ready just when something was checked and all of it passed.
+  // A return is ready just when something was checked, all of it passed, and no table is empty.
   claim if succeeds {
     (result.verdict is :ready)
       == (result.findings.size > 0
-        and every finding in result.findings { finding.outcome is :passed })
+        and every finding in result.findings { finding.outcome is :passed }
+        and every period: Size, table: Size { not filing.is_empty_in(period, table) })
   }
 
   claim if succeeds {
