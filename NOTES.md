@@ -4,7 +4,6 @@
 SPEC.md is silent on these. Each has the answer that the program gives today.
 - **May a return be filed while checks lack data?** It's neither ready nor rejected, but *incomplete*. So is a return to which no check applies.
 - **What if a check reads a table that isn't due, or a period before the first?** It doesn't apply in that period. A check that applies nowhere is named in the report.
-- **Should a check that counts blanks as zero pass when all its cells are blank?** It compares zeros, so it usually does. Only the checks that need figures notice a table that was left empty.
 - **Do suggested values have to work together?** No. Each holds when it's the only change, so make one change and judge the return again.
 - **Must a check that reads a cell twice, and isn't a sum, be as strict as rounding allows?** It isn't: a cell that's read inside `abs`, `min`, `max`, a product of figures or a division by one, and again elsewhere, gets its allowance each time. With 2000 and 1000 rounded to thousands, a share of 1.2 passes `share = a / (a + b)`. The alternatives are to refuse such a formula, or to search its ranges piece by piece, which is slower.
 - **Must a cure be found where a formula reads a cell twice, and its value rises and falls with it?** It may be missed. For `min(a, 100 - a) >= 40` with 500 in `a`, no suspect is named, though 50 would do. The verdict isn't affected.
@@ -16,12 +15,12 @@ SPEC.md is silent on these. Each has the answer that the program gives today.
 3. A blank is never taken for a zero, unless the check says that it may be.
 4. Every applicable check is reported exactly once, as passed, failed or lacking data.
 5. A suggested value clears all the failures that it claims to, and breaks no passing check.
-6. A return is never called ready while a check fails or lacks data.
+6. A return is ready just when something was checked, all of it passed, and no table is empty.
 
 ## Other rules
 **Judging**
 - A figure stands for anything within half its step, and a tie may have been rounded either way. It needn't be a multiple of its step.
-- A blank that's taken for zero is exactly zero, with no allowance for rounding.
+- A blank that's taken for zero is exactly zero, with no allowance for rounding. That holds in an empty table too, which changes no check's outcome, no count and no suspect.
 - A check lacks data if a divisor could be zero within its rounding.
 - Like terms are collected, across both sides and inside each operand, so a total gets the same allowance however its check is written. A cell that cancels out has no allowance, but still can't be blank.
 

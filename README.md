@@ -14,6 +14,8 @@ It lists each check that failed or lacks data, and ends with:
 
 Without `--brief` it lists the checks that passed too. `--json` writes JSON, with every list in full, and `--suspects N` sets how many equally good cells are listed for one failure (5 by default). It exits with 0 if the return is ready, 1 if it's rejected, 3 if it's incomplete, 2 for bad input and 4 if the report couldn't be written.
 
+A table is *empty* in a period if it's due then and none of its cells has a figure, whether or not a check reads it. A 0 is a figure, so a bank with nothing to report files a 0. A return with an empty table is incomplete, or rejected if a check fails. The report lists each one, by period and then in the order of the rules, as `empty table     Loans in Q1`, or under `empty_tables` in the JSON.
+
 ## The input
 **The rules** are JSON, as in [example/rules.json](example/rules.json).
 - `periods` go from the earliest to the latest.
@@ -34,7 +36,7 @@ Without `--brief` it lists the checks that passed too. `--json` writes JSON, wit
 | `"F 01.01"[r010, c010]` | a name with more in it than ASCII letters, digits, `_` and single dots. Single quotes work too. |
 
 ## The library
-Add it to a project with `stet add DIR bank/crosscheck`, and `import bank/crosscheck`. [crosscheck.stet](crosscheck.stet) has all that a caller can use. `judge` returns the verdict, a finding for each check in each place, and the clusters with their suspects. `summarize` puts names on those, and `read_rules` and `read_figures` read the two formats.
+Add it to a project with `stet add DIR bank/crosscheck`, and `import bank/crosscheck`. [crosscheck.stet](crosscheck.stet) has all that a caller can use. `judge` returns the verdict, a finding for each check in each place, the empty tables, and the clusters with their suspects. `summarize` puts names on those, and `read_rules` and `read_figures` read the two formats.
 
     table = Table { name: "T", rows: ["part", "total"], columns: ["x"], precision: :exact }
     var filing = Filing(["Q1"], [table])
@@ -52,9 +54,10 @@ Add it to a project with `stet add DIR bank/crosscheck`, and `import bank/crossc
 - A difference that rounding alone could explain never fails a check. If any true amounts round to the reported figures and meet the check exactly, it doesn't fail.
 - A check passes only if there are such amounts, so a total that's too far from its parts never passes. That holds of any *sum*, which adds, subtracts, and multiplies or divides by constants, however often it reads a cell. It also holds of any formula that reads no cell twice.
 - A check that reads a blank lacks data, unless it takes blanks for zero. Only a blank or a division can leave a check lacking data.
-- A return is ready just when something was checked and all of it passed, and is rejected just when something failed.
+- It lists every empty table, and no other.
+- A return is ready just when something was checked, all of it passed and no table is empty. It is rejected just when something failed.
 
-It's also proved that `Filing.add` puts a figure in the cell that was named and changes no other, and that `summarize` keeps the verdict, each result with its name, the counts, and each suspect's cell, value and cleared failures.
+It's also proved that `Filing.add` puts a figure in the cell that was named and changes no other, and that `summarize` keeps the verdict, each result with its name, the counts, the empty tables, and each suspect's cell, value and cleared failures.
 
 **Checked on every call**, by code that's proved: a suggested value, read back from the text that's shown for it, clears all the failures that it lists, breaks no passing check, and makes no check fail that lacked data. A value that falls short is never shown.
 
@@ -63,7 +66,7 @@ It's also proved that `Filing.add` puts a figure in the cell that was named and 
 **Only tested:**
 - Reading the files, the numbers, the formulas and spans such as `"cash..bonds"`, and that valid input is accepted. Random returns go from the two files to their results, and are compared with a plain model (src/model.tests).
 - That like terms are collected inside `abs`, `min`, `max` and divisors too, and that a division only lacks data if its divisor could be zero.
-- Writing the text and the JSON, the ranges that a failure shows, the list of checks that apply nowhere, and the exit code. src/prose.tests types in the values that the text suggests, and judges the return again.
+- Writing the text and the JSON, the ranges that a failure shows, the list of checks that apply nowhere, the order of the empty tables, and the exit code. src/prose.tests types in the values that the text suggests, and judges the return again.
 - That crosscheck.stet passes each call on unchanged to the code that's proved, and that another project can add the library.
 - Grouping the failures, finding the best value for a cell, and ranking the suspects.
 

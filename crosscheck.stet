@@ -42,6 +42,7 @@ pub type Coverage = coverage.Coverage
 pub type Place = coverage.Place
 pub type Finding = finding.Finding
 pub type Outcome = equation.Outcome
+pub type TableInPeriod = filings.TableInPeriod
 pub type Cluster = cluster.Cluster
 pub type Suggestion = suggestion.Suggestion
 
@@ -53,6 +54,7 @@ pub type CheckResult = summaries.CheckResult
 pub type Mismatch = summaries.Mismatch
 pub type Bounds = summaries.Bounds
 pub type Lack = summaries.Lack
+pub type EmptyTable = summaries.EmptyTable
 pub type Explanation = summaries.Explanation
 pub type Suspect = summaries.Suspect
 pub type Slip = slip.Slip

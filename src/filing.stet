@@ -17,6 +17,9 @@ pub data Address { period: Text, table: Text, row: Text, column: Text }
 
 pub fn Address.text(self) -> Text { "{@table}[{@row}, {@column}] in {@period}" }
 
+// One table in one period, by their positions.
+pub data TableInPeriod { period: Size, table: Size }
+
 // A Table whose names have been checked.
 pub type Layout {
   pub readonly rows: Axis,
@@ -161,4 +164,57 @@ pub fn Filing.address(self, cell: Cell) -> Address {
     row: layout.rows.names[cell.row],
     column: layout.columns.names[cell.column],
   }
+}
+
+// Lists the tables that are due and have no figure, by period and then in their own order.
+internal fn Filing.empty_tables(self) -> List<TableInPeriod> {
+  claim every at: TableInPeriod { result.has(at) == @is_empty_in(at.period, at.table) }
+
+  filled = @filled_tables()
+  var empty = List<TableInPeriod>()
+  for period in 0..@periods.names.size {
+    invariant every at: TableInPeriod {
+      empty.has(at) == (at.period < period and @is_empty_in(at.period, at.table))
+    }
+
+    for table, layout in @layouts {
+      invariant every at: TableInPeriod {
+        empty.has(at)
+          == ((at.period < period or (at.period == period and at.table < table))
+            and @is_empty_in(at.period, at.table))
+      }
+
+      at = TableInPeriod { period, table }
+      if layout.due.has(period) and not filled.has(at) { empty.push(at) }
+    }
+  }
+
+  empty
+}
+
+fn Filing.filled_tables(self) -> Set<TableInPeriod> {
+  claim every at: TableInPeriod {
+    result.has(at) == any cell: Cell { table_of(cell) == at and @reported(cell).amount is not none }
+  }
+
+  var filled = Set<TableInPeriod>()
+  for cell, figure in @figures {
+    invariant every at: TableInPeriod {
+      if filled.has(at) {
+        any each: Cell { table_of(each) == at and @reported(each).amount is not none }
+      }
+    }
+
+    invariant every each: Cell {
+      if not _rest.has(each) and @reported(each).amount is not none { filled.has(table_of(each)) }
+    }
+
+    if figure.amount is not none { filled.add(table_of(cell)) }
+  }
+
+  filled
+}
+
+fn table_of(cell: Cell) -> TableInPeriod {
+  TableInPeriod { period: cell.period, table: cell.table }
 }

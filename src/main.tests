@@ -136,7 +136,7 @@ test "the report can be JSON" with scenarios {
       == `{"verdict":"rejected","counts":{"passed":1,"failed":1,"lacking_data":0},`
         + `"results":[{"at":{"check":"adds","period":"Q1"},"outcome":"failed","mismatch":`
         + `{"left":{"low":"315","high":"325"},"comparison":"=","right":{"low":"290","high":"310"}}}],`
-        + `"not_applicable":["grows"],"clusters":[{"failures":[{"check":"adds","period":"Q1"}],`
+        + `"not_applicable":["grows"],"empty_tables":[],"clusters":[{"failures":[{"check":"adds","period":"Q1"}],`
         + `"suspects":[{"cell":{"period":"Q1","table":"T","row":"b","column":"x"},"reported":"200",`
         + `"suggested":"220","clears":[{"check":"adds","period":"Q1"}]}],`
         + `"unlisted":2,"unexplained":[],"common_cells":[]}]}`

@@ -5,7 +5,7 @@ import ./equation { Comparison, Outcome }
 import ./filing { Address }
 import ./input { read_figures, read_rules }
 import ./report { judge }
-import ./summary { Label, Summary, summarize }
+import ./summary { EmptyTable, Label, Summary, summarize }
 
 const periods: List<Text> = ["Q1", "Q2", "Q3", "Q4", "Q5"]
 const columns: List<Text> = ["x", "y", "z"]
@@ -44,9 +44,10 @@ pub fn Return.draw(seed: u64) -> Return {
   for sheet in Sheet.all {
     due_periods = periods.filter(_ => rng.below(4) > 0)
     for period in due_periods {
+      is_left_empty = rng.below(8) == 0
       for row in sheet.row_names() {
         for column in columns {
-          amount: Int? = if rng.below(12) == 0 { none } else { rng.below(13) - 6 }
+          amount: Int? = if is_left_empty or rng.below(12) == 0 { none } else { rng.below(13) - 6 }
           address = Address { period, table: sheet.name, row, column }
           entries[address] = Entry { amount, step: rng.below(4) }
         }
@@ -247,6 +248,20 @@ fn Return.outcome(self, rule: Rule, at: Label) -> Outcome {
   if passes { :passed } else { :failed }
 }
 
+fn Return.empty_tables(self) -> List<EmptyTable> {
+  periods.flat_map(period => Sheet.all.filter_map(sheet => {
+    has_figure = @entries.any(
+      (at, entry) => at.period == period and at.table == sheet.name and entry.amount is not none
+    )
+
+    if @due[sheet].has(period) and not has_figure {
+      EmptyTable { period, table: sheet.name }
+    } else {
+      none
+    }
+  }))
+}
+
 pub fn summary_of(rules_file: Str, figures_file: Str) -> Summary {
   (empty_filing, checks) = read_rules(rules_file)
   var filing = take empty_filing
@@ -261,6 +276,7 @@ fn expect_as_modeled(drawn: Return) {
 
   ids = List.filled_by(drawn.rules.size, at => "v{at}")
   expect summary.not_applicable == ids.filter(id => expected.all(((at, _)) => at.check != id))
+  expect summary.empty_tables == drawn.empty_tables()
 }
 
 // A quick run tries few generated seeds, so these are always tried.

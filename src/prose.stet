@@ -9,6 +9,10 @@ const named_items = 5
 pub fn write(summary: Summary) -> Text {
   var lines = summary.results.map(each => result_line(each))
   for check in summary.not_applicable { lines.push("not applicable  {check}") }
+  for empty in summary.empty_tables {
+    lines.push("empty table     {empty.table} in {empty.period}")
+  }
+
   if not lines.is_empty() { lines.push("") }
   for cluster in summary.clusters { lines += cluster_lines(cluster) + [""] }
 

@@ -2,7 +2,7 @@
 import ./check { Check }
 import ./cluster { Cluster, Quota, explain, usual_quota }
 import ./coverage { Coverage, Place, list_places }
-import ./filing { Filing }
+import ./filing { Filing, TableInPeriod }
 import ./finding { Finding }
 import ./problem { Problem }
 
@@ -10,9 +10,10 @@ pub type Verdict = ready | rejected | incomplete
 
 pub data Report {
   verdict: Verdict,
-  coverages: List<Coverage>,  // where each check applies
-  findings: List<Finding>,    // by check, then period, row and column
-  clusters: List<Cluster>,    // the failures, and what could explain them
+  coverages: List<Coverage>,          // where each check applies
+  findings: List<Finding>,            // by check, then period, row and column
+  empty_tables: List<TableInPeriod>,  // by period, then table
+  clusters: List<Cluster>,            // the failures, and what could explain them
 }
 
 // Fails with a Problem if two checks have one id, or a check names something that the filing lacks.
@@ -37,6 +38,13 @@ pub fn judge(filing: Filing, checks: [Check], suspects_per_failure: Quota = usua
     every finding in result.findings { is_fair(finding, filing, checks) }
   }
 
+  // It lists the empty tables, and no others.
+  claim if succeeds {
+    every at: TableInPeriod {
+      result.empty_tables.has(at) == filing.is_empty_in(at.period, at.table)
+    }
+  }
+
   // A return is ready just when something was checked, all of it passed, and no table is empty.
   claim if succeeds {
     (result.verdict is :ready)
@@ -59,7 +67,14 @@ pub fn judge(filing: Filing, checks: [Check], suspects_per_failure: Quota = usua
   coverages = cover(filing, checks)
   findings = examine(filing, checks, list_places(coverages))
   clusters = explain(findings, suspects_per_failure)
-  Report { verdict: verdict_on(findings), coverages, findings, clusters }
+  empty_tables = filing.empty_tables()
+  Report {
+    verdict: verdict_on(findings, empty_tables),
+    coverages,
+    findings,
+    empty_tables,
+    clusters,
+  }
 }
 
 spec fn is_fair(finding: Finding, filing: Filing, checks: [Check]) -> Bool {
@@ -112,11 +127,11 @@ fn examine_place(filing: Filing, checks: [Check], place: Place) -> Finding {
   Finding(place, equation)
 }
 
-fn verdict_on(findings: [Finding]) -> Verdict {
+fn verdict_on(findings: [Finding], empty_tables: [TableInPeriod]) -> Verdict {
   if findings.any(finding => finding.outcome is :failed) { return :rejected }
   if findings.is_empty() or findings.any(finding => finding.outcome is :lacking_data) {
     return :incomplete
   }
 
-  :ready
+  if empty_tables.is_empty() { :ready } else { :incomplete }
 }

@@ -18,6 +18,14 @@ test "a failure rejects a return, and missing data or no checks leave it incompl
   expect verdict_of(["#a = T[a,x,-1]"]) == :incomplete
 }
 
+test "a caller gets the empty tables, which keep a return from being ready" {
+  checks = checks_of(["#a = #b"], :zero)
+  report = judge(column_of(["", ""]), checks)
+  expect report.verdict == :incomplete and report.findings[0].outcome == :passed
+  expect report.empty_tables == [TableInPeriod { period: 0, table: 0 }]
+  expect judge(column_of(["", "0"]), checks).verdict == :ready
+}
+
 test "a check is reported once for each row" {
   report = judge(column_of(["5", "-9", ""]), checks_of(["T[$row,x] >= 0"]))
   expect report.findings.map(finding => "{finding.place.row else ""} {finding.outcome.name}")

@@ -7,7 +7,7 @@ import ./collect { collected }
 import ./coverage { Place }
 import ./equation { Equation, Outcome }
 import ./expression { Blanks, Expression }
-import ./filing { Address, Filing }
+import ./filing { Address, Filing, TableInPeriod }
 import ./finding { Finding }
 import ./range { Range }
 import ./report { Report, Verdict }
@@ -19,6 +19,7 @@ pub data Summary {
   counts: Counts,
   results: List<CheckResult>,
   not_applicable: List<Text>,  // the checks that apply nowhere
+  empty_tables: List<EmptyTable>,
   clusters: List<Explanation>,
 }
 
@@ -41,6 +42,9 @@ pub data CheckResult {
 pub data Mismatch { left: Bounds, comparison: Text, right: Bounds, difference: Bounds? }
 pub data Bounds { low: Text, high: Text }
 pub type Lack = blank_cells(List<Address>) | divisor_could_be_zero
+
+// A table that's due in the period, and has no figure.
+pub data EmptyTable { period: Text, table: Text }
 
 // A Cluster, by its names.
 pub data Explanation {
@@ -69,6 +73,10 @@ spec fn Label.is_for(self, place: Place, filing: Filing, checks: [Check]) -> Boo
 
 spec fn CheckResult.is_for(self, finding: Finding, filing: Filing, checks: [Check]) -> Bool {
   @outcome == finding.outcome and @at.is_for(finding.place, filing, checks)
+}
+
+spec fn EmptyTable.is_for(self, at: TableInPeriod, filing: Filing) -> Bool {
+  filing.periods.names.get(at.period) == @period and filing.tables.names.get(at.table) == @table
 }
 
 spec fn Suspect.is_for(
@@ -104,6 +112,9 @@ pub fn summarize(filing: Filing, checks: [Check], report: Report) -> Summary {
   claim result.counts.failed == report.findings.count(each => each.outcome is :failed)
   claim result.counts.lacking_data == report.findings.count(each => each.outcome is :lacking_data)
 
+  claim result.empty_tables.size == report.empty_tables.size
+    and every at, each in result.empty_tables { each.is_for(report.empty_tables[at], filing) }
+
   // Each suspect has the cell, the value and the failures that were confirmed.
   claim result.clusters.size == report.clusters.size and every at, each in result.clusters {
     each.is_for(report.clusters[at], filing, result.results)
@@ -123,6 +134,11 @@ pub fn summarize(filing: Filing, checks: [Check], report: Report) -> Summary {
     if not has_applied[at] { not_applicable.push(check.id) }
   }
 
+  empty_tables = report.empty_tables.map(at => EmptyTable {
+    period: filing.periods.names[at.period],
+    table: filing.tables.names[at.table],
+  })
+
   counts = Counts {
     passed: results.count(each => each.outcome is :passed),
     failed: results.count(each => each.outcome is :failed),
@@ -130,7 +146,7 @@ pub fn summarize(filing: Filing, checks: [Check], report: Report) -> Summary {
   }
 
   clusters = report.clusters.map(cluster => explain(filing, results, cluster))
-  Summary { verdict: report.verdict, counts, results, not_applicable, clusters }
+  Summary { verdict: report.verdict, counts, results, not_applicable, empty_tables, clusters }
 }
 
 fn explain(filing: Filing, results: [CheckResult], cluster: Cluster) -> Explanation {
