@@ -116,3 +116,13 @@ test "text that can't be read doesn't become a blank, or the table's precision" 
     message: `the precision "1,000" is neither "exact" nor a step such as 1000 or 0.01`,
   }
 }
+
+test "a share of 1.2 is rejected" {
+  filing = column_of(["2000~1000", "1000~1000", "1.2~0.1"])
+  expect judge(filing, checks_of(["#c = #a / (#a + #b)"])).verdict == :rejected
+}
+
+test "a value is only suggested if the ratio could then meet its bound" {
+  report = judge(column_of(["9", "97"]), checks_of(["#a / (#a + #b) >= 0.1"]))
+  expect report.clusters[0].suspects.map(each => each.text) == ["11", "86"]
+}
