@@ -44,11 +44,12 @@ pub spec fn Equation.is_explicable(self) -> Bool {
   any books: Books { @is_explained_by(books) }
 }
 
-// Whether the check reads no cell twice, or is a sum, which may read a cell any number of times.
+// Whether the check is a sum, which may read a cell any number of times, or else any cell that it
+// reads twice is read only within one division of a sum by a sum.
 pub spec fn Equation.is_judged_exactly(self) -> Bool {
   (@left.is_sum() and @right.is_sum())
-    or (@left.reads_no_cell_twice()
-      and @right.reads_no_cell_twice()
+    or (@left.repeats_only_in_quotients()
+      and @right.repeats_only_in_quotients()
       and @left.shares_no_cell(@right))
 }
 
@@ -69,7 +70,7 @@ pub fn Equation.outcome(self) -> Outcome {
     every books: Books { not @is_explained_by(books) }
   }
 
-  // A total that's further from its parts than rounding allows never passes.
+  // A total or a share that's further from its parts than rounding allows never passes.
   claim if result is :passed and @is_judged_exactly() and @is_consistent() { @is_explicable() }
 
   // A blank is never taken for a zero unless the check says so, and only a blank or a divisor can

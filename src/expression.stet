@@ -132,6 +132,23 @@ pub spec fn Expression.is_sum(self) -> Bool {
   }
 }
 
+// Whether it divides one sum by another.
+pub spec fn Expression.is_quotient(self) -> Bool {
+  self is :binary(:divide, top, bottom) and top.is_sum() and bottom.is_sum()
+}
+
+// Whether any cell that it reads twice is read only within one division of a sum by a sum.
+pub spec fn Expression.repeats_only_in_quotients(self) -> Bool {
+  match self {
+    :number(_) | :cell(_, _) => true
+    :unary(_, operand) => operand.repeats_only_in_quotients()
+    :binary(_, left, right) => @is_quotient()
+      or (left.repeats_only_in_quotients()
+        and right.repeats_only_in_quotients()
+        and left.shares_no_cell(right))
+  }
+}
+
 // Its value, if that needs no books.
 pub spec fn Expression.constant(self) -> Ratio? { @true_value(Books()) }
 

@@ -98,3 +98,30 @@ fn Operand.text(self) -> Text {
     :number(number) => "({number})"
   }
 }
+
+// One sum of #a, #b and #c divided by another. Each has three weights, and then a constant.
+pub data Division { top: [Small; 4], bottom: [Small; 4], setting: Setting }
+
+// Places where a division could stand. Each comes to N / D, if #d is exactly 1.
+pub table Setting | pattern: Str {
+  alone           | "N / D"
+  scaled_before   | "100 * N / D / 100"
+  scaled_between  | "N * 100 / 100 / D"
+  scaled_after    | "N / D * 100 / 100"
+  negated         | "-(-N / D)"
+  capped          | "min(N / D, 9999)"
+  distance        | "abs(N / D + 9999) - 9999"
+  beside_a_repeat | "N / D + #d - #d"
+  after_a_figure  | "#d * N / D"
+  times_a_figure  | "N / D * #d"
+  over_a_figure   | "N / D / #d"
+  times_a_share   | "N / D * #d / (2 * #d - 1)"
+}
+
+pub fn Division.text(self) -> Text {
+  @setting.pattern.replace("N", sum_text(@top)).replace("D", sum_text(@bottom))
+}
+
+fn sum_text(weights: [Small; 4]) -> Text {
+  "({weights[0]} * #a + #b * {weights[1]} - {-weights[2]} * #c + {weights[3]})"
+}
