@@ -114,21 +114,46 @@ fn parse_sum(edit input: Scanner) -> Term {
   }
 }
 
+// The factors are divided by all the divisors at once. But a divisor that could share a cell with
+// an earlier factor stays with it, so that `a / (a + b) * c` still has its division of two sums.
 fn parse_product(edit input: Scanner) -> Term {
   var factors: List<Term> = [parse_factor(edit input)], divisors = List<Term>()
+  var quotients = List<List<Term>>()
   loop {
     if input.eat_token("*") {
       factors.push(parse_factor(edit input))
     } else if input.eat_token("/") {
-      divisors.push(parse_factor(edit input))
+      divisor = parse_factor(edit input)
+      if factors.find_last_where(factor => factor.could_share_a_cell(divisor)) is some(at) {
+        quotients.push([factors.remove(at), divisor])
+      } else {
+        divisors.push(divisor)
+      }
     } else {
       break
     }
   }
 
+  for pair in take quotients { factors.push(combine(input, :divide, pair)) }
   product = combine(input, :multiply, factors)
   if divisors.is_empty() { return product }
   combine(input, :divide, [product, combine(input, :multiply, divisors)])
+}
+
+fn Term.could_share_a_cell(self, other: Term) -> Bool {
+  others = other.references()
+  @references().any(reference => others.any(each => reference.could_overlap(each)))
+}
+
+fn Reference.could_overlap(self, other: Reference) -> Bool {
+  @table == other.table
+    and @periods_back == other.periods_back
+    and @rows.could_overlap(other.rows)
+    and @columns.could_overlap(other.columns)
+}
+
+fn Index.could_overlap(self, other: Index) -> Bool {
+  self is not :fixed(:one(_)) or other is not :fixed(:one(_)) or self == other
 }
 
 fn combine(input: Scanner, operator: Binary, take terms: List<Term>) -> Term {

@@ -26,6 +26,16 @@ test "products bind before sums" {
     == "greater(0 lesser(…) absolute(add(… 1)))"
 }
 
+test "a divisor stays with the last factor before it that could share a cell with it" {
+  expect shape("T[a,x] / (T[a,x] + T[b,x]) * T[c,x]") == "multiply(c divide(a add(a b)))"
+  expect shape("T[a,x] * T[c,x] / (T[a,x] + T[b,x])") == "multiply(c divide(a add(a b)))"
+  expect shape("T[c,x] * T[a,x] / sum(T[*,x]) / 2") == "divide(multiply(c divide(a add(…))) 2)"
+  expect shape("T[a,x] / T[$row,x] / T[a,x]") == "divide(divide(a …) a)"
+
+  other = each("T[b,x]", "U[a,x]", "T[a,y]", "T[a,x,-1]")
+  expect shape("T[a,x] / {other} * T[c,x]").starts_with("divide(multiply(a c) ")
+}
+
 test "each comparison is read" {
   comparison = each(Comparison.all)
   expect Formula.parse("1{comparison.symbol}2").comparison == comparison
