@@ -11,7 +11,7 @@ import ./ratio {
 }
 
 // One term of a sum. The item is a cell, a number or something that isn't a sum, such as a ratio.
-data Part { weight: Fraction, item: Expression }
+pub data Part { weight: Fraction, item: Expression }
 
 // Adds the expression's cells to `seen`. It stops and returns false at one that's already there.
 pub fn has_only_new_cells(side: Expression, edit seen: Set<Cell>) -> Bool {
@@ -35,6 +35,73 @@ pub fn has_only_new_cells(side: Expression, edit seen: Set<Cell>) -> Bool {
   }
 }
 
+// Like `has_only_new_cells`, but a cell may repeat within one division of a sum by a sum.
+pub fn is_new_outside_quotients(side: Expression, edit seen: Set<Cell>) -> Bool {
+  claim result
+    == (side.repeats_only_in_quotients()
+      and every cell: Cell { not (side.reads(cell) and (old seen).has(cell)) })
+  claim if result {
+    every cell: Cell { seen.has(cell) == ((old seen).has(cell) or side.reads(cell)) }
+  }
+
+  match side {
+    :unary(_, operand) => is_new_outside_quotients(operand, edit seen)
+    :binary(_, left, right) if not divides_sums(side) =>
+      is_new_outside_quotients(left, edit seen) and is_new_outside_quotients(right, edit seen)
+    else => {
+      var cells = Set<Cell>()
+      add_cells(side, edit cells)
+      if seen.has_any(cells) { return false }
+      seen.add_all(cells)
+      true
+    }
+  }
+}
+
+fn add_cells(side: Expression, edit cells: Set<Cell>) {
+  claim every cell: Cell {
+    cells.has(cell) == ((old cells).has(cell) or side.reads(cell))
+  }
+
+  match side {
+    :number(_) => {}
+    :cell(cell, _) => cells.add(cell)
+    :unary(_, operand) => add_cells(operand, edit cells)
+    :binary(_, left, right) => {
+      add_cells(left, edit cells)
+      add_cells(right, edit cells)
+    }
+  }
+}
+
+// Whether it divides one sum by another, and reads a cell twice in doing so.
+pub fn is_tied_quotient(side: Expression) -> Bool {
+  claim result == (side.is_quotient() and not side.reads_no_cell_twice())
+
+  if not divides_sums(side) { return false }
+  var seen = Set<Cell>()
+  not has_only_new_cells(side, edit seen)
+}
+
+fn divides_sums(side: Expression) -> Bool {
+  claim result == side.is_quotient()
+
+  side is :binary(:divide, top, bottom) and is_linear(top) and is_linear(bottom)
+}
+
+fn is_linear(side: Expression) -> Bool {
+  claim result == side.is_sum()
+
+  match side {
+    :number(_) | :cell(_, _) => true
+    :unary(:negate, operand) => is_linear(operand)
+    :binary(:add, left, right) => is_linear(left) and is_linear(right)
+    :binary(_, left, right) =>
+      as_multiple(side) is not none and is_linear(left) and is_linear(right)
+    else => false
+  }
+}
+
 // Returns an expression of the same value, in which no sum has a cell twice. A cell that cancels
 // out stays, times zero, so that a blank there is still noticed.
 pub fn collected(side: Expression) -> Expression {
@@ -54,7 +121,7 @@ pub fn collected(side: Expression) -> Expression {
 }
 
 // Writes `weight` times the expression as a sum.
-fn parts_of(side: Expression, weight: Fraction) -> List<Part> {
+pub fn parts_of(side: Expression, weight: Fraction) -> List<Part> {
   claim every books: Books { adds_up(result, weight.value(), side, books) }
   claim result.any(part => part.item.has_blank()) == side.has_blank()
   claim side.divides() or result.all(part => not part.item.divides())
@@ -88,6 +155,7 @@ fn with_operands_collected(side: Expression) -> Expression {
   claim result.has_blank() == side.has_blank()
   claim side.divides() or not result.divides()
 
+  if constant(side) is some(number) { return :number(number) }
   match side {
     :number(_) | :cell(_, _) => side
     :unary(operator, operand) => :unary(operator, collected(operand))

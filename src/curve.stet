@@ -1,11 +1,19 @@
 // How a check depends on one cell while the other figures stay as they were reported. Those are
 // folded into constants, so trying an amount costs no more in a long sum than in a short one.
+import ./collect { is_tied_quotient }
 import ./equation { Equation }
 import ./expression { Binary, Blanks, Expression, Unary }
 import ./figure { Cell, Figure }
+import ./outline { Lever, levers_of }
 import ./range { Range }
 
-pub type Curve = figure | constant(Range) | unary(Unary, Curve) | binary(Binary, Curve, Curve)
+// A `quotient` divides one sum by another that has some of its cells.
+pub type Curve =
+  | figure
+  | constant(Range)
+  | unary(Unary, Curve)
+  | binary(Binary, Curve, Curve)
+  | quotient(Curve, Curve, Lever)
 
 // Returns none if a divisor could be zero.
 pub fn Curve.range_at(self, figure: Range) -> Range? {
@@ -15,6 +23,8 @@ pub fn Curve.range_at(self, figure: Range) -> Range? {
     :unary(operator, operand) => operator.apply(try operand.range_at(figure))
     :binary(operator, left, right) =>
       operator.apply(try left.range_at(figure), try right.range_at(figure))
+    :quotient(top, bottom, lever) =>
+      lever.range(try top.range_at(figure), try bottom.range_at(figure), figure)
   }
 }
 
@@ -23,7 +33,7 @@ pub fn Curve.each_constant(self, visit: fn(Range)) {
     :figure => {}
     :constant(range) => visit(range)
     :unary(_, operand) => operand.each_constant(visit)
-    :binary(_, left, right) => {
+    :binary(_, left, right) | :quotient(left, right, _) => {
       left.each_constant(visit)
       right.each_constant(visit)
     }
@@ -74,9 +84,30 @@ fn fold(side: Expression, blanks: Blanks, wanted: Set<Cell>) -> Folded {
     }
     :number(_) | :cell(_, _) => Folded { range: side.range(blanks), curves: Map() }
     :unary(operator, operand) => fold_unary(operator, fold(operand, blanks, wanted))
+    :binary(_, top, bottom) if is_tied_quotient(side) => Folded {
+      range: side.range(blanks),
+      curves: quotient_curves(top, bottom, blanks, wanted),
+    }
     :binary(operator, left, right) =>
       fold_binary(operator, fold(left, blanks, wanted), fold(right, blanks, wanted))
   }
+}
+
+fn quotient_curves(
+  top: Expression,
+  bottom: Expression,
+  blanks: Blanks,
+  wanted: Set<Cell>,
+) -> Map<Cell, Curve> {
+  divided = fold_binary(:divide, fold(top, blanks, wanted), fold(bottom, blanks, wanted))
+  levers = levers_of(top, bottom, wanted)
+  var curves = Map<Cell, Curve>()
+  for cell, curve in take divided.curves {
+    :binary(:divide, above, below) = take curve else panic("it's the curve of a division")
+    curves[cell] = :quotient(above, below, levers[cell])
+  }
+
+  curves
 }
 
 fn fold_unary(operator: Unary, take operand: Folded) -> Folded {

@@ -1,5 +1,5 @@
 import ./fraction { Fraction }
-import ./helpers { Entry, Recipe, Small, cell_a, checks_of, column_of, number }
+import ./helpers { Division, Entry, Recipe, Small, cell_a, checks_of, column_of, number }
 import ./report { judge }
 
 fn equation_of(figures: [Text], formula: Text, blanks: Blanks = :lacking) -> Equation {
@@ -28,15 +28,29 @@ test "a curve gives the gap that the whole equation would have" (
   blanks: Blanks,
   amount: Small,
 ) {
-  var figures = entries.map(entry => entry.text())
-  curves = gap_curves(equation_of(figures, recipe.text(), blanks), Set.of([cell_a]))
-  if not recipe.text().contains("#a") {
+  expect_same_gap(entries.map(entry => entry.text()), recipe.text(), blanks, amount)
+}
+
+test "so does the curve of a sum divided by a sum" (
+  entries: [Entry; 3],
+  division: Division,
+  blanks: Blanks,
+  amount: Small,
+) {
+  figures = entries.map(entry => entry.text()) + ["1"]
+  expect_same_gap(figures, "{division.text()} = 1", blanks, amount)
+}
+
+fn expect_same_gap(reported: [Text], formula: Text, blanks: Blanks, amount: Int) {
+  var figures = copy reported
+  curves = gap_curves(equation_of(figures, formula, blanks), Set.of([cell_a]))
+  if not formula.contains("#a") {
     expect curves.is_empty()
     return
   }
 
   figures[0] = "{amount}~2"
-  changed = equation_of(figures, recipe.text(), blanks)
+  changed = equation_of(figures, formula, blanks)
   figure = Range { low: Fraction.from_int(amount - 1), high: Fraction.from_int(amount + 1) }
   gap = if curves.get(cell_a) is some(curve) { curve.range_at(figure) } else { none }
   if changed.difference().range(blanks) is some(whole) {

@@ -1,7 +1,7 @@
 // One check in one place, and whether it passes.
 part equation_proofs
 
-import ./collect { collected, has_only_new_cells }
+import ./collect { collected, has_only_new_cells, is_new_outside_quotients }
 import ./expression { Blanks, Books, Expression }
 import ./figure { Cell, Figure }
 import ./fraction { Fraction }
@@ -81,9 +81,9 @@ pub fn Equation.outcome(self) -> Outcome {
     result is not :lacking_data or @left.divides() or @right.divides()
   }
 
-  // A cell that's read twice makes the sides' ranges too wide. Collecting terms mends that, but
-  // it's slow, and only matters if those ranges leave the outcome in doubt.
-  if (@left.range(@blanks), @right.range(@blanks)) is (some(left), some(right)) {
+  // A cell that's read twice makes the sides' ranges too wide. Collecting terms and dividing sums
+  // exactly mend that, but they're slow, and only matter if the outcome is in doubt.
+  if (@left.range(@blanks, :rough), @right.range(@blanks, :rough)) is (some(left), some(right)) {
     if not @comparison.could_hold(left, right) { return :failed }
     if @comparison.must_hold(left, right) or not @repeats_a_cell() {
       spec whole = @left_minus_right()
@@ -99,7 +99,12 @@ pub fn Equation.outcome(self) -> Outcome {
     return :lacking_data
   }
 
-  difference = @difference()
+  difference = if @needs_collecting() {
+    @difference()
+  } else {
+    Expression.binary(:add, @left, :unary(:negate, @right))
+  }
+
   gap = difference.range(@blanks) else return :lacking_data
   zero = Range.exactly(Fraction.from_int(0))
   if @comparison.could_hold(gap, zero) {
@@ -122,6 +127,13 @@ pub fn Equation.repeats_a_cell(self) -> Bool {
 
   var seen = Set<Cell>()
   not (has_only_new_cells(@left, edit seen) and has_only_new_cells(@right, edit seen))
+}
+
+fn Equation.needs_collecting(self) -> Bool {
+  claim result == not @left_minus_right().repeats_only_in_quotients()
+
+  var seen = Set<Cell>()
+  not (is_new_outside_quotients(@left, edit seen) and is_new_outside_quotients(@right, edit seen))
 }
 
 // Returns the left side minus the right, with like terms collected.

@@ -1,8 +1,10 @@
 // One side of a check, with the reported figures filled in, and the range that it could come to.
 part expression_proofs
 
+import ./collect { is_tied_quotient }
 import ./figure { Cell, Figure }
 import ./fraction { Fraction }
+import ./quotient { quotient_range }
 import ./range { Range }
 import ./ratio {
   Ratio, equality_is_transitive, inverses_are_equal, order_is_kept, order_is_transitive,
@@ -20,6 +22,9 @@ pub type Expression =
 
 // What a check makes of a blank: either it lacks data, or the blank is exactly zero.
 pub type Blanks = lacking | zero
+
+// How to divide two sums that share a cell. `rough` is quicker, but allows for its rounding twice.
+pub type Quotients = exact | rough
 
 // The unrounded amounts in the bank's books, which only the claims can see.
 pub type Books = SpecMap<Cell, Ratio>
@@ -186,7 +191,7 @@ pub spec fn Expression.divides(self) -> Bool {
 }
 
 // Returns none if a figure that it needs is blank, or if a divisor could be zero.
-pub fn Expression.range(self, blanks: Blanks) -> Range? {
+pub fn Expression.range(self, blanks: Blanks, quotients: Quotients = :exact) -> Range? {
   claim if result is some(range) {
     every books: Books {
       if @reports(books) { @true_value(books) is some(truth) and range.holds(truth) }
@@ -225,7 +230,7 @@ pub fn Expression.range(self, blanks: Blanks) -> Range? {
       range
     }
     :unary(operator, operand) => {
-      inner = try operand.range(blanks)
+      inner = try operand.range(blanks, quotients)
       range = operator.apply(inner)
       prove every z: Ratio {
         if @reads_no_cell_twice() and range.holds(z) { @can_be(z) }
@@ -237,7 +242,11 @@ pub fn Expression.range(self, blanks: Blanks) -> Range? {
       range
     }
     :binary(operator, left, right) => {
-      (first, second) = (try left.range(blanks), try right.range(blanks))
+      if quotients is :exact and is_tied_quotient(self) {
+        return quotient_range(left, right, blanks)
+      }
+
+      (first, second) = (try left.range(blanks, quotients), try right.range(blanks, quotients))
       range = try operator.apply(first, second)
       prove every z: Ratio {
         if @reads_no_cell_twice() and range.holds(z) { @can_be(z) }

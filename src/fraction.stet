@@ -82,11 +82,11 @@ pub fn Fraction.plus(self, other: Fraction) -> Fraction {
   // Of two decimals' denominators, one divides the other. Keeping the larger stops a long sum's
   // denominator from growing with every term.
   if @bottom == other.bottom {
-    return Fraction { top: @top.add(other.top), bottom: @bottom }
+    return Fraction { top: @top.add(other.top), bottom: copy @bottom }
   }
 
   if exact_quotient(@bottom, other.bottom) is some(factor) {
-    return Fraction { top: @top.add(other.top.mul(factor)), bottom: @bottom }
+    return Fraction { top: @top.add(other.top.mul(factor)), bottom: copy @bottom }
   }
 
   if exact_quotient(other.bottom, @bottom) is some(factor) {

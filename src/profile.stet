@@ -1,8 +1,9 @@
 // How a check would come out for every amount that one cell could hold.
 //
 // A curve is cut where it could turn, so that each piece only rises or only falls, and each piece
-// is searched for where it crosses zero. That's exact if the check reads the cell once. If it reads
-// it more often, as `a * (10 - a) = 21` does, the curve may turn elsewhere and a stretch be missed.
+// is searched for where it crosses zero. That's exact if the check reads the cell once, or only
+// within one division of a sum by a sum. If it reads it more often, as `a * (10 - a) = 21` does,
+// the curve may turn elsewhere and a stretch be missed.
 import big { Integer }
 import ./curve { Curve }
 import ./equation { Comparison, Outcome }
@@ -65,7 +66,8 @@ fn reach(curve: Curve, grid: Grid) -> Size {
     :figure => grid.step.bit_length() + 2
     :constant(range) => range.low.bit_length() + range.high.bit_length()
     :unary(_, operand) => reach(operand, grid)
-    :binary(_, left, right) => reach(left, grid) + reach(right, grid) + 1
+    :binary(_, left, right) | :quotient(left, right, _) =>
+      reach(left, grid) + reach(right, grid) + 1
   }
 }
 
@@ -87,6 +89,7 @@ fn cut_at_turns(curve: Curve, grid: Grid, edit cuts: List<Integer>) {
       if operator is :divide { cut_where_ends_cross(right, grid, edit cuts) }
       if operator is :multiply { cut_where_product_turns(left, right, grid, edit cuts) }
     }
+    :quotient(_, bottom, _) => cut_where_ends_cross(bottom, grid, edit cuts)
   }
 }
 

@@ -1,7 +1,7 @@
 import ./curve { gap_curves }
 import ./expression { Blanks }
 import ./figure { Precision, Step }
-import ./helpers { Entry, Recipe, cell_a, checks_of, column_of, number }
+import ./helpers { Division, Entry, Recipe, Small, cell_a, checks_of, column_of, number }
 import ./report { judge }
 
 // The profile of #a, as a figure that's rounded to whole numbers.
@@ -48,10 +48,23 @@ test "a profile is exact where the check reads the cell once" (
   recipe: Recipe,
   blanks: Blanks,
 ) {
-  once = recipe.reading_a_once()
-  var figures = ["0"] + entries.map(entry => entry.text())
-  profile = profile_of(figures, once, blanks) else Profile { first: :lacking_data, shifts: [] }
-  checks = checks_of([once], blanks)
+  expect_exact(entries, recipe.reading_a_once(), blanks)
+}
+
+test "a profile is exact where the check reads the cell only in a sum divided by a sum" (
+  entries: [Entry; 3],
+  division: Division,
+  comparison: Comparison,
+  thirds: Small,
+) {
+  side = each("X", "abs(X - 1)").replace("X", division.text())
+  expect_exact(entries, "{side} {comparison.symbol} {thirds} / 3", :zero)
+}
+
+fn expect_exact(others: [Entry], formula: Text, blanks: Blanks) {
+  var figures = ["0"] + others.map(entry => entry.text())
+  profile = profile_of(figures, formula, blanks) else Profile { first: :lacking_data, shifts: [] }
+  checks = checks_of([formula], blanks)
   for amount in -25..=25 {
     figures[0] = "{amount}"
     (outcome, _) = profile.around(Integer.from_int(amount))

@@ -42,3 +42,13 @@ test "a sum divided by a sum reaches just as far as true amounts could take it" 
   beyond: List<Text> = ["{side} < {ends[0]}", "{side} > {ends[1]}"]
   expect outcomes_of(entries, reached + beyond, blanks) == [:passed, :passed, :failed, :failed]
 }
+
+test "a constant counts as a number, however it's written" {
+  entries = [
+    Entry { amount: 9, step: 1 },
+    Entry { amount: 1, step: 1 },
+    Entry { amount: 0, step: 0 },
+  ]
+  formulas: List<Text> = ["#a / (#a + max(0.5, 0)) >= 0.95", "#a / (#a + abs(-0.5)) > 0.95"]
+  expect outcomes_of(entries, formulas, :lacking) == [:passed, :failed]
+}

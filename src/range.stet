@@ -120,6 +120,8 @@ fn Range.scaled(self, factor: Fraction) -> Range {
   scaled
 }
 
+pub fn Range.holds_zero(self) -> Bool { @low.sign() <= 0 <= @high.sign() }
+
 // Returns none if the range holds zero, since one divided by it could then be anything.
 pub fn Range.inverse(self) -> Range? {
   claim if result is some(inverse) {
@@ -128,7 +130,7 @@ pub fn Range.inverse(self) -> Range? {
     }
   }
 
-  if @low.sign() <= 0 <= @high.sign() { return none }
+  if @holds_zero() { return none }
   Range { low: try @high.inverse(), high: try @low.inverse() }
 }
 
