@@ -3,7 +3,7 @@ part of collect
 
 spec fn Part.worth(self, books: Books) -> Ratio { @weight.value().times(@item.worth(books)) }
 
-spec fn total(parts: [Part], books: Books) -> Ratio {
+pub spec fn total(parts: [Part], books: Books) -> Ratio {
   last = parts.last() else return Ratio.zero()
   total(parts[..parts.size - 1], books).plus(last.worth(books))
 }
@@ -15,7 +15,7 @@ spec fn has_items_of(parts: [Part], others: [Part]) -> Bool {
 }
 
 // Whether the parts come to `weight` times the side.
-spec fn adds_up(parts: [Part], weight: Ratio, side: Expression, books: Books) -> Bool {
+pub spec fn adds_up(parts: [Part], weight: Ratio, side: Expression, books: Books) -> Bool {
   all_fit(parts, books) == side.fits(books)
     and (not side.fits(books) or total(parts, books).equals(weight.times(side.worth(books))))
 }
@@ -30,7 +30,7 @@ spec fn is_multiple(side: Expression, factor: Ratio, operand: Expression, books:
     and (not side.fits(books) or side.worth(books).equals(factor.times(operand.worth(books))))
 }
 
-spec fn is_leaf_of(item: Expression, side: Expression) -> Bool {
+pub spec fn is_leaf_of(item: Expression, side: Expression) -> Bool {
   item is :number(_) or (item is :cell(cell, figure) and side.shows(cell, figure))
 }
 
@@ -38,13 +38,13 @@ spec fn cell_of(item: Expression) -> Cell? {
   if item is :cell(cell, _) { cell } else { none }
 }
 
-spec fn are_consistent(parts: [Part]) -> Bool {
+pub spec fn are_consistent(parts: [Part]) -> Bool {
   every a in parts, b in parts {
     cell_of(a.item) is none or cell_of(a.item) != cell_of(b.item) or a.item == b.item
   }
 }
 
-spec fn have_distinct_cells(parts: [Part]) -> Bool {
+pub spec fn have_distinct_cells(parts: [Part]) -> Bool {
   every i, a in parts {
     every j, b in parts {
       cell_of(a.item) is none or cell_of(a.item) != cell_of(b.item) or i == j
@@ -56,7 +56,7 @@ spec fn are_distinct_leaves(parts: [Part]) -> Bool {
   parts.all(part => part.item is :number(_) | :cell(_, _)) and have_distinct_cells(parts)
 }
 
-proof fn total_of_joined(first: [Part], rest: [Part], books: Books) {
+pub proof fn total_of_joined(first: [Part], rest: [Part], books: Books) {
   claim total(first + rest, books) == total(first, books).plus(total(rest, books))
 
   if rest.last() is some(last) {
@@ -148,7 +148,7 @@ proof fn like_binary(
 }
 
 // Adding to an item's weight is as good as listing the item again.
-proof fn adding_weight(parts: [Part], at: Size, heavier: Part, extra: Part, books: Books) {
+pub proof fn adding_weight(parts: [Part], at: Size, heavier: Part, extra: Part, books: Books) {
   require at < parts.size, heavier.item == parts[at].item, extra.item == heavier.item
   require heavier.weight.value().equals(parts[at].weight.value().plus(extra.weight.value()))
   claim total(parts.with_item_at(at, heavier), books)

@@ -109,6 +109,8 @@ pub fn Equation.outcome(self) -> Outcome {
   zero = Range.exactly(Fraction.from_int(0))
   if @comparison.could_hold(gap, zero) {
     proof if @is_judged_exactly() and @is_consistent() {
+      prove @left_minus_right().is_consistent()
+      prove difference.is_ranged_exactly(:exact)
       @explain_by_difference(difference, gap, zero)
     }
 

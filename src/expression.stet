@@ -190,6 +190,11 @@ pub spec fn Expression.divides(self) -> Bool {
   }
 }
 
+pub spec fn Expression.is_ranged_exactly(self, quotients: Quotients) -> Bool {
+  @reads_no_cell_twice()
+    or (quotients is :exact and @repeats_only_in_quotients() and @is_consistent())
+}
+
 // Returns none if a figure that it needs is blank, or if a divisor could be zero.
 pub fn Expression.range(self, blanks: Blanks, quotients: Quotients = :exact) -> Range? {
   claim if result is some(range) {
@@ -204,9 +209,10 @@ pub fn Expression.range(self, blanks: Blanks, quotients: Quotients = :exact) -> 
     result is not none or @divides()
   }
 
-  // If it reads no cell twice, the range is no wider than it has to be.
+  // If it reads no cell twice, or only within exact quotients, the range is no wider than it has to
+  // be.
   claim if result is some(range) {
-    range.is_ordered() and (not @reads_no_cell_twice() or @fills(range))
+    range.is_ordered() and (not @is_ranged_exactly(quotients) or @fills(range))
   }
 
   match self {
@@ -233,8 +239,9 @@ pub fn Expression.range(self, blanks: Blanks, quotients: Quotients = :exact) -> 
       inner = try operand.range(blanks, quotients)
       range = operator.apply(inner)
       prove every z: Ratio {
-        if @reads_no_cell_twice() and range.holds(z) { @can_be(z) }
+        if @is_ranged_exactly(quotients) and range.holds(z) { @can_be(z) }
       } by {
+        @operands_are_consistent()
         operator.is_tight(inner, z)
         operator.fills(operand, inner, z)
       }
@@ -249,8 +256,9 @@ pub fn Expression.range(self, blanks: Blanks, quotients: Quotients = :exact) -> 
       (first, second) = (try left.range(blanks, quotients), try right.range(blanks, quotients))
       range = try operator.apply(first, second)
       prove every z: Ratio {
-        if @reads_no_cell_twice() and range.holds(z) { @can_be(z) }
+        if @is_ranged_exactly(quotients) and range.holds(z) { @can_be(z) }
       } by {
+        @operands_are_consistent()
         operator.is_tight(first, second, z)
         operator.fills(left, first, right, second, z)
       }

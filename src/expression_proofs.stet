@@ -190,7 +190,7 @@ proof fn subtracting_undoes(low: Ratio, high: Ratio, y: Ratio, z: Ratio) {
   claim if z.at_most(high.plus(y)) { x.at_most(high) }
 }
 
-spec fn is_between(a: Ratio, z: Ratio, b: Ratio) -> Bool {
+pub spec fn is_between(a: Ratio, z: Ratio, b: Ratio) -> Bool {
   (a.at_most(z) and z.at_most(b)) or (b.at_most(z) and z.at_most(a))
 }
 
@@ -351,5 +351,44 @@ pub proof fn Expression.shows_its_blanks(self) {
   if self is :binary(_, left, right) {
     left.shows_its_blanks()
     right.shows_its_blanks()
+  }
+}
+
+pub proof fn Expression.sum_has_a_value(self, books: Books) {
+  require @is_sum()
+  claim @fits(books) == @reports(books)
+
+  if self is :unary(_, operand) { operand.sum_has_a_value(books) }
+  if self is :binary(_, left, right) {
+    left.sum_has_a_value(books)
+    right.sum_has_a_value(books)
+    right.constant_needs_no_books(books)
+  }
+}
+
+proof fn Expression.constant_needs_no_books(self, books: Books) {
+  claim @constant() is none or @true_value(books) == @constant()
+
+  if self is :unary(_, operand) { operand.constant_needs_no_books(books) }
+  if self is :binary(_, left, right) {
+    left.constant_needs_no_books(books)
+    right.constant_needs_no_books(books)
+  }
+}
+
+proof fn Expression.operands_are_consistent(self) {
+  claim if @is_consistent() and self is :unary(_, operand) { operand.is_consistent() }
+  claim if @is_consistent() and self is :binary(_, left, right) {
+    left.is_consistent() and right.is_consistent()
+  }
+
+  prove every cell: Cell, figure: Frozen<Figure> {
+    if self is :unary(_, operand) and operand.shows(cell, figure) { @shows(cell, figure) }
+  }
+
+  prove every cell: Cell, figure: Frozen<Figure> {
+    if self is :binary(_, left, right) and (left.shows(cell, figure) or right.shows(cell, figure)) {
+      @shows(cell, figure)
+    }
   }
 }

@@ -56,6 +56,11 @@ pub proof fn scaling_orders(a: Ratio, b: Ratio, factor: Ratio) {
 
 // One number can be written as many ratios. These lemmas say that it doesn't matter which is used.
 
+pub proof fn factor_cancels(a: Ratio, b: Ratio, factor: Int) {
+  require a.top == factor * b.top, a.bottom == factor * b.bottom
+  claim a.equals(b) and b.equals(a)
+}
+
 pub proof fn equality_is_transitive(a: Ratio, b: Ratio, c: Ratio) {
   claim if a.equals(b) and b.equals(c) { a.equals(c) }
 }
