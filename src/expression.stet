@@ -209,8 +209,7 @@ pub fn Expression.range(self, blanks: Blanks, quotients: Quotients = :exact) -> 
     result is not none or @divides()
   }
 
-  // If it reads no cell twice, or only within exact quotients, the range is no wider than it has to
-  // be.
+  // Unless a cell repeats outside an exact quotient, the range is no wider than it has to be.
   claim if result is some(range) {
     range.is_ordered() and (not @is_ranged_exactly(quotients) or @fills(range))
   }

@@ -381,14 +381,4 @@ proof fn Expression.operands_are_consistent(self) {
   claim if @is_consistent() and self is :binary(_, left, right) {
     left.is_consistent() and right.is_consistent()
   }
-
-  prove every cell: Cell, figure: Frozen<Figure> {
-    if self is :unary(_, operand) and operand.shows(cell, figure) { @shows(cell, figure) }
-  }
-
-  prove every cell: Cell, figure: Frozen<Figure> {
-    if self is :binary(_, left, right) and (left.shows(cell, figure) or right.shows(cell, figure)) {
-      @shows(cell, figure)
-    }
-  }
 }

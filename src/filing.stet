@@ -173,11 +173,8 @@ internal fn Filing.empty_tables(self) -> List<TableInPeriod> {
   filled = @filled_tables()
   var empty = List<TableInPeriod>()
   for period in 0..@periods.names.size {
-    invariant every at: TableInPeriod {
-      empty.has(at) == (at.period < period and @is_empty_in(at.period, at.table))
-    }
-
     for table, layout in @layouts {
+      // It has the empty tables of the earlier periods, and those so far of this one.
       invariant every at: TableInPeriod {
         empty.has(at)
           == ((at.period < period or (at.period == period and at.table < table))

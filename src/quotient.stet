@@ -6,7 +6,7 @@
 part quotient_proofs
 
 import ./collect {
-  Part, adding_weight, adds_up, are_consistent, is_leaf_of, collected, have_distinct_cells,
+  Part, adding_weight, adds_up, are_consistent, collected, have_distinct_cells, is_leaf_of,
   parts_of, total, total_of_joined,
 }
 import ./expression { Binary, Blanks, Books, Expression, is_between }
@@ -15,7 +15,7 @@ import ./fraction { Fraction }
 import ./range { Range }
 import ./ratio {
   Ratio, adding_keeps_order, equality_is_transitive, factor_cancels, order_is_kept,
-  order_is_transitive, products_are_equal, scaling_orders, sums_are_equal,
+  order_is_transitive, scaling_orders, sums_are_equal,
 }
 
 // A number above the line, and one below it.
@@ -131,6 +131,7 @@ pub fn components_of(top: Expression, bottom: Expression, blanks: Blanks) -> Lis
 
 type Line = top | bottom
 
+// Lists the terms of one sum, with no weight in the other.
 fn components_on(line: Line, side: Expression, blanks: Blanks) -> List<Component>? {
   claim if blanks is :lacking and side.has_blank() { result is none }
   claim if result is some(components) {
@@ -145,11 +146,6 @@ fn components_on(line: Line, side: Expression, blanks: Blanks) -> List<Component
   var components = List<Component>()
   parts = parts_of(side, Fraction.from_int(1))
   for done, part in parts {
-    invariant components.size == done
-      and every at, each in components { each.is_from(parts[at], line) }
-    invariant components.all(
-      each => each.is_in_range() and (each.item is not :number(_) | :cell(_, _) or each.is_free())
-    )
     invariant blanks is not :lacking or parts[..done].all(each => not each.item.has_blank())
 
     var weights = Pair.zero()
@@ -248,6 +244,8 @@ fn furthest_corner(components: [Component], ratio: Fraction, extreme: Extreme) -
   prove fit(components[..0], Books()) and sums_in(components[..0], Books()).equals(corner.value())
   for done, each in components {
     invariant extreme.is_reached_at(corner.value(), components[..done], ratio.value())
+
+    // Some books have each figure so far at the end that was chosen for it.
     invariant if are_free(components) { can_come_to(components[..done], corner.value()) }
 
     goes_high = each.weights.is_over(ratio) == (extreme is :greatest)

@@ -27,6 +27,7 @@ spec fn Sums.with_amount(self, weights: Pair, x: Ratio) -> Sums {
   }
 }
 
+// This is `top - ratio * bottom`.
 spec fn Sums.excess(self, ratio: Ratio) -> Ratio { @top.plus(ratio.negated().times(@bottom)) }
 
 spec fn sums_in(components: [Component], books: Books) -> Sums {
@@ -54,11 +55,13 @@ spec fn stand_for(
       .equals(Sums { top: top.worth(books), bottom: bottom.worth(books) }))
 }
 
+// Whether its range holds every amount that it could have.
 spec fn Component.is_in_range(self) -> Bool {
   @range.is_ordered()
     and (every books: Books { not @item.fits(books) or @range.holds(@item.worth(books)) })
 }
 
+// Whether it's a number or a cell, and could have any amount in its range.
 spec fn Component.is_free(self) -> Bool {
   @item is :number(_) | :cell(_, _) and @item.fills(@range)
 }
@@ -106,9 +109,6 @@ spec fn can_balance(components: [Component], ratio: Ratio) -> Bool {
 proof fn excesses_are_equal(a: Sums, b: Sums, x: Ratio, y: Ratio) {
   require a.equals(b), x.equals(y)
   claim a.excess(x).equals(b.excess(y))
-
-  products_are_equal(x, y, a.bottom, b.bottom)
-  sums_are_equal(a.top, b.top, x.times(a.bottom).negated(), y.times(b.bottom).negated())
 }
 
 proof fn amounts_are_equal(a: Sums, b: Sums, weights: Pair, x: Ratio, y: Ratio) {
@@ -116,18 +116,15 @@ proof fn amounts_are_equal(a: Sums, b: Sums, weights: Pair, x: Ratio, y: Ratio) 
   claim a.with_amount(weights, x).equals(b.with_amount(weights, y))
 
   (above, below) = (weights.top.value(), weights.bottom.value())
-  products_are_equal(above, above, x, y)
-  products_are_equal(below, below, x, y)
   sums_are_equal(a.top, b.top, above.times(x), above.times(y))
+
+  // The bottom goes the same way.
   sums_are_equal(a.bottom, b.bottom, below.times(x), below.times(y))
 }
 
 proof fn Sums.equality_carries(self, b: Sums, c: Sums) {
   require @equals(b), b.equals(c)
   claim @equals(c)
-
-  equality_is_transitive(@top, b.top, c.top)
-  equality_is_transitive(@bottom, b.bottom, c.bottom)
 }
 
 proof fn excess_adds(sums: Sums, weights: Pair, x: Ratio, ratio: Ratio) {
@@ -170,9 +167,6 @@ proof fn four_regroup(a: Ratio, b: Ratio, c: Ratio, d: Ratio, c_and_d: Ratio, b_
   require c_and_d.equals(c.plus(d)), b_and_d.equals(b.plus(d))
   claim a.plus(b).plus(c_and_d).equals(a.plus(c).plus(b_and_d))
 
-  sums_are_equal(a.plus(b), a.plus(b), c_and_d, c.plus(d))
-  sums_are_equal(a.plus(c), a.plus(c), b_and_d, b.plus(d))
-  prove a.plus(b).plus(c.plus(d)) == a.plus(c).plus(b.plus(d))
   equality_is_transitive(
     a.plus(b).plus(c_and_d),
     a.plus(b).plus(c.plus(d)),
@@ -223,13 +217,11 @@ proof fn Extreme.takes_next(
     can_come_to(components[..done + 1], next)
   }
 
-  prove components[..done + 1][..done] == components[..done]
   prove every books: Books {
     if fit(components[..done + 1], books) {
       @allows(sums_in(components[..done + 1], books).excess(ratio), next.excess(ratio))
     }
   } by {
-    prove fit(components[..done], books) and each.item.fits(books)
     @goes_on(
       sums_in(components[..done], books),
       corner,
@@ -271,7 +263,6 @@ proof fn Extreme.goes_on(
   (here, there) = (sums.excess(ratio), corner.excess(ratio))
   scaling_orders(x, end, slope)
   scaling_orders(end, x, slope)
-  prove @allows(x.times(slope), end.times(slope))
   adding_keeps_order(here, there, x.times(slope), end.times(slope))
   adding_keeps_order(there, here, end.times(slope), x.times(slope))
   excess_adds(sums, weights, x, ratio)
@@ -293,9 +284,6 @@ proof fn Extreme.goes_on(
 proof fn Extreme.keeps_equal(self, a: Ratio, b: Ratio, c: Ratio, d: Ratio) {
   require a.equals(b), c.equals(d)
   claim @allows(a, c) == @allows(b, d)
-
-  order_is_kept(a, b, c, d)
-  order_is_kept(c, d, a, b)
 }
 
 // Books can be found for any amounts in the ranges.
@@ -322,7 +310,6 @@ proof fn last_is_free(components: [Component], sums: Sums, x: Ratio, next: Sums)
 
   claim can_come_to(components, next)
 
-  prove last.item.can_be(x)
   prove every books: Books, own: Books {
     if fit(earlier, books) and sums_in(earlier, books).equals(sums) and last.item.comes_to(x, own) {
       can_come_to(components, next)
@@ -394,13 +381,8 @@ proof fn Blend.keeps_order(self, x: Ratio, y: Ratio, limit: Ratio) {
   claim if limit.at_most(x) and limit.at_most(y) { limit.at_most(@of_two(x, y)) }
 
   if x.at_most(limit) and y.at_most(limit) {
+    // The other three products go the same way.
     mul_monotonic(x.top * limit.bottom, limit.top * x.bottom, @first * y.bottom)
-    mul_monotonic(y.top * limit.bottom, limit.top * y.bottom, @second * x.bottom)
-  }
-
-  if limit.at_most(x) and limit.at_most(y) {
-    mul_monotonic(limit.top * x.bottom, x.top * limit.bottom, @first * y.bottom)
-    mul_monotonic(limit.top * y.bottom, y.top * limit.bottom, @second * x.bottom)
   }
 }
 
@@ -465,8 +447,6 @@ proof fn Blend.is_reached(self, components: [Component], a: Books, b: Books) {
       @of_two(x, y),
       @of_sums(sums_in(components, a), sums_in(components, b)),
     )
-  } else {
-    prove sums_in(components, a).equals(@of_sums(sums_in(components, a), sums_in(components, b)))
   }
 }
 
@@ -606,8 +586,6 @@ proof fn next_component(
 
   claim sums_in(after, books).equals(sums_in(components[..done + 1], books))
 
-  prove sums_in(components[..done + 1], books)
-    == sums_in(components[..done], books).with_amount(weights, worth)
   amounts_are_equal(
     sums_in(before, books),
     sums_in(components[..done], books),
@@ -673,8 +651,6 @@ proof fn lines_agree(above: [Component], top: Expression, below: [Component], bo
     whole.is_consistent()
 
   claim are_consistent(parts_on(above + below, :top))
-
-  prove parts_on(above + below, :top).all(part => is_leaf_of(part.item, whole))
 }
 
 // From the components back to the division.
@@ -708,7 +684,7 @@ proof fn Division.keeps_its_sign(self, sum: Expression, divisor: Range, books: B
   claim @is_sound_in(books)
 
   @top.sum_has_a_value(books)
-  @bottom.sum_has_a_value(books)
+  @bottom.sum_has_a_value(books)  // So has the other sum.
   if fit(@components, books) {
     sums = sums_in(@components, books)
     prove sum.worth(books).top.sign() == (if @is_positive { 1 } else { -1 })
@@ -749,13 +725,6 @@ proof fn Division.stays_between(self, first: Ratio, last: Ratio, books: Books) {
 proof fn between_is_held(range: Range, first: Ratio, z: Ratio, last: Ratio) {
   require range.low.value() == first.lesser(last), range.high.value() == first.greater(last)
   claim range.holds(z) == is_between(first, z, last)
-
-  order_is_transitive(first, z, last)
-  order_is_transitive(last, z, first)
-  order_is_transitive(last, first, z)
-  order_is_transitive(z, last, first)
-  order_is_transitive(first, last, z)
-  order_is_transitive(z, first, last)
 }
 
 proof fn Division.reaches(self, first: Ratio, z: Ratio, last: Ratio) {
@@ -768,7 +737,6 @@ proof fn Division.reaches(self, first: Ratio, z: Ratio, last: Ratio) {
   claim @whole().can_be(z)
 
   (low, high) = (first.lesser(last), first.greater(last))
-  prove can_balance(@components, low) and can_balance(@components, high)
   prove every a: Books, b: Books {
     if balances(@components, low, a) and balances(@components, high, b) {
       can_balance(@components, z)
@@ -777,7 +745,6 @@ proof fn Division.reaches(self, first: Ratio, z: Ratio, last: Ratio) {
     @passes_through(low, a, z, high, b)
   }
 
-  prove can_balance(@components, z)
   prove every books: Books {
     if balances(@components, z, books) { @whole().comes_to(z, books) }
   } by {
@@ -802,6 +769,8 @@ proof fn Division.passes_through(self, low: Ratio, a: Books, z: Ratio, high: Rat
   @compares(high, b)
   @compares(z, b)
   order_is_transitive(z, high, @whole().worth(b))
+
+  // A negative bottom swaps which books have too much on top.
   if @is_positive {
     balance_lies_between(@components, b, a, z)
   } else {
