@@ -1,17 +1,11 @@
 # Notes
 
 ## Open questions
-SPEC.md is silent on these. Each has the answer that the program gives today.
-- **May a return be filed while checks lack data?** It's neither ready nor rejected, but *incomplete*. So is a return to which no check applies.
-- **What if a check reads a table that isn't due, or a period before the first?** It doesn't apply in that period. A check that applies nowhere is named in the report.
-- **Do suggested values have to work together?** No. Each holds when it's the only change, so make one change and judge the return again.
-- **Must a check that reads a cell twice, and isn't a sum, be as strict as rounding allows?** It isn't: a cell that's read inside `abs`, `min`, `max`, a product of figures or a division by one, and again elsewhere, gets its allowance each time. With 2000 and 1000 rounded to thousands, a share of 1.2 passes `share = a / (a + b)`. The alternatives are to refuse such a formula, or to search its ranges piece by piece, which is slower.
-- **Must a cure be found where a formula reads a cell twice, and its value rises and falls with it?** It may be missed. For `min(a, 100 - a) >= 40` with 500 in `a`, no suspect is named, though 50 would do. The verdict isn't affected.
-- **Will supplied checks sum a long column again for each of its rows?** They're taken not to, and work that grows with the square of the rows is accepted. README.md has the cost. Otherwise findings would have to share their sums.
+None.
 
 ## Rules that must always hold
 1. A difference that rounding alone could explain never fails a check.
-2. A total that's further from its parts than rounding allows never passes.
+2. A check passes only if some true amounts meet it, so long as it's a sum, or any cell that it reads twice is read only within one division of a sum by a sum. So a total that's too far from its parts never passes.
 3. A blank is never taken for a zero, unless the check says that it may be.
 4. Every applicable check is reported exactly once, as passed, failed or lacking data.
 5. A suggested value clears all the failures that it claims to, and breaks no passing check.
@@ -19,12 +13,17 @@ SPEC.md is silent on these. Each has the answer that the program gives today.
 
 ## Other rules
 **Judging**
+- A return with no failure is incomplete if a check lacks data, or if no check applies.
+- A check doesn't apply in a period where it would read a table that isn't due, or a period before the first. A check that applies nowhere is named in the report.
 - A figure stands for anything within half its step, and a tie may have been rounded either way. It needn't be a multiple of its step.
 - A blank that's taken for zero is exactly zero, with no allowance for rounding. That holds in an empty table too, which changes no check's outcome, no count and no suspect.
 - A check lacks data if a divisor could be zero within its rounding.
 - Like terms are collected, across both sides and inside each operand, so a total gets the same allowance however its check is written. A cell that cancels out has no allowance, but still can't be blank.
+- One sum divided by another has exactly the range that true amounts could give, with each cell the same above and below the line. A failure shows that range, and suggested values are judged by it.
+- In a run of `*` and `/`, a divisor divides the last factor before it that could share a cell with it. So `a / (a + b) * c` and `c * a / (a + b)` both hold a division of sums.
 
 **Suspects**
+- Each suggested value holds when it's the only change, so make one change and judge the return again.
 - Failures are in one cluster if they read the same cell, or are linked by other failures that do. The largest cluster comes first.
 - A cell gets one suggested value: of those that do no harm, one that clears the most failures. That's the one that undoes a slip (a sign, a factor of 10, 100, 1,000 or 1,000,000, or two neighbouring digits), or else the one that comes closest to balancing an equality on the figures as reported, or else the nearest.
 - A cell is a suspect if, for some failure that it clears, no other cell's value clears that one and more in all. Ties go to a slip, then to the cell with fewer passing checks, then to the later period. Those beyond the quota are counted.
@@ -38,3 +37,8 @@ SPEC.md is silent on these. Each has the answer that the program gives today.
 - Numbers are written exactly, except that a bound whose decimals never end is shown to about 12 digits.
 - A failure shows the range of each side. If they share a figure, and those ranges seem to allow the check, it shows the range of their `difference` too.
 - The text report names five items of a list, and counts the rest.
+
+**Limits**
+- Any other formula that reads a cell twice may be too lenient, as README.md describes.
+- A cure may be missed where a formula reads a cell twice, and its value rises and falls with it. For `min(a, 100 - a) >= 40` with 500 in `a`, no suspect is named, though 50 would do. The verdict isn't affected.
+- A check that sums a column again for each of its rows takes work that grows with the square of the rows. README.md has the cost.

@@ -52,7 +52,7 @@ Add it to a project with `stet add DIR bank/crosscheck`, and `import bank/crossc
 - Each check is reported exactly once for every period, row and column where it applies, and for no others, as passed, failed or lacking data. It applies where it's listed and each table is due in the period that it's read for.
 - Each result is of the check's own formula, on the figures that the filing has in the cells that the formula names.
 - A difference that rounding alone could explain never fails a check. If any true amounts round to the reported figures and meet the check exactly, it doesn't fail.
-- A check passes only if there are such amounts, so a total that's too far from its parts never passes. That holds of any *sum*, which adds, subtracts, and multiplies or divides by constants, however often it reads a cell. It also holds of any formula that reads no cell twice.
+- A check passes only if there are such amounts, so a total that's too far from its parts never passes. That holds of any *sum*, which adds, subtracts, and multiplies or divides by constants, however often it reads a cell. It also holds of any formula that reads no cell twice, or in which each cell that's read twice is read only within one division of a sum by a sum, as in `share = 100 * a / (a + b)` or `abs((now - before) / before) <= 0.2`.
 - A check that reads a blank lacks data, unless it takes blanks for zero. Only a blank or a division can leave a check lacking data.
 - It lists every empty table, and no other.
 - A return is ready just when something was checked, all of it passed and no table is empty. It is rejected just when something failed.
@@ -61,10 +61,11 @@ It's also proved that `Filing.add` puts a figure in the cell that was named and 
 
 **Checked on every call**, by code that's proved: a suggested value, read back from the text that's shown for it, clears all the failures that it lists, breaks no passing check, and makes no check fail that lacked data. A value that falls short is never shown.
 
-**A limit.** If a formula reads a cell inside `abs`, `min`, `max`, a product of figures or a division by one, and again elsewhere, it allows for that cell's rounding each time. So `a / (a + b) >= 0.1` can pass, or lack data, where no true amounts would meet it, and the return can then be called ready. It never fails wrongly. To have it judged exactly, write it as a sum, `a >= 0.1 * (a + b)`, or so that it reads each cell once.
+**A limit.** If a formula reads a cell inside `abs`, `min`, `max`, a product of figures or a division by one, and again elsewhere, it allows for that cell's rounding each time, unless all those readings are within one division of a sum by a sum. So `a / (a + b) + b / (a + b) >= 1.01`, `abs(a - b) / b <= 0.1` and `a * (10 - a) = 26` can pass, or lack data, where no true amounts would meet them, and the return can then be called ready. They never fail wrongly. A cure for such a check may be missed, too.
 
 **Only tested:**
 - Reading the files, the numbers, the formulas and spans such as `"cash..bonds"`, and that valid input is accepted. Random returns go from the two files to their results, and are compared with a plain model (src/model.tests).
+- That a division of sums is still judged exactly where it stands among other factors, as in `a / (a + b) * c`, or beside a sum that repeats its own cells. src/quotient.tests compares random divisions with a plain model.
 - That like terms are collected inside `abs`, `min`, `max` and divisors too, and that a division only lacks data if its divisor could be zero.
 - Writing the text and the JSON, the ranges that a failure shows, the list of checks that apply nowhere, the order of the empty tables, and the exit code. src/prose.tests types in the values that the text suggests, and judges the return again.
 - That crosscheck.stet passes each call on unchanged to the code that's proved, and that another project can add the library.
@@ -72,4 +73,4 @@ It's also proved that `Filing.add` puts a figure in the cell that was named and 
 
 A return of 160,000 figures and 600 checks (209,360 results) takes about a second and 250 MB with 160 wrong figures in it, and 12 to 24 seconds and 400 MB with 40,000.
 
-A check that sums a column again for each of its rows, as `T[$row, x] <= 0.25 * sum(T[*, x])` does, costs far more. With 2,000 rows it takes 4 seconds and 500 MB, or nearly a minute and 4.5 GB if one row fails. Where the return has a cell for the total, compare with that.
+A check that sums a column again for each of its rows, as `T[$row, x] <= 0.25 * sum(T[*, x])` does, costs far more. With 2,000 rows it takes 4 seconds and 500 MB, or nearly a minute and 4.5 GB if one row fails. Matching each row's share, as `T[$row, share] = T[$row, x] / sum(T[*, x])` does, takes 3 seconds for 1,000 rows, and 40 seconds and 600 MB for 500 rows if one fails. Where the return has a cell for the total, compare with that.
