@@ -73,4 +73,4 @@ It's also proved that `Filing.add` puts a figure in the cell that was named and 
 
 A return of 160,000 figures and 600 checks (209,360 results) takes about a second and 250 MB with 160 wrong figures in it, and 12 to 24 seconds and 400 MB with 40,000.
 
-A check that sums a column again for each of its rows, as `T[$row, x] <= 0.25 * sum(T[*, x])` does, costs far more. With 2,000 rows it takes 4 seconds and 500 MB, or nearly a minute and 4.5 GB if one row fails. Matching each row's share, as `T[$row, share] = T[$row, x] / sum(T[*, x])` does, takes 3 seconds for 1,000 rows, and 40 seconds and 600 MB for 500 rows if one fails. Where the return has a cell for the total, compare with that.
+A check that sums a column again for each of its rows, as `T[$row, x] <= 0.25 * sum(T[*, x])` does, costs far more. With 2,000 rows it takes 4 seconds and 500 MB, or nearly a minute and 4.5 GB if one row fails. Matching each row's share, as `T[$row, share] = T[$row, x] / sum(T[*, x])` does, takes 3 seconds for 1,000 rows, and half a minute and 470 MB for 500 rows if one fails. Where the return has a cell for the total, compare with that.

@@ -7,13 +7,14 @@ import ./figure { Cell, Figure }
 import ./outline { Lever, levers_of }
 import ./range { Range }
 
-// A `quotient` divides one sum by another that has some of its cells.
+// A `quotient` divides one sum by another that has some of its cells. Its lever is behind a
+// pointer, or it would make every curve larger.
 pub type Curve =
   | figure
   | constant(Range)
   | unary(Unary, Curve)
   | binary(Binary, Curve, Curve)
-  | quotient(Curve, Curve, Lever)
+  | quotient(Curve, Curve, Frozen<Lever>)
 
 // Returns none if a divisor could be zero.
 pub fn Curve.range_at(self, figure: Range) -> Range? {
@@ -104,7 +105,7 @@ fn quotient_curves(
   var curves = Map<Cell, Curve>()
   for cell, curve in take divided.curves {
     :binary(:divide, above, below) = take curve else panic("it's the curve of a division")
-    curves[cell] = :quotient(above, below, levers[cell])
+    curves[cell] = :quotient(above, below, Frozen.of(levers[cell]))
   }
 
   curves
