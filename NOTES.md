@@ -10,6 +10,8 @@ None.
 4. Every applicable check is reported exactly once, as passed, failed or lacking data.
 5. A suggested value clears all the failures that it claims to, and breaks no passing check.
 6. A return is ready just when something was checked, all of it passed, and no table is empty.
+7. A correction, made whole as the report writes it, clears just the failures that it lists, and changes no check's outcome except to a pass.
+8. Corrections have no bearing on the outcomes, the verdict, the exit code, the clusters or the suspects.
 
 ## Other rules
 **Judging**
@@ -30,6 +32,17 @@ None.
 - A suggested value is a multiple of the cell's step. An exact figure only gains decimals if that clears more, and at most 17 more than the numbers in its checks have.
 - A value is judged as the report writes it, so one of more than 5,000 digits is never suggested.
 - Where failures are left that no suspect clears, the cells that most of them read are named, if any two share one.
+
+**Corrections**
+- A correction changes two or more cells of one period together, and may clear failures in several clusters. Its cells are just those whose values change, and each keeps its own precision.
+- *Units.* A table's figures are multiplied or divided by 1000 or 1000000. Those with another precision than the table's stay. Dividing must leave each a multiple of its step, if it has one.
+- *Swap.* Two cells in one row or column trade values, or two whole rows or columns do. A blank trades places like a figure. It must clear an `=` check. If just two cells change, it's called `swap two figures`.
+- *Same amount.* Two to four figures, never blanks, each go up or down by one amount. That's the gap, on the figures as reported, in an `=` between sums that the correction clears. Any smaller part of the change, made alone, must make a passing check fail or lack data.
+- That amount is rounded to each cell's step, with halves away from zero. Nothing else is rounded, so there's no correction with a value whose decimals never end, or that has more than 5,000 digits.
+- Those that clear most come first. Ties go by kind (units, swap, same amount), then to fewer cells, the later period, the earlier cells (by table, row and column), and the smaller change in all, to which a blank adds nothing.
+- A set of cells counts once, in its first form. If two forms still tie, rows come before columns, the smaller amount before the larger, and then the lower values before the higher.
+- A correction is listed if it's among the best for some failure that it clears: it clears more in all than each suspect that clears that failure, and no other correction that clears it clears more, or as many and is of an earlier kind. Those beyond the quota are counted, as cells are.
+- The search stops at a fixed amount of work, so in the same way on each run, and the report then says so.
 
 **Input and output**
 - Bad input gives no verdict. That includes an unknown field, column or name, a cell or a check id that's given twice, and a figure for a table that isn't due.
