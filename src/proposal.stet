@@ -8,7 +8,7 @@ import ./finding { Finding }
 import ./fraction { Fraction }
 import ./grid { Grid, Stretch, distance }
 import ./profile { Profile, outcome_at }
-import ./slip { corrections }
+import ./slip { guesses }
 
 // What the search expects of an amount, before it's confirmed. `clears` has positions in the
 // findings.
@@ -149,12 +149,12 @@ fn meant_position(
   responses: [Response],
   must_change_sign: Bool,
 ) -> Integer? {
-  for correction in corrections(figure) {
-    position = grid.nearest(correction.amount)
+  for guess in guesses(figure) {
+    position = grid.nearest(guess.amount)
     if not stretches.any(each => each.has(position)) { continue }
-    if grid.amount(position).compare(correction.amount) != 0 { continue }
+    if grid.amount(position).compare(guess.amount) != 0 { continue }
 
-    if correction.slip is :wrong_sign and must_change_sign { return position }
+    if guess.slip is :wrong_sign and must_change_sign { return position }
     if responses.any(each => each.clears_an_equality_at(position)) { return position }
   }
 

@@ -9,23 +9,23 @@ pub table Slip   | hint: Str {
   swapped_digits | "two digits may be swapped"
 }
 
-pub data Correction { slip: Slip, amount: Fraction }
+pub data Guess { slip: Slip, amount: Fraction }
 
 const scales = [10, 100, 1000, 1_000_000]
 
 // Returns the amounts that might have been meant.
-pub fn corrections(figure: Figure) -> List<Correction> {
+pub fn guesses(figure: Figure) -> List<Guess> {
   reported = figure.amount else return []
-  var found: List<Correction> = [Correction { slip: :wrong_sign, amount: reported.negated() }]
+  var found: List<Guess> = [Guess { slip: :wrong_sign, amount: reported.negated() }]
   for scale in scales {
     larger = Fraction.from_int(scale)
     for factor in [larger, larger.inverse() else panic("no scale is zero")] {
       amount = round(reported.times(factor), figure.precision)
-      if amount.sign() != 0 { found.push(Correction { slip: :wrong_scale, amount }) }
+      if amount.sign() != 0 { found.push(Guess { slip: :wrong_scale, amount }) }
     }
   }
 
-  found + swaps(reported).map(amount => Correction { slip: :swapped_digits, amount })
+  found + swaps(reported).map(amount => Guess { slip: :swapped_digits, amount })
 }
 
 // Returns the amounts that differ from this one by a swap of two neighbouring digits.
@@ -62,5 +62,5 @@ fn round(amount: Fraction, precision: Precision) -> Fraction {
 
 // Returns the slip that would have turned `meant` into the figure.
 pub fn Slip.between(figure: Figure, meant: Fraction) -> Slip? {
-  corrections(figure).first_where(each => each.amount.compare(meant) == 0)?.slip
+  guesses(figure).first_where(each => each.amount.compare(meant) == 0)?.slip
 }
