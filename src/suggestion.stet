@@ -54,7 +54,7 @@ spec fn changed(side: Expression, target: Cell, amount: Fraction) -> Expression 
   }
 }
 
-spec fn depends_on(finding: Finding, cell: Cell) -> Bool {
+pub spec fn depends_on(finding: Finding, cell: Cell) -> Bool {
   finding.equation.left.reads(cell) or finding.equation.right.reads(cell)
 }
 
@@ -111,6 +111,19 @@ fn list_reader(edit by_cell: Map<Cell, List<Size>>, side: Expression, at: Size) 
 // Returns the positions of the findings that read the cell, in order.
 pub fn Readers.of(self, cell: Cell) -> [Size] {
   if @by_cell.get(cell) is some(positions) { positions[..] } else { [] }
+}
+
+// Returns the positions of the findings that read any of the cells, in order.
+pub fn Readers.of_any(self, cells: [Cell]) -> List<Size> {
+  claim every at in 0..@findings.size, cell in cells {
+    if depends_on(@findings[at], cell) { result.has(at) }
+  }
+
+  var positions = List<Size>()
+  for cell in cells { positions.extend(@of(cell)) }
+  positions.sort()
+  positions.dedup()
+  positions
 }
 
 // Returns none if the amount would do harm, would clear nothing or has too many digits to read.

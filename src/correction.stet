@@ -1,0 +1,134 @@
+// The gate that every correction goes through. The search that proposes corrections needs no proof,
+// since `confirm` judges again each check that reads one of their cells.
+import ./equation { Equation, Outcome }
+import ./expression { Expression }
+import ./figure { Cell, Figure }
+import ./finding { Finding }
+import ./fraction { Fraction }
+import ./suggestion { Readers }
+
+// Changes to several cells of one period, which have to be made together. The changes go by table,
+// row and column, and `clears` has positions in the findings.
+pub data Correction { action: Action, changes: List<Change>, clears: List<Size> }
+
+// The rows, the columns or the table that an action is about are those of the changed cells.
+pub type Action =
+  | multiply(factor: Int)
+  | divide(factor: Int)
+  | swap_figures
+  | swap_rows(first: Size, second: Size)
+  | swap_columns(first: Size, second: Size)
+  | move_each(amount: Fraction)
+
+// A new amount for one cell, at that cell's precision. `text` is how the report writes the amount,
+// and a blank has neither.
+pub data Change { cell: Cell, amount: Fraction?, text: Text? }
+
+// The new amounts of some cells, with none for a blank.
+pub type Amounts = Map<Cell, Fraction?>
+
+// Typing in its texts gives its amounts. With all of those changes, the failures that pass are just
+// the ones that it lists, and no outcome changes except to a pass.
+internal spec fn Correction.is_sound(self, findings: [Finding]) -> Bool {
+  @changes.all(change => change.is_as_written())
+    and (every i, a in @changes, j, b in @changes { i == j or a.cell != b.cell })
+    and @clears.size > 0
+    and (every at: Size {
+      @clears.has(at) == (at < findings.size and is_cleared(findings[at], @changes))
+    })
+    and findings.all(finding => is_unharmed(finding, @changes))
+}
+
+spec fn Change.is_as_written(self) -> Bool {
+  text = @text else return @amount is none
+  @amount is some(amount) and amount.is_read_from(text)
+}
+
+spec fn is_cleared(finding: Finding, changes: [Change]) -> Bool {
+  finding.outcome is :failed and changed_equation(finding.equation, changes).outcome() is :passed
+}
+
+spec fn is_unharmed(finding: Finding, changes: [Change]) -> Bool {
+  outcome = changed_equation(finding.equation, changes).outcome()
+  outcome == finding.outcome or outcome is :passed
+}
+
+spec fn changed_equation(equation: Equation, changes: [Change]) -> Equation {
+  Equation {
+    ..equation,
+    left: changed(equation.left, changes),
+    right: changed(equation.right, changes),
+  }
+}
+
+spec fn changed(side: Expression, changes: [Change]) -> Expression {
+  claim changes.any(change => side.reads(change.cell)) or result == side
+
+  match side {
+    :number(_) => side
+    :cell(cell, figure) => {
+      change = changes.first_where(each => each.cell == cell) else return side
+      :cell(cell, Frozen.of(Figure { amount: change.amount, precision: figure.precision }))
+    }
+    :unary(operator, operand) => :unary(operator, changed(operand, changes))
+    :binary(operator, left, right) =>
+      :binary(operator, changed(left, changes), changed(right, changes))
+  }
+}
+
+// Returns none if the report can't write the amount exactly, or it has too many digits to read.
+pub fn Change.written(cell: Cell, proposed: Fraction?) -> Change? {
+  claim if result is some(change) { change.cell == cell and change.is_as_written() }
+
+  figure = proposed else return Change { cell, amount: none, text: none }
+  text = figure.text()
+  amount = Fraction.parse(text) catch _ { return none }
+  if amount.compare(figure) != 0 { return none }
+  Change { cell, amount, text }
+}
+
+// Returns none if the amounts would do harm, would clear nothing or can't be written.
+pub fn confirm(readers: Readers, action: Action, proposed: Amounts) -> Correction? {
+  claim if result is some(correction) { correction.is_sound(readers.findings) }
+
+  // The user will type in what the report says, so those are the amounts to judge.
+  var changes = List<Change>(), amounts = Amounts()
+  for cell in proposed.keys().sorted() {
+    change = try Change.written(cell, proposed[cell])
+    amounts[cell] = change.amount
+    changes.push(change)
+  }
+
+  var clears = List<Size>()
+  for at in readers.of_any(amounts.keys()) {
+    finding = readers.findings[at]
+    outcome = outcome_with(finding.equation, amounts)
+    if outcome != finding.outcome and outcome is not :passed { return none }
+    if finding.outcome is :failed and outcome is :passed { clears.push(at) }
+  }
+
+  if clears.is_empty() { return none }
+  Correction { action, changes, clears }
+}
+
+pub fn outcome_with(equation: Equation, amounts: Amounts) -> Outcome {
+  Equation {
+    left: substitute(equation.left, amounts),
+    comparison: equation.comparison,
+    right: substitute(equation.right, amounts),
+    blanks: equation.blanks,
+  }.outcome()
+}
+
+fn substitute(side: Expression, amounts: Amounts) -> Expression {
+  match side {
+    :number(_) => side
+    :cell(cell, figure) => {
+      amount = amounts.get(cell) else return side
+      :cell(cell, Frozen.of(Figure { amount, precision: figure.precision }))
+    }
+    :unary(operator, operand) => :unary(operator, substitute(operand, amounts))
+    :binary(operator, left, right) =>
+      :binary(operator, substitute(left, amounts), substitute(right, amounts))
+  }
+}
