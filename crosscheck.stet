@@ -4,6 +4,7 @@ pub module
 
 import ./src/check
 import ./src/cluster
+import ./src/correction
 import ./src/coverage
 import ./src/equation
 import ./src/expression
@@ -45,6 +46,9 @@ pub type Outcome = equation.Outcome
 pub type TableInPeriod = filings.TableInPeriod
 pub type Cluster = cluster.Cluster
 pub type Suggestion = suggestion.Suggestion
+pub type Correction = correction.Correction
+pub type Action = correction.Action
+pub type Change = correction.Change
 
 // What `summarize` returns.
 pub type Summary = summaries.Summary

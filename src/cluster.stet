@@ -19,11 +19,10 @@ pub const usual_quota: Quota = 5
 
 // A cell is a suspect for a failure if no other cell that clears it clears more. Of those that tie,
 // each failure can bring in `suspects_per_failure`. The largest cluster comes first.
-pub fn explain(findings: [Finding], suspects_per_failure: Quota) -> List<Cluster> {
-  claim every cluster in result, suspect in cluster.suspects { suspect.is_sound(findings) }
+pub fn explain(readers: Readers, suspects_per_failure: Quota) -> List<Cluster> {
+  claim every cluster in result, suspect in cluster.suspects { suspect.is_sound(readers.findings) }
 
-  readers = Readers(findings)
-  proposals = Map.of(propose(findings), proposal => (proposal.cell, copy proposal))
+  proposals = Map.of(propose(readers.findings), proposal => (proposal.cell, copy proposal))
   var groups = group_failures(readers)
   groups.sort_by(group => -group.failures.size)
   groups.map(group => {

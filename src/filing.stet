@@ -29,6 +29,9 @@ pub type Layout {
 }
   claim @blank.amount is none
 
+// The precision of the figures that don't give their own.
+pub fn Layout.precision(self) -> read Precision { @blank.precision }
+
 pub type Filing {
   internal readonly periods: Axis,
   internal readonly tables: Axis,
@@ -212,6 +215,6 @@ fn Filing.filled_tables(self) -> Set<TableInPeriod> {
   filled
 }
 
-fn table_of(cell: Cell) -> TableInPeriod {
+pub fn table_of(cell: Cell) -> TableInPeriod {
   TableInPeriod { period: cell.period, table: cell.table }
 }

@@ -76,6 +76,8 @@ pub fn Fraction.negated(self) -> Fraction {
   Fraction { top: @top.neg(), bottom: @bottom }
 }
 
+internal fn Fraction.absolute(self) -> Fraction { Fraction { top: @top.abs(), bottom: @bottom } }
+
 pub fn Fraction.plus(self, other: Fraction) -> Fraction {
   claim result.value().equals(@value().plus(other.value()))
 

@@ -21,6 +21,13 @@ pub fn Grid.nearest(self, amount: Fraction) -> Integer {
   steps.plus(Fraction.from_int(1).halved()).floor()
 }
 
+// Rounds to the nearest multiple of the step, if there is one. A half goes up.
+pub fn round(amount: Fraction, precision: Precision) -> Fraction {
+  :rounded(step) = precision else return amount
+  grid = Grid { step, precision }
+  grid.amount(grid.nearest(amount))
+}
+
 // The positions from `first` to `last`, including both. It goes on forever where it has no end.
 pub data Stretch { first: Integer?, last: Integer? }
 

@@ -1,11 +1,13 @@
 // Short ways to build the values that several modules' tests need.
 import ./check { Check }
+import ./correction { Correction }
 import ./equation { Comparison }
 import ./expression { Blanks }
 import ./figure { Cell, Precision }
 import ./filing { Address, Filing, Table }
 import ./formula { Formula }
 import ./fraction { Fraction }
+import ./report { judge }
 
 pub fn number(text: Str) -> Fraction {
   Fraction.parse(text) catch _ { panic("that's a decimal") }
@@ -43,6 +45,15 @@ pub fn checks_of(formulas: [Text], blanks: Blanks = :lacking) -> List<Check> {
   }
 
   checks
+}
+
+// Writes a correction to that column as "a=1 b=", where b would be blank.
+pub fn changes_text(correction: Correction) -> Text {
+  correction.changes.map(each => "{Char(letters[each.cell.row])}={each.text else ""}").join(" ")
+}
+
+pub fn corrections_of(figures: [Text], formulas: [Text], blanks: Blanks = :lacking) -> List<Text> {
+  judge(column_of(figures), checks_of(formulas, blanks)).corrections.map(each => changes_text(each))
 }
 
 pub const cell_a = Cell { period: 0, table: 0, row: 0, column: 0 }

@@ -1,10 +1,13 @@
 // The heart of the library: `judge` takes a filing and its checks, and returns a Report.
 import ./check { Check }
 import ./cluster { Cluster, Quota, explain, usual_quota }
+import ./correction { Correction }
 import ./coverage { Coverage, Place, list_places }
 import ./filing { Filing, TableInPeriod }
 import ./finding { Finding }
 import ./problem { Problem }
+import ./shortlist { find_corrections }
+import ./suggestion { Readers }
 
 pub type Verdict = ready | rejected | incomplete
 
@@ -14,6 +17,8 @@ pub data Report {
   findings: List<Finding>,            // by check, then period, row and column
   empty_tables: List<TableInPeriod>,  // by period, then table
   clusters: List<Cluster>,            // the failures, and what could explain them
+  corrections: List<Correction>,      // the mistakes that could touch several cells
+  unlisted_corrections: Int,          // how many more would do as well as one of those
 }
 
 // Fails with a Problem if two checks have one id, or a check names something that the filing lacks.
@@ -64,9 +69,17 @@ pub fn judge(filing: Filing, checks: [Check], suspects_per_failure: Quota = usua
     }
   }
 
+  // A correction, made whole as the report writes it, clears just the failures that it lists, and
+  // changes no check's outcome except to a pass.
+  claim if succeeds {
+    every correction in result.corrections { correction.is_sound(result.findings) }
+  }
+
   coverages = cover(filing, checks)
   findings = examine(filing, checks, list_places(coverages))
-  clusters = explain(findings, suspects_per_failure)
+  readers = Readers(findings)
+  clusters = explain(readers, suspects_per_failure)
+  shortlist = find_corrections(filing, readers, clusters, suspects_per_failure)
   empty_tables = filing.empty_tables()
   Report {
     verdict: verdict_on(findings, empty_tables),
@@ -74,6 +87,8 @@ pub fn judge(filing: Filing, checks: [Check], suspects_per_failure: Quota = usua
     findings,
     empty_tables,
     clusters,
+    corrections: shortlist.corrections,
+    unlisted_corrections: shortlist.unlisted,
   }
 }
 

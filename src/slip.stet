@@ -1,7 +1,7 @@
 // The usual ways to mistype a figure. An amount that undoes one is a likelier cure than any other.
-import ./figure { Figure, Precision }
+import ./figure { Figure }
 import ./fraction { Fraction }
-import ./grid { Grid }
+import ./grid { round }
 
 pub table Slip   | hint: Str {
   wrong_sign     | "its sign may be wrong"
@@ -52,12 +52,6 @@ fn swaps(reported: Fraction) -> List<Fraction> {
   }
 
   amounts
-}
-
-fn round(amount: Fraction, precision: Precision) -> Fraction {
-  :rounded(step) = precision else return amount
-  grid = Grid { step, precision }
-  grid.amount(grid.nearest(amount))
 }
 
 // Returns the slip that would have turned `meant` into the figure.

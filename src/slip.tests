@@ -1,3 +1,4 @@
+import ./figure { Precision }
 import ./helpers { amount_of, number }
 
 fn slip_of(reported: Str, meant: Str, precision: Str = "1") -> Slip? {

@@ -1,0 +1,64 @@
+// Runs the searches for mistakes that touch several cells, and picks the corrections to list.
+import ./candidate { Candidate, Kind }
+import ./cluster { Cluster, Quota }
+import ./correction { Correction, confirm }
+import ./filing { Filing }
+import ./suggestion { Readers }
+import ./trial { Trial }
+import ./units { try_units }
+
+pub data Shortlist {
+  corrections: List<Correction>,  // the likeliest first
+  unlisted: Int,                  // how many more would do as well as one of those
+}
+
+// A correction is listed if it's among the best for some failure that it clears. Of those that tie,
+// each failure can bring in `quota`.
+pub fn find_corrections(
+  filing: Filing,
+  readers: Readers,
+  clusters: [Cluster],
+  quota: Quota,
+) -> Shortlist {
+  claim every correction in result.corrections { correction.is_sound(readers.findings) }
+
+  var trial = Trial(filing, readers, clusters)
+  try_units(edit trial)
+
+  var candidates = trial.candidates.values()
+  candidates.sort_with((a, b) => a.is_before(b))
+
+  var corrections = List<Correction>(), unlisted = 0, standings = Map<Size, Standing>()
+  for candidate in candidates {
+    fewest_rivals = listed_rivals(candidate, standings, trial).min() else continue
+    if fewest_rivals >= quota {
+      unlisted += 1
+      continue
+    }
+
+    correction = confirm(readers, candidate.action, candidate.amounts) else continue
+    record(candidate, edit standings)
+    corrections.push(correction)
+  }
+
+  Shortlist { corrections, unlisted }
+}
+
+// For one failure: how many failures its best corrections clear, their kind, and how many of them
+// are listed.
+data Standing { clears: Int, kind: Kind, listed: Int = 0 }
+
+// For each failure that the candidate is among the best for, counts the corrections so far.
+fn listed_rivals(candidate: Candidate, standings: Map<Size, Standing>, trial: Trial) -> List<Int> {
+  count = candidate.clears.size
+  candidate.clears.filter_map(at => {
+    if not trial.beats_suspects(at, count) { return none }
+    best = standings.get(at) else return 0
+    if count == best.clears and candidate.kind() == best.kind { best.listed } else { none }
+  })
+}
+
+fn record(candidate: Candidate, edit standings: Map<Size, Standing>) {
+  first = Standing { clears: candidate.clears.size, kind: candidate.kind() }
+  for at in candidate.clears { standings.get_or_insert(at, first).listed += 1 }
+}
