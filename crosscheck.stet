@@ -62,6 +62,8 @@ pub type EmptyTable = summaries.EmptyTable
 pub type Explanation = summaries.Explanation
 pub type Suspect = summaries.Suspect
 pub type Slip = slip.Slip
+pub type NamedCorrection = summaries.NamedCorrection
+pub type NamedChange = summaries.NamedChange
 
 pub const usual_quota: Quota = cluster.usual_quota
 

@@ -1,4 +1,5 @@
 // These tests run the real main on a simulated machine.
+import json
 import server/scenarios { CommandResult, run_command, start_command, write_file }
 
 const rules = """
@@ -139,7 +140,8 @@ test "the report can be JSON" with scenarios {
         + `"not_applicable":["grows"],"empty_tables":[],"clusters":[{"failures":[{"check":"adds","period":"Q1"}],`
         + `"suspects":[{"cell":{"period":"Q1","table":"T","row":"b","column":"x"},"reported":"200",`
         + `"suggested":"220","clears":[{"check":"adds","period":"Q1"}]}],`
-        + `"unlisted":2,"unexplained":[],"common_cells":[]}]}`
+        + `"unlisted":2,"unexplained":[],"common_cells":[]}],`
+        + `"corrections":[],"unlisted_corrections":0}`
         + "\n"
   })
 }
@@ -226,7 +228,8 @@ test "a table isn't empty if it has a 0, or isn't due" with scenarios {
   due_later = loans.replace("}", `, "periods": ["Q2"]}`)
   stdout = `{"verdict":"ready","counts":{"passed":1,"failed":0,"lacking_data":0},`
     + `"results":[{"at":{"check":"adds","period":"Q2"},"outcome":"passed"}],`
-    + `"not_applicable":[],"empty_tables":[],"clusters":[]}`
+    + `"not_applicable":[],"empty_tables":[],"clusters":[],`
+    + `"corrections":[],"unlisted_corrections":0}`
     + "\n"
   own_rules = rules_of(`["Q1", "Q2"]`, [due_later], [loans_add])
   expect_report(own_rules, "Q2,Loans,total,v,0,\n", "--json", CommandResult { stdout })
@@ -238,7 +241,8 @@ test "empty tables go by period and then as in the rules, even if no check reads
   figures = "Q1,Loans,total,v,,\nQ2,Loans,firms,v,5000,\nQ2,Loans,total,v,5000,\n"
   stdout = `{"verdict":"incomplete","counts":{"passed":2,"failed":0,"lacking_data":0},`
     + `"results":[],"not_applicable":[],"empty_tables":[{"period":"Q1","table":"Memo"},`
-    + `{"period":"Q1","table":"Loans"},{"period":"Q2","table":"Memo"}],"clusters":[]}`
+    + `{"period":"Q1","table":"Loans"},{"period":"Q2","table":"Memo"}],"clusters":[],`
+    + `"corrections":[],"unlisted_corrections":0}`
     + "\n"
   own_rules = rules_of(`["Q1", "Q2"]`, [memo, loans], [loans_add])
   expect_report(own_rules, figures, "--json --brief", CommandResult { exit_code: 3, stdout })
@@ -354,4 +358,125 @@ test "a share that rounding explains passes with any signs, unless its divisor c
 
 fn share_row(row: Str, share: Str, a: Str, b: Str) -> Text {
   "Q1,T,{row},share,{share},0.0001\nQ1,T,{row},a,{a},\nQ1,T,{row},b,{b},\n"
+}
+
+// A table and its figures in Q1. Each row has its name and then its figures, where "_" is a blank
+// and "0.8~0.01" has a precision of its own.
+data Sheet { name: Text, precision: Text, columns: Text, rows: List<Text> }
+
+fn Sheet.table(self) -> Text {
+  rows = json.encode(@rows.map(row => copy row.cut(' ').0))
+  columns = json.encode(@columns.words().map(name => copy name))
+  "\{\"name\": \"{@name}\", \"rows\": {rows}, \"columns\": {columns}, \"precision\": \"{@precision}\"}"
+}
+
+fn Sheet.figures(self) -> Text {
+  var lines = ""
+  for row in @rows {
+    words = row.words().list()
+    for at, column in @columns.words().list() {
+      (value, precision) = words[at + 1].cut('~')
+      lines.add("Q1,{@name},{words[0]},{column},{value.replace("_", "")},{precision else ""}\n")
+    }
+  }
+
+  lines
+}
+
+fn expect_rejection(sheets: [Sheet], checks: [Text], options: Str, stdout: Str) {
+  own_rules = rules_of(`["Q1"]`, sheets.map(sheet => sheet.table()), checks)
+  figures = sheets.map(sheet => sheet.figures()).join("")
+  expect_report(own_rules, figures, options, CommandResult { exit_code: 1, stdout })
+}
+
+test "a table in thousands is multiplied, apart from its ratio, and five cells are named"
+    with scenarios {
+  sheets: List<Sheet> = [
+    Sheet {
+      name: "Assets",
+      precision: "1000",
+      columns: "v",
+      rows: ["cash 2100000", "loans 8400000", "total 10500000"],
+    },
+    Sheet {
+      name: "Loans",
+      precision: "1000",
+      columns: "v",
+      rows: [
+        "homes 4310", "firms 3144", "banks 0", "cards 512", "cars _", "funds 260", "other 173",
+        "total 8400", "share 0.8~0.01",
+      ],
+    },
+  ]
+
+  checks: List<Text> = [
+    `{"id": "assets", "formula": "Assets[total, v] = Assets[cash, v] + Assets[loans, v]"}`,
+    `{"id": "loans", "blanks": "zero", "formula": "Loans[total, v] = sum(Loans[homes..other, v])"}`,
+    `{"id": "tie", "formula": "Assets[loans, v] = Loans[total, v]"}`,
+    `{"id": "share", "formula": "Loans[share, v] = Loans[total, v] / Assets[total, v]"}`,
+  ]
+
+  stdout = """
+    failed          tie in Q1: (8399500 to 8400500) should be = (7900 to 8900)
+    failed          share in Q1: (0.795 to 0.805) should be = (0.000752345126423 to 0.000847659412353)
+
+    2 linked failures: tie in Q1; share in Q1
+      Loans[share, v] in Q1 is 0.8, and 0 would clear share in Q1
+      no suspect clears tie in Q1
+
+    Correction: multiply Loans by 1000, which would clear tie in Q1; share in Q1
+      Loans[homes, v] in Q1 is 4310, and would be 4310000
+      Loans[firms, v] in Q1 is 3144, and would be 3144000
+      Loans[cards, v] in Q1 is 512, and would be 512000
+      Loans[funds, v] in Q1 is 260, and would be 260000
+      Loans[other, v] in Q1 is 173, and would be 173000
+      and 1 more
+
+    Verdict: rejected (2 passed, 2 failed, 0 lacking data)
+
+    """
+  expect_rejection(sheets, checks, "--brief", stdout)
+}
+
+test "a table that's a thousand times too large is divided" with scenarios {
+  sheets: List<Sheet> = [
+    Sheet {
+      name: "Assets",
+      precision: "1000",
+      columns: "v",
+      rows: ["cash 211000", "loans 406000", "total 617000"],
+    },
+    Sheet {
+      name: "Loans",
+      precision: "1000",
+      columns: "v",
+      rows: ["firms 310000000", "banks 95000000", "total 406000000"],
+    },
+  ]
+
+  checks: List<Text> = [
+    `{"id": "assets", "formula": "Assets[total, v] = Assets[cash, v] + Assets[loans, v]"}`,
+    `{"id": "loans", "formula": "Loans[total, v] = Loans[firms, v] + Loans[banks, v]"}`,
+    `{"id": "tie", "formula": "Assets[loans, v] = Loans[total, v]"}`,
+  ]
+
+  stdout = """
+    passed          assets in Q1
+    failed          loans in Q1: (405999500 to 406000500) should be = (404999000 to 405001000)
+    failed          tie in Q1: (405500 to 406500) should be = (405999500 to 406000500)
+
+    2 linked failures: loans in Q1; tie in Q1
+      Loans[total, v] in Q1 is 406000000 (it may be in the wrong units), and 406000 would clear tie in Q1
+      Loans[firms, v] in Q1 is 310000000, and 311000000 would clear loans in Q1
+      Loans[banks, v] in Q1 is 95000000, and 96000000 would clear loans in Q1
+
+    Correction: divide Loans by 1000, which would clear loans in Q1; tie in Q1
+      Loans[firms, v] in Q1 is 310000000, and would be 310000
+      Loans[banks, v] in Q1 is 95000000, and would be 95000
+      Loans[total, v] in Q1 is 406000000, and would be 406000
+
+    Verdict: rejected (1 passed, 2 failed, 0 lacking data)
+
+    """
+  expect_rejection(sheets, checks, "", stdout)
 }

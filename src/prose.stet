@@ -1,7 +1,7 @@
 // Writes a Summary for people. The verdict comes last, where a terminal leaves it in view.
 import printf
 import ./filing { Address }
-import ./summary { Bounds, CheckResult, Explanation, Label, Summary, Suspect }
+import ./summary { Bounds, CheckResult, Explanation, Label, NamedCorrection, Summary, Suspect }
 
 // The text names this many items of a list, and counts the rest. The JSON has them all.
 const named_items = 5
@@ -15,6 +15,11 @@ pub fn write(summary: Summary) -> Text {
 
   if not lines.is_empty() { lines.push("") }
   for cluster in summary.clusters { lines += cluster_lines(cluster) + [""] }
+  for correction in summary.corrections { lines += correction_lines(correction) + [""] }
+  if summary.unlisted_corrections > 0 {
+    more = summary.unlisted_corrections.with_noun("more correction", "more corrections")
+    lines += ["{more} would do as well", ""]
+  }
 
   counts = summary.counts
   lines.push(
@@ -80,6 +85,21 @@ fn suspect_line(suspect: Suspect, failures: Int) -> Text {
   hint = suspect.slip.map(slip => " ({slip.hint})") else ""
   reported = "{suspect.cell.text()} is {suspect.reported else "blank"}{hint}"
   "{reported}, and {suspect.suggested} would clear {cleared}"
+}
+
+fn correction_lines(correction: NamedCorrection) -> List<Text> {
+  var lines: List<Text> = [
+    "Correction: {correction.action}, which would clear {label_list(correction.clears)}",
+  ]
+
+  for change in correction.changes.first_items(named_items) {
+    reported = "{change.cell.text()} is {change.reported else "blank"}"
+    lines.push("  {reported}, and would be {change.suggested else "blank"}")
+  }
+
+  unnamed = correction.changes.size - named_items
+  if unnamed > 0 { lines.push("  and {unnamed} more") }
+  lines
 }
 
 fn label(at: Label) -> Text {

@@ -42,7 +42,7 @@ fn expect_advice_works(drawn: Return) {
   before = summary_of(rules, figures)
   for at, paragraph in write(before).split_text("\n\n").list()[1..] {
     lines = paragraph.lines().filter(line => line.contains(" would clear "))
-    if at >= 2 or lines.is_empty() { continue }
+    if at >= min(2, before.clusters.size) or lines.is_empty() { continue }
 
     for advice in [lines[0], lines[lines.size - 1]] {
       var cleared = List<Text>()

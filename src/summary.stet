@@ -4,6 +4,7 @@ import json { Json }
 import ./check { Check }
 import ./cluster { Cluster }
 import ./collect { collected }
+import ./correction { Change, Correction }
 import ./coverage { Place }
 import ./equation { Equation, Outcome }
 import ./expression { Blanks, Expression }
@@ -21,6 +22,8 @@ pub data Summary {
   not_applicable: List<Text>,  // the checks that apply nowhere
   empty_tables: List<EmptyTable>,
   clusters: List<Explanation>,
+  corrections: List<NamedCorrection>,
+  unlisted_corrections: Int,
 }
 
 pub Summary is Json
@@ -64,6 +67,10 @@ pub data Suspect {
   clears: List<Label>,
 }
 
+// A Correction, by its names. `reported` and `suggested` are none for a blank.
+pub data NamedCorrection { action: Text, changes: List<NamedChange>, clears: List<Label> }
+pub data NamedChange { cell: Address, reported: Text?, suggested: Text? }
+
 spec fn Label.is_for(self, place: Place, filing: Filing, checks: [Check]) -> Bool {
   checks.get(place.check)?.id == @check
     and filing.periods.names.get(place.period) == @period
@@ -96,6 +103,21 @@ spec fn Explanation.is_for(self, cluster: Cluster, filing: Filing, results: [Che
     and every at, suspect in @suspects { suspect.is_for(cluster.suspects[at], filing, results) }
 }
 
+spec fn NamedCorrection.is_for(
+  self,
+  correction: Correction,
+  filing: Filing,
+  results: [CheckResult],
+) -> Bool {
+  are_labels_of(@clears, correction.clears, results)
+    and @changes.size == correction.changes.size
+    and every at, change in @changes { change.is_for(correction.changes[at], filing) }
+}
+
+spec fn NamedChange.is_for(self, change: Change, filing: Filing) -> Bool {
+  filing.is_address_of(@cell, change.cell) and @suggested == change.text
+}
+
 spec fn are_labels_of(named: [Label], positions: [Size], results: [CheckResult]) -> Bool {
   named.size == positions.size
     and every at, label in named { results.get(positions[at])?.at == label }
@@ -119,6 +141,12 @@ pub fn summarize(filing: Filing, checks: [Check], report: Report) -> Summary {
   claim result.clusters.size == report.clusters.size and every at, each in result.clusters {
     each.is_for(report.clusters[at], filing, result.results)
   }
+
+  // Each correction has the cells, the values and the failures that were confirmed.
+  claim result.corrections.size == report.corrections.size
+    and every at, each in result.corrections {
+      each.is_for(report.corrections[at], filing, result.results)
+    }
 
   var results = List<CheckResult>(), has_applied = List.filled(checks.size, false)
   for done, finding in report.findings {
@@ -146,7 +174,16 @@ pub fn summarize(filing: Filing, checks: [Check], report: Report) -> Summary {
   }
 
   clusters = report.clusters.map(cluster => explain(filing, results, cluster))
-  Summary { verdict: report.verdict, counts, results, not_applicable, empty_tables, clusters }
+  Summary {
+    verdict: report.verdict,
+    counts,
+    results,
+    not_applicable,
+    empty_tables,
+    clusters,
+    corrections: report.corrections.map(correction => name_correction(filing, results, correction)),
+    unlisted_corrections: report.unlisted_corrections,
+  }
 }
 
 fn explain(filing: Filing, results: [CheckResult], cluster: Cluster) -> Explanation {
@@ -166,6 +203,39 @@ fn explain(filing: Filing, results: [CheckResult], cluster: Cluster) -> Explanat
     unlisted: cluster.unlisted,
     unexplained: labels(results, cluster.unexplained),
     common_cells: cluster.common_cells.map(cell => filing.address(cell)),
+  }
+}
+
+fn name_correction(
+  filing: Filing,
+  results: [CheckResult],
+  correction: Correction,
+) -> NamedCorrection {
+  claim result.is_for(correction, filing, results)
+
+  changes = correction.changes.map(change => NamedChange {
+    cell: filing.address(change.cell),
+    reported: filing.figure(change.cell).amount.map(amount => amount.text()),
+    suggested: change.text,
+  })
+
+  NamedCorrection {
+    action: action_text(filing, correction),
+    changes,
+    clears: labels(results, correction.clears),
+  }
+}
+
+fn action_text(filing: Filing, correction: Correction) -> Text {
+  table = correction.changes[0].cell.table
+  (rows, columns) = (filing.layouts[table].rows.names[..], filing.layouts[table].columns.names[..])
+  match correction.action {
+    :multiply(factor) => "multiply {filing.tables.names[table]} by {factor}"
+    :divide(factor) => "divide {filing.tables.names[table]} by {factor}"
+    :swap_figures => "swap two figures"
+    :swap_rows(first, second) => "swap rows {rows[first]} and {rows[second]}"
+    :swap_columns(first, second) => "swap columns {columns[first]} and {columns[second]}"
+    :move_each(amount) => "move each by {amount.text()}"
   }
 }
 
