@@ -42,7 +42,10 @@ pub fn Candidate.kind(self) -> Kind {
 pub fn Candidate.is_before(self, other: Candidate) -> Bool {
   if @rank() != other.rank() { return @rank() < other.rank() }
   if @cells != other.cells { return @cells < other.cells }
-  @change.compare(other.change) < 0
+  order = @change.compare(other.change)
+  if order != 0 { return order < 0 }
+
+  @action is :swap_rows(_, _) and other.action is :swap_columns(_, _)
 }
 
 fn Candidate.rank(self) -> (Int, Int, Int, Int) {

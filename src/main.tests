@@ -480,3 +480,38 @@ test "a table that's a thousand times too large is divided" with scenarios {
     """
   expect_rejection(sheets, checks, "", stdout)
 }
+
+test "two swapped figures are named, though no change to one cell helps" with scenarios {
+  sheets: List<Sheet> = [
+    Sheet {
+      name: "Loans",
+      precision: "1",
+      columns: "good bad total",
+      rows: ["homes 310 41 561", "firms 520 17 327", "banks 95 6 101", "total 925 64 989"],
+    },
+  ]
+
+  checks: List<Text> = [
+    `{"id": "across", "formula": "Loans[$row, total] = sum(Loans[$row, good..bad])"}`,
+    `{"id": "down", "formula": "Loans[total, $column] = sum(Loans[homes..banks, $column])"}`,
+  ]
+
+  stdout = """
+    failed          across in Q1, row homes: (560.5 to 561.5) should be = (350 to 352)
+    failed          across in Q1, row firms: (326.5 to 327.5) should be = (536 to 538)
+
+    1 failure: across in Q1, row homes
+      no change to one cell was found that helps and does no harm
+
+    1 failure: across in Q1, row firms
+      no change to one cell was found that helps and does no harm
+
+    Correction: swap two figures, which would clear across in Q1, row homes; across in Q1, row firms
+      Loans[homes, good] in Q1 is 310, and would be 520
+      Loans[firms, good] in Q1 is 520, and would be 310
+
+    Verdict: rejected (5 passed, 2 failed, 0 lacking data)
+
+    """
+  expect_rejection(sheets, checks, "--brief", stdout)
+}

@@ -4,6 +4,7 @@ import ./cluster { Cluster, Quota }
 import ./correction { Correction, confirm }
 import ./filing { Filing }
 import ./suggestion { Readers }
+import ./swap { try_swaps }
 import ./trial { Trial }
 import ./units { try_units }
 
@@ -24,6 +25,7 @@ pub fn find_corrections(
 
   var trial = Trial(filing, readers, clusters)
   try_units(edit trial)
+  try_swaps(edit trial)
 
   var candidates = trial.candidates.values()
   candidates.sort_with((a, b) => a.is_before(b))

@@ -3,7 +3,7 @@
 import ./candidate { Candidate }
 import ./cluster { Cluster }
 import ./correction { Action, Amounts, Change, outcome_with }
-import ./equation { Outcome }
+import ./equation { Equation, Outcome }
 import ./figure { Cell }
 import ./filing { Filing, TableInPeriod, table_of }
 import ./suggestion { Readers }
@@ -57,10 +57,15 @@ pub fn Trial.promising_tables(self) -> List<TableInPeriod> {
   @failures_by_table.filter_map((at, failures) => if @is_promising(failures) { at } else { none })
 }
 
+// Returns the failures that read the table.
+pub fn Trial.failures_in(self, table: TableInPeriod) -> [Size] { @failures_by_table[table] }
+
+pub fn Trial.equation(self, at: Size) -> read Equation { @readers.findings[at].equation }
+
 pub fn Trial.was(self, at: Size) -> Outcome { @readers.findings[at].outcome }
 
 pub fn Trial.outcome(self, at: Size, amounts: Amounts) -> Outcome {
-  outcome_with(@readers.findings[at].equation, amounts)
+  outcome_with(@equation(at), amounts)
 }
 
 // Returns the failures that the amounts clear, or none of them if those cells aren't promising.
