@@ -89,7 +89,7 @@ fn divides_sums(side: Expression) -> Bool {
   side is :binary(:divide, top, bottom) and is_linear(top) and is_linear(bottom)
 }
 
-fn is_linear(side: Expression) -> Bool {
+pub fn is_linear(side: Expression) -> Bool {
   claim result == side.is_sum()
 
   match side {

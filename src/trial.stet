@@ -1,5 +1,6 @@
 // What the searches for corrections share: it tries amounts on the checks, and keeps those that
 // work.
+import ./balance { Balance }
 import ./candidate { Candidate }
 import ./cluster { Cluster }
 import ./correction { Action, Amounts, Change, outcome_with }
@@ -14,7 +15,8 @@ pub type Trial {
   pub readonly readers: read Readers,
   pub readonly candidates: Map<List<Cell>, Candidate>,  // the first form of each set of cells
   failures_by_table: Map<TableInPeriod, List<Size>>,
-  most_cleared: Map<Size, Int>,  // for a failure, the most that a suspect clears along with it
+  most_cleared: Map<Size, Int>,   // for a failure, the most that a suspect clears along with it
+  balances: Map<Size, Balance?>,  // for each finding that has been tried
 }
 
 pub fn Trial.new(filing: Filing, readers: Readers, clusters: [Cluster]) -> Trial {
@@ -37,7 +39,7 @@ pub fn Trial.new(filing: Filing, readers: Readers, clusters: [Cluster]) -> Trial
     }
   }
 
-  Trial { filing, readers, candidates: Map(), failures_by_table, most_cleared }
+  Trial { filing, readers, candidates: Map(), failures_by_table, most_cleared, balances: Map() }
 }
 
 // Whether clearing this failure, and `count` in all, is more than any suspect that clears it does.
@@ -64,12 +66,14 @@ pub fn Trial.equation(self, at: Size) -> read Equation { @readers.findings[at].e
 
 pub fn Trial.was(self, at: Size) -> Outcome { @readers.findings[at].outcome }
 
-pub fn Trial.outcome(self, at: Size, amounts: Amounts) -> Outcome {
-  outcome_with(@equation(at), amounts)
+pub fn Trial.outcome(edit self, at: Size, amounts: Amounts) -> Outcome {
+  equation = @readers.findings[at].equation
+  balance = @balances.get_or_insert_by(at, () => Balance.of(equation))
+  balance?.outcome(amounts) else outcome_with(equation, amounts)
 }
 
 // Returns the failures that the amounts clear, or none of them if those cells aren't promising.
-pub fn Trial.cleared_by(self, amounts: Amounts) -> List<Size> {
+pub fn Trial.cleared_by(edit self, amounts: Amounts) -> List<Size> {
   failures = @readers.of_any(amounts.keys()).filter(at => @was(at) is :failed)
   if not @is_promising(failures) { return [] }
   failures.filter(at => @outcome(at, amounts) is :passed)

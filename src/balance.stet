@@ -1,0 +1,109 @@
+// A check between sums, as a weight for each cell. Trying a few new amounts then costs no more in a
+// long sum than in a short one.
+import ./collect { is_linear, parts_of }
+import ./correction { Amounts }
+import ./equation { Comparison, Equation, Outcome }
+import ./expression { Blanks }
+import ./figure { Cell, Figure }
+import ./fraction { Fraction }
+import ./range { Range }
+
+pub type Balance {
+  pub readonly gap: Fraction,  // the left side minus the right, on the figures as reported
+  allowance: Fraction,         // how far rounding could move the gap
+  blank_cells: Int,
+  terms: Map<Cell, Term>,
+  comparison: Comparison,
+  blanks: Blanks,
+}
+
+data Term { weight: Fraction, figure: Frozen<Figure> }
+
+// Returns none unless both sides are sums.
+pub fn Balance.of(equation: Equation) -> Balance? {
+  if not (is_linear(equation.left) and is_linear(equation.right)) { return none }
+
+  zero = Fraction.from_int(0)
+  var gap = copy zero, terms = Map<Cell, Term>()
+  for (side, sign) in [(equation.left, 1), (equation.right, -1)] {
+    for part in parts_of(side, Fraction.from_int(sign)) {
+      match part.item {
+        :number(number) => gap = gap.plus(part.weight.times(number))
+        :cell(cell, figure) => {
+          edit term = terms.get_or_insert(cell, Term { weight: zero, figure })
+          term.weight = term.weight.plus(part.weight)
+        }
+        else => panic("a sum has only numbers and cells")
+      }
+    }
+  }
+
+  var allowance = copy zero, blank_cells = 0
+  for _, term in terms {
+    if term.figure.amount is some(amount) {
+      gap = gap.plus(term.weight.times(amount))
+      allowance = allowance.plus(term.allowance())
+    } else {
+      blank_cells += 1
+    }
+  }
+
+  Balance {
+    gap,
+    allowance,
+    blank_cells,
+    terms,
+    comparison: equation.comparison,
+    blanks: equation.blanks,
+  }
+}
+
+// What the cell adds to the allowance, if it has a figure.
+fn Term.allowance(self) -> Fraction {
+  :rounded(step) = @figure.precision else return Fraction.from_int(0)
+  @weight.absolute().times(step.halved())
+}
+
+pub fn Balance.outcome(self, amounts: Amounts) -> Outcome {
+  var allowance = copy @allowance, blank_cells = @blank_cells
+  @each_change(amounts, (term, amount) => {
+    if term.figure.amount is none and amount is not none {
+      allowance = allowance.plus(term.allowance())
+      blank_cells -= 1
+    } else if term.figure.amount is not none and amount is none {
+      allowance = allowance.minus(term.allowance())
+      blank_cells += 1
+    }
+  })
+
+  if blank_cells > 0 and @blanks is :lacking { return :lacking_data }
+  tolerance = Range { low: allowance.negated(), high: allowance }
+  if @comparison.could_hold(Range.exactly(@gap_with(amounts)), tolerance) {
+    :passed
+  } else {
+    :failed
+  }
+}
+
+fn Balance.gap_with(self, amounts: Amounts) -> Fraction {
+  var gap = copy @gap
+  @each_change(amounts, (term, amount) => {
+    if term.figure.amount is some(reported) { gap = gap.minus(term.weight.times(reported)) }
+    if amount is some(figure) { gap = gap.plus(term.weight.times(figure)) }
+  })
+
+  gap
+}
+
+// Visits the terms that have new amounts. Either map may be far larger than the other.
+fn Balance.each_change(self, amounts: Amounts, visit: fn(Term, Fraction?)) {
+  if amounts.size <= @terms.size {
+    for cell, amount in amounts {
+      if @terms.get(cell) is some(term) { visit(term, amount) }
+    }
+  } else {
+    for cell, term in @terms {
+      if amounts.get(cell) is some(amount) { visit(term, amount) }
+    }
+  }
+}

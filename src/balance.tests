@@ -1,0 +1,49 @@
+import ./correction { outcome_with }
+import ./helpers { Entry, Letter, Recipe, Small, cell_a, checks_of, column_of }
+import ./report { judge }
+
+fn equation_of(figures: [Text], formula: Text, blanks: Blanks = :lacking) -> Equation {
+  judge(column_of(figures), checks_of([formula], blanks)).findings[0].equation
+}
+
+fn gap_of(formula: Text) -> Text? { Balance.of(equation_of(["7", "3"], formula))?.gap.text() }
+
+test "a balance has the gap on the figures as reported, if its check is between sums" {
+  expect gap_of("#a = #b") == "4"
+  expect gap_of("(#a + 1) / 2 + #b <= 3 * #a - #b") == "-11"
+  expect gap_of("#a * #b = 1") is none
+  expect gap_of("abs(#a) = 1") is none
+}
+
+fn expect_same_outcome(equation: Equation, changes: [(Letter, Small?)]) {
+  balance = Balance.of(equation) else return
+  amounts = Map.of(
+    changes,
+    ((letter, amount)) => (
+      Cell { ..cell_a, row: Int(letter) },
+      amount.map(each => Fraction.from_int(each)),
+    ),
+  )
+
+  expect balance.outcome(amounts) == outcome_with(equation, amounts)
+}
+
+test "a weighted sum comes out as it would if it were judged again" (
+  entries: [Entry; 4],
+  weights: [Small; 3],
+  comparison: Comparison,
+  blanks: Blanks,
+  changes: List<(Letter, Small?)>,
+) {
+  formula = "{weights[0]} * #a + #b / 2 {comparison.symbol} {weights[1]} * (#c - #a) + {weights[2]}"
+  expect_same_outcome(equation_of(entries.map(each => each.text()), formula, blanks), changes)
+}
+
+test "so does any formula that has a balance" (
+  entries: [Entry; 4],
+  recipe: Recipe,
+  blanks: Blanks,
+  changes: List<(Letter, Small?)>,
+) {
+  expect_same_outcome(equation_of(entries.map(each => each.text()), recipe.text(), blanks), changes)
+}
