@@ -19,6 +19,9 @@ pub type Balance {
 
 data Term { weight: Fraction, figure: Frozen<Figure> }
 
+// A cell, and which way to move it.
+pub data Push { cell: Cell, is_upward: Bool }
+
 // Returns none unless both sides are sums.
 pub fn Balance.of(equation: Equation) -> Balance? {
   if not (is_linear(equation.left) and is_linear(equation.right)) { return none }
@@ -83,6 +86,20 @@ pub fn Balance.outcome(self, amounts: Amounts) -> Outcome {
   } else {
     :failed
   }
+}
+
+// If the check fails with these amounts, any cure has to make one of the pushes that this returns.
+pub fn Balance.pushes(self, amounts: Amounts) -> List<Push> {
+  must_rise = match @comparison {
+    :at_least | :above => true
+    :at_most | :below => false
+    :equal => @gap_with(amounts).sign() < 0
+  }
+
+  @terms.filter_map((cell, term) => {
+    if term.weight.sign() == 0 { return none }
+    Push { cell, is_upward: must_rise == (term.weight.sign() > 0) }
+  })
 }
 
 fn Balance.gap_with(self, amounts: Amounts) -> Fraction {

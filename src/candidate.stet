@@ -42,10 +42,24 @@ pub fn Candidate.kind(self) -> Kind {
 pub fn Candidate.is_before(self, other: Candidate) -> Bool {
   if @rank() != other.rank() { return @rank() < other.rank() }
   if @cells != other.cells { return @cells < other.cells }
-  order = @change.compare(other.change)
-  if order != 0 { return order < 0 }
+  if is_less(@change, other.change) is some(answer) { return answer }
 
-  @action is :swap_rows(_, _) and other.action is :swap_columns(_, _)
+  // The rest only makes the choice between two forms independent of the order of the search.
+  (:move_each(amount), :move_each(other_amount)) = (@action, other.action)
+    else return @action is :swap_rows(_, _) and other.action is :swap_columns(_, _)
+  if is_less(amount, other_amount) is some(answer) { return answer }
+  for cell in @cells {
+    (some(a), some(b)) = (@amounts[cell], other.amounts[cell]) else panic("blanks don't move")
+    if is_less(a, b) is some(answer) { return answer }
+  }
+
+  false
+}
+
+// Returns none for a tie.
+fn is_less(a: Fraction, b: Fraction) -> Bool? {
+  order = a.compare(b)
+  if order == 0 { none } else { order < 0 }
 }
 
 fn Candidate.rank(self) -> (Int, Int, Int, Int) {

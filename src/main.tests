@@ -515,3 +515,174 @@ test "two swapped figures are named, though no change to one cell helps" with sc
     """
   expect_rejection(sheets, checks, "--brief", stdout)
 }
+
+test "a wrong figure that was copied to a second table is moved in both" with scenarios {
+  sheets: List<Sheet> = [
+    Sheet {
+      name: "Funds",
+      precision: "1000",
+      columns: "v",
+      rows: ["deposits 815000", "equity 127000", "total 905000"],
+    },
+    Sheet {
+      name: "Capital",
+      precision: "1000",
+      columns: "v",
+      rows: ["equity 127000", "deductions 13000", "net 76000"],
+    },
+  ]
+
+  checks: List<Text> = [
+    `{"id": "adds", "formula": "Funds[total, v] = Funds[deposits, v] + Funds[equity, v]"}`,
+    `{"id": "tie", "formula": "Capital[equity, v] = Funds[equity, v]"}`,
+    `{"id": "net", "formula": "Capital[net, v] = Capital[equity, v] - Capital[deductions, v]"}`,
+  ]
+
+  stdout = """
+    failed          adds in Q1: (904500 to 905500) should be = (941000 to 943000)
+    failed          net in Q1: (75500 to 76500) should be = (113000 to 115000)
+
+    1 failure: adds in Q1
+      Funds[deposits, v] in Q1 is 815000, and 778000 would clear it
+      Funds[total, v] in Q1 is 905000, and 942000 would clear it
+
+    1 failure: net in Q1
+      Capital[deductions, v] in Q1 is 13000, and 51000 would clear it
+      Capital[net, v] in Q1 is 76000, and 114000 would clear it
+
+    Correction: move each by 37000, which would clear adds in Q1; net in Q1
+      Funds[equity, v] in Q1 is 127000, and would be 90000
+      Capital[equity, v] in Q1 is 127000, and would be 90000
+
+    Verdict: rejected (1 passed, 2 failed, 0 lacking data)
+
+    """
+  expect_rejection(sheets, checks, "--brief", stdout)
+}
+
+test "the amount is rounded to the step of each cell" with scenarios {
+  sheets: List<Sheet> = [
+    Sheet {
+      name: "Assets",
+      precision: "1",
+      columns: "v",
+      rows: ["cash 2113", "loans 9172", "total 10525"],
+    },
+    Sheet {
+      name: "Areas",
+      precision: "100",
+      columns: "v",
+      rows: ["home 6100", "abroad 2300", "total 9200"],
+    },
+  ]
+
+  checks: List<Text> = [
+    `{"id": "assets", "formula": "Assets[total, v] = Assets[cash, v] + Assets[loans, v]"}`,
+    `{"id": "tie", "formula": "Areas[total, v] = Assets[loans, v]"}`,
+    `{"id": "areas", "formula": "Areas[total, v] = Areas[home, v] + Areas[abroad, v]"}`,
+  ]
+
+  stdout = """
+    failed          assets in Q1: (10524.5 to 10525.5) should be = (11284 to 11286)
+    failed          areas in Q1: (9150 to 9250) should be = (8300 to 8500)
+
+    1 failure: assets in Q1
+      Assets[cash, v] in Q1 is 2113, and 1353 would clear it
+      Assets[total, v] in Q1 is 10525, and 11285 would clear it
+
+    1 failure: areas in Q1
+      Areas[abroad, v] in Q1 is 2300 (two digits may be swapped), and 3200 would clear it
+      Areas[home, v] in Q1 is 6100, and 6900 would clear it
+
+    Correction: move each by 760, which would clear assets in Q1; areas in Q1
+      Assets[loans, v] in Q1 is 9172, and would be 8412
+      Areas[total, v] in Q1 is 9200, and would be 8400
+
+    Verdict: rejected (1 passed, 2 failed, 0 lacking data)
+
+    """
+  expect_rejection(sheets, checks, "--brief", stdout)
+}
+
+test "equally good corrections beyond the quota are counted" with scenarios {
+  sheets: List<Sheet> = [
+    Sheet {
+      name: "Loans",
+      precision: "1",
+      columns: "good bad total",
+      rows: ["homes 520 41 561", "firms 360 17 377", "banks 95 6 101", "total 975 64 1039"],
+    },
+    Sheet {
+      name: "Sectors",
+      precision: "1",
+      columns: "v",
+      rows: ["homes 561", "firms 327", "banks 101", "total 989"],
+    },
+  ]
+
+  checks: List<Text> = [
+    `{"id": "across", "formula": "Loans[$row, total] = sum(Loans[$row, good..bad])"}`,
+    `{"id": "down", "formula": "Loans[total, $column] = sum(Loans[homes..banks, $column])"}`,
+    `{"id": "sectors", "formula": "Sectors[total, v] = sum(Sectors[homes..banks, v])"}`,
+    `{"id": "tie", "formula": "Sectors[$row, v] = Loans[$row, total]"}`,
+  ]
+
+  stdout = """
+    failed          tie in Q1, row firms: (326.5 to 327.5) should be = (376.5 to 377.5)
+    failed          tie in Q1, row total: (988.5 to 989.5) should be = (1038.5 to 1039.5)
+
+    1 failure: tie in Q1, row firms
+      no change to one cell was found that helps and does no harm
+
+    1 failure: tie in Q1, row total
+      no change to one cell was found that helps and does no harm
+
+    Correction: move each by 50, which would clear tie in Q1, row firms; tie in Q1, row total
+      Sectors[firms, v] in Q1 is 327, and would be 377
+      Sectors[total, v] in Q1 is 989, and would be 1039
+
+    Correction: move each by 50, which would clear tie in Q1, row firms; tie in Q1, row total
+      Loans[firms, good] in Q1 is 360, and would be 310
+      Loans[firms, total] in Q1 is 377, and would be 327
+      Loans[total, good] in Q1 is 975, and would be 925
+      Loans[total, total] in Q1 is 1039, and would be 989
+
+    1 more correction would do as well
+
+    Verdict: rejected (10 passed, 2 failed, 0 lacking data)
+
+    """
+  expect_rejection(sheets, checks, "--brief --suspects 2", stdout)
+}
+
+test "two mistakes of one size that no passing check ties together stay apart" with scenarios {
+  sheets: List<Sheet> = [
+    Sheet {
+      name: "Loans",
+      precision: "1000",
+      columns: "good bad total",
+      rows: ["firms 310000 17000 377000", "banks 95000 6000 151000"],
+    },
+  ]
+
+  checks: List<Text> = [
+    `{"id": "across", "formula": "Loans[$row, total] = sum(Loans[$row, good..bad])"}`,
+  ]
+
+  stdout = """
+    failed          across in Q1, row firms: (376500 to 377500) should be = (326000 to 328000)
+    failed          across in Q1, row banks: (150500 to 151500) should be = (100000 to 102000)
+
+    1 failure: across in Q1, row firms
+      Loans[firms, good] in Q1 is 310000, and 360000 would clear it
+      2 more cells would do as well
+
+    1 failure: across in Q1, row banks
+      Loans[banks, good] in Q1 is 95000, and 145000 would clear it
+      2 more cells would do as well
+
+    Verdict: rejected (0 passed, 2 failed, 0 lacking data)
+
+    """
+  expect_rejection(sheets, checks, "--brief --suspects 1", stdout)
+}

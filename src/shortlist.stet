@@ -1,4 +1,5 @@
 // Runs the searches for mistakes that touch several cells, and picks the corrections to list.
+import ./amount { try_amounts }
 import ./candidate { Candidate, Kind }
 import ./cluster { Cluster, Quota }
 import ./correction { Correction, confirm }
@@ -26,6 +27,7 @@ pub fn find_corrections(
   var trial = Trial(filing, readers, clusters)
   try_units(edit trial)
   try_swaps(edit trial)
+  for count in 2..=4 { try_amounts(edit trial, count) }
 
   var candidates = trial.candidates.values()
   candidates.sort_with((a, b) => a.is_before(b))

@@ -1,12 +1,13 @@
 // What the searches for corrections share: it tries amounts on the checks, and keeps those that
 // work.
-import ./balance { Balance }
+import ./balance { Balance, Push }
 import ./candidate { Candidate }
 import ./cluster { Cluster }
 import ./correction { Action, Amounts, Change, outcome_with }
 import ./equation { Equation, Outcome }
 import ./figure { Cell }
 import ./filing { Filing, TableInPeriod, table_of }
+import ./fraction { Fraction }
 import ./suggestion { Readers }
 
 // Failures are given by their positions in the findings.
@@ -15,8 +16,16 @@ pub type Trial {
   pub readonly readers: read Readers,
   pub readonly candidates: Map<List<Cell>, Candidate>,  // the first form of each set of cells
   failures_by_table: Map<TableInPeriod, List<Size>>,
-  most_cleared: Map<Size, Int>,   // for a failure, the most that a suspect clears along with it
-  balances: Map<Size, Balance?>,  // for each finding that has been tried
+  most_cleared: Map<Size, Int>,  // for a failure, the most that a suspect clears along with it
+  gauges: Map<Size, Gauge>,      // for each finding that has been tried
+}
+
+data Gauge { breadth: Int, balance: Balance? }
+
+fn Gauge.new(equation: Equation) -> Gauge {
+  var breadth = 0
+  equation.each_cell((_, _) => { breadth += 1 })
+  Gauge { breadth, balance: Balance.of(equation) }
 }
 
 pub fn Trial.new(filing: Filing, readers: Readers, clusters: [Cluster]) -> Trial {
@@ -39,7 +48,7 @@ pub fn Trial.new(filing: Filing, readers: Readers, clusters: [Cluster]) -> Trial
     }
   }
 
-  Trial { filing, readers, candidates: Map(), failures_by_table, most_cleared, balances: Map() }
+  Trial { filing, readers, candidates: Map(), failures_by_table, most_cleared, gauges: Map() }
 }
 
 // Whether clearing this failure, and `count` in all, is more than any suspect that clears it does.
@@ -59,6 +68,21 @@ pub fn Trial.promising_tables(self) -> List<TableInPeriod> {
   @failures_by_table.filter_map((at, failures) => if @is_promising(failures) { at } else { none })
 }
 
+// Returns the failures that read a period in which a correction could be listed. Those that the
+// suspects explain least come first.
+pub fn Trial.promising_failures(self) -> List<Size> {
+  var by_period = Map<Size, Set<Size>>(), promising = Set<Size>()
+  for at, failures in @failures_by_table {
+    by_period.get_or_insert(at.period, Set()).extend(failures)
+  }
+
+  for _, failures in by_period {
+    if @is_promising(failures.keys()) { promising.add_all(failures) }
+  }
+
+  promising.keys().sorted_by(at => (@most_cleared.get(at) else 0, at))
+}
+
 // Returns the failures that read the table.
 pub fn Trial.failures_in(self, table: TableInPeriod) -> [Size] { @failures_by_table[table] }
 
@@ -66,10 +90,35 @@ pub fn Trial.equation(self, at: Size) -> read Equation { @readers.findings[at].e
 
 pub fn Trial.was(self, at: Size) -> Outcome { @readers.findings[at].outcome }
 
+fn Trial.prepare(edit self, at: Size) {
+  if not @gauges.has(at) { @gauges[at] = Gauge(@equation(at)) }
+}
+
 pub fn Trial.outcome(edit self, at: Size, amounts: Amounts) -> Outcome {
-  equation = @readers.findings[at].equation
-  balance = @balances.get_or_insert_by(at, () => Balance.of(equation))
-  balance?.outcome(amounts) else outcome_with(equation, amounts)
+  @prepare(at)
+  @gauges[at].balance?.outcome(amounts) else outcome_with(@equation(at), amounts)
+}
+
+// Returns the left side minus the right, on the figures as reported, if both are sums.
+pub fn Trial.gap(edit self, at: Size) -> Fraction? {
+  @prepare(at)
+  @gauges[at].balance?.gap
+}
+
+// How many times the check reads a cell.
+pub fn Trial.breadth(edit self, at: Size) -> Int {
+  @prepare(at)
+  @gauges[at].breadth
+}
+
+// If the check doesn't pass with these amounts, any cure has to make one of these pushes.
+pub fn Trial.pushes(edit self, at: Size, amounts: Amounts) -> List<Push> {
+  @prepare(at)
+  if @gauges[at].balance is some(balance) { return balance.pushes(amounts) }
+
+  var cells = Set<Cell>()
+  @equation(at).each_cell((cell, _) => cells.add(cell))
+  cells.keys().flat_map(cell => [true, false].map(is_upward => Push { cell, is_upward }))
 }
 
 // Returns the failures that the amounts clear, or none of them if those cells aren't promising.
