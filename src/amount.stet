@@ -68,8 +68,10 @@ fn moved(trial: Trial, push: Push, amount: Fraction) -> Fraction? {
 
 fn finish(edit trial: Trial, goal: Goal, amounts: Amounts) {
   clears = trial.cleared_by(amounts)
-  if clears.has(goal.failure) and belong_together(edit trial, amounts) {
-    trial.offer(:move_each(goal.amount), amounts, clears)
+  if clears.has(goal.failure)
+      and trial.is_harmless(amounts)
+      and belong_together(edit trial, amounts) {
+    trial.keep(:move_each(goal.amount), amounts, clears)
   }
 }
 

@@ -68,6 +68,42 @@ fn Term.allowance(self) -> Fraction {
 }
 
 pub fn Balance.outcome(self, amounts: Amounts) -> Outcome {
+  @obvious_outcome(amounts) else @exact_outcome(amounts)
+}
+
+// Floats are far quicker than fractions. Each term that's added in floats is off by well under this
+// share of all the numbers that went into the sum.
+const float_error = 1e-14
+
+// Returns none if floats leave the outcome in doubt, or a blank is involved.
+fn Balance.obvious_outcome(self, amounts: Amounts) -> Outcome? {
+  if @blank_cells > 0 and @blanks is :lacking { return none }
+
+  allowance = try @allowance.estimate()
+  var gap = try @gap.estimate(), is_estimated = true
+  var magnitude = gap.abs() + allowance
+  @each_change(amounts, (term, amount) => {
+    estimates = (term.weight.estimate(), term.figure.amount?.estimate(), amount?.estimate())
+    if estimates is (some(weight), some(before), some(after)) {
+      gap += weight * (after - before)
+      magnitude += weight.abs() * (after.abs() + before.abs())
+    } else {
+      is_estimated = false
+    }
+  })
+
+  excess = match @comparison {
+    :at_most | :below => gap - allowance
+    :at_least | :above => -gap - allowance
+    :equal => gap.abs() - allowance
+  }
+
+  doubt = float_error * F64(amounts.size + 1) * magnitude
+  if not is_estimated or excess.abs() <= doubt { return none }
+  if excess < 0.0 { :passed } else { :failed }
+}
+
+fn Balance.exact_outcome(self, amounts: Amounts) -> Outcome {
   var allowance = copy @allowance, blank_cells = @blank_cells
   @each_change(amounts, (term, amount) => {
     if term.figure.amount is none and amount is not none {

@@ -47,3 +47,13 @@ test "so does any formula that has a balance" (
 ) {
   expect_same_outcome(equation_of(entries.map(each => each.text()), recipe.text(), blanks), changes)
 }
+
+test "a difference that's too small for floats still decides the outcome" {
+  equation = equation_of(["9007199254740992~exact", "0~2"], "#a = #b")
+  balance = Balance.of(equation) else panic("it's between sums")
+  for (amount, outcome) in [(-2, Outcome.failed), (-1, :passed), (1, :passed), (2, :failed)] {
+    amounts =
+      Map.of_pairs([(Cell { ..cell_a, row: 1 }, some(Fraction.from_int((1 << 53) + amount)))])
+    expect balance.outcome(amounts) == outcome
+  }
+}

@@ -135,6 +135,10 @@ internal fn Fraction.floor(self) -> Integer {
   division.quotient
 }
 
+// Returns a float that's within a few parts in 10^16, or none if the number is too long for that to
+// be quick. Unless it's zero, its size is between 2^-63 and 2^63.
+internal fn Fraction.estimate(self) -> F64? { F64(try @top.to_int()) / F64(try @bottom.to_int()) }
+
 // The bits in its numerator and denominator together.
 internal fn Fraction.bit_length(self) -> Int {
   @top.magnitude.bit_length() + @bottom.magnitude.bit_length()

@@ -73,8 +73,8 @@ fn try_swap(edit trial: Trial, action: Action, pairs: [(Cell, Cell)]) {
   }
 
   clears = trial.cleared_by(amounts)
-  if clears.any(at => is_equality(trial, at)) {
-    trial.offer(if amounts.size == 2 { :swap_figures } else { action }, amounts, clears)
+  if clears.any(at => is_equality(trial, at)) and trial.is_harmless(amounts) {
+    trial.keep(if amounts.size == 2 { :swap_figures } else { action }, amounts, clears)
   }
 }
 

@@ -128,13 +128,16 @@ pub fn Trial.cleared_by(edit self, amounts: Amounts) -> List<Size> {
   failures.filter(at => @outcome(at, amounts) is :passed)
 }
 
-// Keeps the amounts as a candidate, unless they do harm or their cells have a better form.
-pub fn Trial.offer(edit self, action: Action, amounts: Amounts, clears: [Size]) {
-  for at in @readers.of_any(amounts.keys()) {
+// Whether no outcome would change, except to a pass.
+pub fn Trial.is_harmless(edit self, amounts: Amounts) -> Bool {
+  @readers.of_any(amounts.keys()).all(at => {
     outcome = @outcome(at, amounts)
-    if outcome != @was(at) and outcome is not :passed { return }
-  }
+    outcome == @was(at) or outcome is :passed
+  })
+}
 
+// Keeps the amounts as a candidate, unless they can't be written or their cells have a better form.
+pub fn Trial.keep(edit self, action: Action, amounts: Amounts, clears: [Size]) {
   if amounts.any((cell, amount) => Change.written(cell, amount) is none) { return }
 
   candidate = Candidate(action, amounts, clears, @filing)

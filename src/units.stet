@@ -60,5 +60,5 @@ fn scaled(figures: [(Cell, Fraction)], scale: Fraction) -> Amounts {
 
 fn try_scale(edit trial: Trial, action: Action, amounts: Amounts) {
   clears = trial.cleared_by(amounts)
-  if not clears.is_empty() { trial.offer(action, amounts, clears) }
+  if not clears.is_empty() and trial.is_harmless(amounts) { trial.keep(action, amounts, clears) }
 }
