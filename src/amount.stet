@@ -37,10 +37,11 @@ fn grow(edit trial: Trial, goal: Goal, edit amounts: Amounts, unmet: [Size]) {
     }
 
     readers = trial.readers.of(cell)
+    trial.budget.spend(:look_up, readers.size)
     untouched = unmet.filter(at => not readers.has(at))
     if is_last and not untouched.is_empty() { continue }
 
-    amounts[cell] = moved(trial, push, goal.amount) else continue
+    amounts[cell] = moved(edit trial, push, goal.amount) else continue
     if is_last {
       finish(edit trial, goal, amounts)
     } else {
@@ -58,8 +59,8 @@ fn grow(edit trial: Trial, goal: Goal, edit amounts: Amounts, unmet: [Size]) {
 }
 
 // Returns none for a blank, or if the amount is too small to change the figure.
-fn moved(trial: Trial, push: Push, amount: Fraction) -> Fraction? {
-  figure = trial.filing.figure(push.cell)
+fn moved(edit trial: Trial, push: Push, amount: Fraction) -> Fraction? {
+  figure = trial.figure(push.cell)
   reported = try figure.amount
   distance = round(amount, figure.precision)
   if distance.sign() == 0 { return none }
@@ -83,7 +84,7 @@ fn belong_together(edit trial: Trial, amounts: Amounts) -> Bool {
       if ((chosen >> at) & 1) == 1 { part[amounts.key_at(at)] = amounts.value_at(at) }
     }
 
-    readers = trial.readers.of_any(part.keys())
+    readers = trial.readers_of(part)
     if readers.all(at => trial.was(at) is not :passed or trial.outcome(at, part) is :passed) {
       return false
     }

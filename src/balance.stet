@@ -1,5 +1,6 @@
 // A check between sums, as a weight for each cell. Trying a few new amounts then costs no more in a
 // long sum than in a short one.
+import ./budget { Budget }
 import ./collect { is_linear, parts_of }
 import ./correction { Amounts }
 import ./equation { Comparison, Equation, Outcome }
@@ -67,8 +68,13 @@ fn Term.allowance(self) -> Fraction {
   @weight.absolute().times(step.halved())
 }
 
-pub fn Balance.outcome(self, amounts: Amounts) -> Outcome {
-  @obvious_outcome(amounts) else @exact_outcome(amounts)
+pub fn Balance.outcome(self, amounts: Amounts, edit budget: Budget) -> Outcome {
+  cells = 1 + min(amounts.size, @terms.size)
+  budget.spend(:look_up, cells)
+  if @obvious_outcome(amounts) is some(outcome) { return outcome }
+
+  budget.spend(:calculate, cells)
+  @exact_outcome(amounts)
 }
 
 // Floats are far quicker than fractions. Each term that's added in floats is off by well under this

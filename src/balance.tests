@@ -1,3 +1,4 @@
+import ./budget { usual_steps }
 import ./correction { outcome_with }
 import ./helpers { Entry, Letter, Recipe, Small, cell_a, checks_of, column_of }
 import ./report { judge }
@@ -25,7 +26,8 @@ fn expect_same_outcome(equation: Equation, changes: [(Letter, Small?)]) {
     ),
   )
 
-  expect balance.outcome(amounts) == outcome_with(equation, amounts)
+  var budget = Budget(usual_steps)
+  expect balance.outcome(amounts, edit budget) == outcome_with(equation, amounts)
 }
 
 test "a weighted sum comes out as it would if it were judged again" (
@@ -51,9 +53,10 @@ test "so does any formula that has a balance" (
 test "a difference that's too small for floats still decides the outcome" {
   equation = equation_of(["9007199254740992~exact", "0~2"], "#a = #b")
   balance = Balance.of(equation) else panic("it's between sums")
+  var budget = Budget(usual_steps)
   for (amount, outcome) in [(-2, Outcome.failed), (-1, :passed), (1, :passed), (2, :failed)] {
     amounts =
       Map.of_pairs([(Cell { ..cell_a, row: 1 }, some(Fraction.from_int((1 << 53) + amount)))])
-    expect balance.outcome(amounts) == outcome
+    expect balance.outcome(amounts, edit budget) == outcome
   }
 }

@@ -141,7 +141,7 @@ test "the report can be JSON" with scenarios {
         + `"suspects":[{"cell":{"period":"Q1","table":"T","row":"b","column":"x"},"reported":"200",`
         + `"suggested":"220","clears":[{"check":"adds","period":"Q1"}]}],`
         + `"unlisted":2,"unexplained":[],"common_cells":[]}],`
-        + `"corrections":[],"unlisted_corrections":0}`
+        + `"corrections":[],"unlisted_corrections":0,"search_cut_short":false}`
         + "\n"
   })
 }
@@ -229,7 +229,7 @@ test "a table isn't empty if it has a 0, or isn't due" with scenarios {
   stdout = `{"verdict":"ready","counts":{"passed":1,"failed":0,"lacking_data":0},`
     + `"results":[{"at":{"check":"adds","period":"Q2"},"outcome":"passed"}],`
     + `"not_applicable":[],"empty_tables":[],"clusters":[],`
-    + `"corrections":[],"unlisted_corrections":0}`
+    + `"corrections":[],"unlisted_corrections":0,"search_cut_short":false}`
     + "\n"
   own_rules = rules_of(`["Q1", "Q2"]`, [due_later], [loans_add])
   expect_report(own_rules, "Q2,Loans,total,v,0,\n", "--json", CommandResult { stdout })
@@ -242,7 +242,7 @@ test "empty tables go by period and then as in the rules, even if no check reads
   stdout = `{"verdict":"incomplete","counts":{"passed":2,"failed":0,"lacking_data":0},`
     + `"results":[],"not_applicable":[],"empty_tables":[{"period":"Q1","table":"Memo"},`
     + `{"period":"Q1","table":"Loans"},{"period":"Q2","table":"Memo"}],"clusters":[],`
-    + `"corrections":[],"unlisted_corrections":0}`
+    + `"corrections":[],"unlisted_corrections":0,"search_cut_short":false}`
     + "\n"
   own_rules = rules_of(`["Q1", "Q2"]`, [memo, loans], [loans_add])
   expect_report(own_rules, figures, "--json --brief", CommandResult { exit_code: 3, stdout })
@@ -685,4 +685,50 @@ test "two mistakes of one size that no passing check ties together stay apart" w
 
     """
   expect_rejection(sheets, checks, "--brief --suspects 1", stdout)
+}
+
+test "the JSON has each correction in full, and leaves out the value of a blank" with scenarios {
+  sheets: List<Sheet> = [
+    Sheet {
+      name: "Loans",
+      precision: "1",
+      columns: "good bad total",
+      rows: ["firms 95 _ 95", "banks 310 17 327"],
+    },
+    Sheet { name: "Sectors", precision: "1", columns: "v", rows: ["firms 327", "banks 95"] },
+  ]
+
+  checks: List<Text> = [
+    `{"id": "across", "blanks": "zero", "formula": "Loans[$row, total] = sum(Loans[$row, good..bad])"}`,
+    `{"id": "tie", "formula": "Sectors[$row, v] = Loans[$row, total]"}`,
+  ]
+
+  stdout = `{"verdict":"rejected","counts":{"passed":2,"failed":2,"lacking_data":0},`
+    + `"results":[{"at":{"check":"tie","period":"Q1","row":"firms"},"outcome":"failed",`
+    + `"mismatch":{"left":{"low":"326.5","high":"327.5"},"comparison":"=","right":{"low":"94.5","high":"95.5"}}},`
+    + `{"at":{"check":"tie","period":"Q1","row":"banks"},"outcome":"failed",`
+    + `"mismatch":{"left":{"low":"94.5","high":"95.5"},"comparison":"=","right":{"low":"326.5","high":"327.5"}}}],`
+    + `"not_applicable":[],"empty_tables":[],"clusters":[{"failures":[{"check":"tie","period":"Q1","row":"firms"}],`
+    + `"suspects":[{"cell":{"period":"Q1","table":"Sectors","row":"firms","column":"v"},"reported":"327","suggested":"95",`
+    + `"clears":[{"check":"tie","period":"Q1","row":"firms"}]}],`
+    + `"unlisted":0,"unexplained":[],"common_cells":[]},`
+    + `{"failures":[{"check":"tie","period":"Q1","row":"banks"}],`
+    + `"suspects":[{"cell":{"period":"Q1","table":"Sectors","row":"banks","column":"v"},"reported":"95","suggested":"327",`
+    + `"clears":[{"check":"tie","period":"Q1","row":"banks"}]}],`
+    + `"unlisted":0,"unexplained":[],"common_cells":[]}],`
+    + `"corrections":[{"action":"swap two figures","changes":[{"cell":{"period":"Q1","table":"Sectors","row":"firms","column":"v"},"reported":"327","suggested":"95"},`
+    + `{"cell":{"period":"Q1","table":"Sectors","row":"banks","column":"v"},"reported":"95","suggested":"327"}],`
+    + `"clears":[{"check":"tie","period":"Q1","row":"firms"},`
+    + `{"check":"tie","period":"Q1","row":"banks"}]},`
+    + `{"action":"swap rows firms and banks","changes":[{"cell":{"period":"Q1","table":"Loans","row":"firms","column":"good"},"reported":"95","suggested":"310"},`
+    + `{"cell":{"period":"Q1","table":"Loans","row":"firms","column":"bad"},"suggested":"17"},`
+    + `{"cell":{"period":"Q1","table":"Loans","row":"firms","column":"total"},"reported":"95","suggested":"327"},`
+    + `{"cell":{"period":"Q1","table":"Loans","row":"banks","column":"good"},"reported":"310","suggested":"95"},`
+    + `{"cell":{"period":"Q1","table":"Loans","row":"banks","column":"bad"},"reported":"17"},`
+    + `{"cell":{"period":"Q1","table":"Loans","row":"banks","column":"total"},"reported":"327","suggested":"95"}],`
+    + `"clears":[{"check":"tie","period":"Q1","row":"firms"},`
+    + `{"check":"tie","period":"Q1","row":"banks"}]}],`
+    + `"unlisted_corrections":0,"search_cut_short":false}`
+    + "\n"
+  expect_rejection(sheets, checks, "--json --brief", stdout)
 }

@@ -21,6 +21,8 @@ pub fn write(summary: Summary) -> Text {
     lines += ["{more} would do as well", ""]
   }
 
+  if summary.search_cut_short { lines += ["the search for corrections was cut short", ""] }
+
   counts = summary.counts
   lines.push(
     "Verdict: {summary.verdict.name} ({counts.passed} passed, {counts.failed} failed, {counts.lacking_data} lacking data)"

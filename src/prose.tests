@@ -83,3 +83,12 @@ test "the text has a line for each result, and the JSON reads back" {
   expect lines.map(line => (line[..16].trim().replace(" ", "_"), copy line[16..].cut(':').0))
     == summary.results.map(each => ("{each.outcome.name}", words_for(each.at)))
 }
+
+test "a search that was cut short is the last thing said before the verdict" {
+  drawn = Return.draw(0)
+  summary = summary_of(drawn.rules_file(), drawn.figures_file())
+  text = write(Summary { ..summary, unlisted_corrections: 2, search_cut_short: true })
+  expect text.contains(
+    "\n\n2 more corrections would do as well\n\nthe search for corrections was cut short\n\nVerdict: "
+  )
+}

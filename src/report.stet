@@ -19,6 +19,7 @@ pub data Report {
   clusters: List<Cluster>,            // the failures, and what could explain them
   corrections: List<Correction>,      // the mistakes that could touch several cells
   unlisted_corrections: Int,          // how many more would do as well as one of those
+  search_cut_short: Bool,             // whether some corrections may have been missed
 }
 
 // Fails with a Problem if two checks have one id, or a check names something that the filing lacks.
@@ -89,6 +90,7 @@ pub fn judge(filing: Filing, checks: [Check], suspects_per_failure: Quota = usua
     clusters,
     corrections: shortlist.corrections,
     unlisted_corrections: shortlist.unlisted,
+    search_cut_short: shortlist.is_cut_short,
   }
 }
 

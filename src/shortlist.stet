@@ -1,5 +1,6 @@
 // Runs the searches for mistakes that touch several cells, and picks the corrections to list.
 import ./amount { try_amounts }
+import ./budget { Budget, OutOfSteps, usual_steps }
 import ./candidate { Candidate, Kind }
 import ./cluster { Cluster, Quota }
 import ./correction { Correction, confirm }
@@ -12,22 +13,24 @@ import ./units { try_units }
 pub data Shortlist {
   corrections: List<Correction>,  // the likeliest first
   unlisted: Int,                  // how many more would do as well as one of those
+  is_cut_short: Bool,             // whether some may have been missed
 }
 
 // A correction is listed if it's among the best for some failure that it clears. Of those that tie,
-// each failure can bring in `quota`.
+// each failure can bring in `quota`. The search stops after `steps`, and a quarter as many more are
+// then allowed for confirming what it found.
 pub fn find_corrections(
   filing: Filing,
   readers: Readers,
   clusters: [Cluster],
   quota: Quota,
+  steps: Int = usual_steps,
 ) -> Shortlist {
   claim every correction in result.corrections { correction.is_sound(readers.findings) }
 
-  var trial = Trial(filing, readers, clusters)
-  try_units(edit trial)
-  try_swaps(edit trial)
-  for count in 2..=4 { try_amounts(edit trial, count) }
+  var trial = Trial(filing, readers, clusters, Budget(steps)), is_cut_short = false
+  search(edit trial) catch OutOfSteps(_) { is_cut_short = true }
+  trial.budget.add(steps / 4)
 
   var candidates = trial.candidates.values()
   candidates.sort_with((a, b) => a.is_before(b))
@@ -40,12 +43,30 @@ pub fn find_corrections(
       continue
     }
 
+    pay_to_confirm(edit trial, candidate) catch OutOfSteps(_) {
+      return Shortlist { corrections, unlisted, is_cut_short: true }
+    }
+
     correction = confirm(readers, candidate.action, candidate.amounts) else continue
     record(candidate, edit standings)
     corrections.push(correction)
   }
 
-  Shortlist { corrections, unlisted }
+  Shortlist { corrections, unlisted, is_cut_short }
+}
+
+// The cheapest searches come first, so that they're done even if the steps run out.
+fn search(edit trial: Trial) {
+  try_units(edit trial)
+  try_amounts(edit trial, 2)
+  try_swaps(edit trial)
+  try_amounts(edit trial, 3)
+  try_amounts(edit trial, 4)
+}
+
+fn pay_to_confirm(edit trial: Trial, candidate: Candidate) {
+  cells = trial.readers_of(candidate.amounts).sum(at => trial.breadth(at))
+  trial.budget.spend(:judge, cells)
 }
 
 // For one failure: how many failures its best corrections clear, their kind, and how many of them

@@ -24,6 +24,7 @@ pub data Summary {
   clusters: List<Explanation>,
   corrections: List<NamedCorrection>,
   unlisted_corrections: Int,
+  search_cut_short: Bool,
 }
 
 pub Summary is Json
@@ -183,6 +184,7 @@ pub fn summarize(filing: Filing, checks: [Check], report: Report) -> Summary {
     clusters,
     corrections: report.corrections.map(correction => name_correction(filing, results, correction)),
     unlisted_corrections: report.unlisted_corrections,
+    search_cut_short: report.search_cut_short,
   }
 }
 

@@ -65,16 +65,19 @@ fn each_pair<E>(doubted: Set<Size>, count: Size, visit: fn(Size, Size) fails E) 
 fn try_swap(edit trial: Trial, action: Action, pairs: [(Cell, Cell)]) {
   var amounts = Amounts()
   for (first, second) in pairs {
-    (a, b) = (trial.filing.figure(first), trial.filing.figure(second))
+    (a, b) = (trial.figure(first), trial.figure(second))
     if differ(a.amount, b.amount) {
       amounts[first] = b.amount
       amounts[second] = a.amount
     }
   }
 
+  // If just two cells change, they're tried as a pair of figures.
+  if amounts.size == 2 and action is not :swap_figures { return }
+
   clears = trial.cleared_by(amounts)
   if clears.any(at => is_equality(trial, at)) and trial.is_harmless(amounts) {
-    trial.keep(if amounts.size == 2 { :swap_figures } else { action }, amounts, clears)
+    trial.keep(action, amounts, clears)
   }
 }
 

@@ -1,11 +1,12 @@
 // What the searches for corrections share: it tries amounts on the checks, and keeps those that
-// work.
+// work. Each method that spends the budget fails with OutOfSteps once that's gone.
 import ./balance { Balance, Push }
+import ./budget { Budget }
 import ./candidate { Candidate }
 import ./cluster { Cluster }
 import ./correction { Action, Amounts, Change, outcome_with }
 import ./equation { Equation, Outcome }
-import ./figure { Cell }
+import ./figure { Cell, Figure }
 import ./filing { Filing, TableInPeriod, table_of }
 import ./fraction { Fraction }
 import ./suggestion { Readers }
@@ -15,6 +16,7 @@ pub type Trial {
   pub readonly filing: read Filing,
   pub readonly readers: read Readers,
   pub readonly candidates: Map<List<Cell>, Candidate>,  // the first form of each set of cells
+  pub budget: Budget,
   failures_by_table: Map<TableInPeriod, List<Size>>,
   most_cleared: Map<Size, Int>,  // for a failure, the most that a suspect clears along with it
   gauges: Map<Size, Gauge>,      // for each finding that has been tried
@@ -22,13 +24,16 @@ pub type Trial {
 
 data Gauge { breadth: Int, balance: Balance? }
 
-fn Gauge.new(equation: Equation) -> Gauge {
+fn Gauge.new(equation: Equation, edit budget: Budget) -> Gauge {
   var breadth = 0
   equation.each_cell((_, _) => { breadth += 1 })
+  budget.allow_for_side(equation.left)
+  budget.allow_for_side(equation.right)
+  budget.spend(:store, breadth)
   Gauge { breadth, balance: Balance.of(equation) }
 }
 
-pub fn Trial.new(filing: Filing, readers: Readers, clusters: [Cluster]) -> Trial {
+pub fn Trial.new(filing: Filing, readers: Readers, clusters: [Cluster], budget: Budget) -> Trial {
   var failures_by_table = Map<TableInPeriod, List<Size>>()
   for at, finding in readers.findings {
     if finding.outcome is not :failed { continue }
@@ -48,7 +53,15 @@ pub fn Trial.new(filing: Filing, readers: Readers, clusters: [Cluster]) -> Trial
     }
   }
 
-  Trial { filing, readers, candidates: Map(), failures_by_table, most_cleared, gauges: Map() }
+  Trial {
+    filing,
+    readers,
+    candidates: Map(),
+    budget,
+    failures_by_table,
+    most_cleared,
+    gauges: Map(),
+  }
 }
 
 // Whether clearing this failure, and `count` in all, is more than any suspect that clears it does.
@@ -90,13 +103,34 @@ pub fn Trial.equation(self, at: Size) -> read Equation { @readers.findings[at].e
 
 pub fn Trial.was(self, at: Size) -> Outcome { @readers.findings[at].outcome }
 
+// Returns a figure that a search is about to work with.
+pub fn Trial.figure(edit self, cell: Cell) -> Frozen<Figure> {
+  figure = @filing.figure(cell)
+  @budget.allow_for_figure(figure)
+  @budget.spend(:calculate)
+  figure
+}
+
+// Returns the positions of the findings that read any of these cells, in order.
+pub fn Trial.readers_of(edit self, amounts: Amounts) -> List<Size> {
+  cells = amounts.keys()
+  @budget.spend(:look_up, cells.sum(cell => 1 + @readers.of(cell).size))
+  @readers.of_any(cells)
+}
+
 fn Trial.prepare(edit self, at: Size) {
-  if not @gauges.has(at) { @gauges[at] = Gauge(@equation(at)) }
+  if not @gauges.has(at) {
+    @gauges[at] = Gauge(@readers.findings[at].equation, edit @budget)
+  }
 }
 
 pub fn Trial.outcome(edit self, at: Size, amounts: Amounts) -> Outcome {
   @prepare(at)
-  @gauges[at].balance?.outcome(amounts) else outcome_with(@equation(at), amounts)
+  gauge = @gauges[at]
+  if gauge.balance is some(balance) { return balance.outcome(amounts, edit @budget) }
+
+  @budget.spend(:judge, gauge.breadth)
+  outcome_with(@equation(at), amounts)
 }
 
 // Returns the left side minus the right, on the figures as reported, if both are sums.
@@ -113,7 +147,8 @@ pub fn Trial.breadth(edit self, at: Size) -> Int {
 
 // If the check doesn't pass with these amounts, any cure has to make one of these pushes.
 pub fn Trial.pushes(edit self, at: Size, amounts: Amounts) -> List<Push> {
-  @prepare(at)
+  breadth = @breadth(at)
+  @budget.spend(:look_up, breadth)
   if @gauges[at].balance is some(balance) { return balance.pushes(amounts) }
 
   var cells = Set<Cell>()
@@ -123,14 +158,14 @@ pub fn Trial.pushes(edit self, at: Size, amounts: Amounts) -> List<Push> {
 
 // Returns the failures that the amounts clear, or none of them if those cells aren't promising.
 pub fn Trial.cleared_by(edit self, amounts: Amounts) -> List<Size> {
-  failures = @readers.of_any(amounts.keys()).filter(at => @was(at) is :failed)
+  failures = @readers_of(amounts).filter(at => @was(at) is :failed)
   if not @is_promising(failures) { return [] }
   failures.filter(at => @outcome(at, amounts) is :passed)
 }
 
 // Whether no outcome would change, except to a pass.
 pub fn Trial.is_harmless(edit self, amounts: Amounts) -> Bool {
-  @readers.of_any(amounts.keys()).all(at => {
+  @readers_of(amounts).all(at => {
     outcome = @outcome(at, amounts)
     outcome == @was(at) or outcome is :passed
   })
@@ -138,6 +173,7 @@ pub fn Trial.is_harmless(edit self, amounts: Amounts) -> Bool {
 
 // Keeps the amounts as a candidate, unless they can't be written or their cells have a better form.
 pub fn Trial.keep(edit self, action: Action, amounts: Amounts, clears: [Size]) {
+  @budget.spend(:store, amounts.size)
   if amounts.any((cell, amount) => Change.written(cell, amount) is none) { return }
 
   candidate = Candidate(action, amounts, clears, @filing)

@@ -10,11 +10,12 @@ const factors = [1000, 1_000_000]
 
 pub fn try_units(edit trial: Trial) {
   for at in trial.promising_tables() {
-    figures = figures_in_units(trial, at)
+    figures = figures_in_units(edit trial, at)
     if figures.size < 2 { continue }
 
     precision = trial.filing.layouts[at.table].precision()
     for factor in factors {
+      trial.budget.spend(:judge, 2 * figures.size)
       larger = Fraction.from_int(factor)
       try_scale(edit trial, :multiply(factor), scaled(figures, larger))
 
@@ -28,13 +29,13 @@ pub fn try_units(edit trial: Trial) {
 
 // Returns the figures that other units would change. One that has a precision of its own, such as a
 // ratio, isn't in the table's units.
-fn figures_in_units(trial: Trial, at: TableInPeriod) -> List<(Cell, Fraction)> {
+fn figures_in_units(edit trial: Trial, at: TableInPeriod) -> List<(Cell, Fraction)> {
   layout = trial.filing.layouts[at.table]
   var figures = List<(Cell, Fraction)>()
   for row in 0..layout.rows.names.size {
     for column in 0..layout.columns.names.size {
       cell = Cell { period: at.period, table: at.table, row, column }
-      figure = trial.filing.figure(cell)
+      figure = trial.figure(cell)
       amount = figure.amount else continue
       if amount.sign() != 0 and are_alike(figure.precision, layout.precision()) {
         figures.push((cell, amount))
