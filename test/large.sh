@@ -35,7 +35,8 @@ BEGIN {
 }' > rules.json
 
 # The books add up exactly, and each figure is rounded by itself. `mistakes` is "none", "planted"
-# (one wrong figure in each table and period) or "everywhere" (in all of the last period).
+# (one wrong figure in each table and period), "swapped" (two figures of each table in the last
+# period) or "everywhere" (in all of the last period).
 write_figures() {
   awk -v mistakes="$1" 'function draw(limit) { seed = seed * 16807 % 2147483647; return seed % limit }
   BEGIN {
@@ -51,6 +52,10 @@ write_figures() {
         if (subtotal < 100) { books[subtotal, c] += amount; books[subtotal, 10] += amount }
       }
       wrong_row = 1 + draw(99); wrong_column = 1 + draw(9)
+      if (mistakes == "swapped" && p == 4) {
+        amount = books[wrong_row, 1]; books[wrong_row, 1] = books[wrong_row, 2]; books[wrong_row, 2] = amount
+        printf "T%d[r%d, c1] in Q4\nT%d[r%d, c2] in Q4\n", t, wrong_row, t, wrong_row > "planted"
+      }
       for (r = 1; r <= 100; r++) for (c = 1; c <= 10; c++) {
         value = int((books[r, c] + 500) / 1000) * 1000
         if (mistakes == "planted" && r == wrong_row && c == wrong_column) {
@@ -84,6 +89,16 @@ expect_verdict 1 'Verdict: rejected (209025 passed, 335 failed, 0 lacking data)'
 sed -n 's/^  \(T.* in Q[1-4]\) is .* would clear them all$/\1/p' report | sort > suspects
 sort planted | diff - suspects
 [ "$(grep -c 'would clear' report)" = 160 ]
+[ "$(grep -c 'cut short' report)" = 0 ]
+
+# Each of the 40 swaps fails the sums of two columns, and the 5 that are in subtotals also fail those
+# columns' totals. They, and no others, are the corrections.
+write_figures swapped
+expect_verdict 1 'Verdict: rejected (209270 passed, 90 failed, 0 lacking data)'
+sed -n 's/^  \(T.* in Q4\) is .*, and would be .*$/\1/p' report | sort > corrected
+sort planted | diff - corrected
+[ "$(grep -c '^Correction: swap two figures' report)" = 40 ]
+[ "$(grep -c 'cut short' report)" = 0 ]
 
 # All 200 sums of each table fail in the last period.
 write_figures everywhere
