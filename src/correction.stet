@@ -31,17 +31,25 @@ pub type Amounts = Map<Cell, Fraction?>
 // the ones that it lists, and no outcome changes except to a pass.
 internal spec fn Correction.is_sound(self, findings: [Finding]) -> Bool {
   @changes.all(change => change.is_as_written())
-    and (every i, a in @changes, j, b in @changes { i == j or a.cell != b.cell })
+    and have_distinct_cells(@changes)
     and @clears.size > 0
-    and (every at: Size {
-      @clears.has(at) == (at < findings.size and is_cleared(findings[at], @changes))
-    })
+    and are_cleared(@clears, findings, @changes)
     and findings.all(finding => is_unharmed(finding, @changes))
 }
 
 spec fn Change.is_as_written(self) -> Bool {
   text = @text else return @amount is none
   @amount is some(amount) and amount.is_read_from(text)
+}
+
+spec fn have_distinct_cells(changes: [Change]) -> Bool {
+  every i, a in changes, j, b in changes { i == j or a.cell != b.cell }
+}
+
+spec fn are_cleared(clears: [Size], findings: [Finding], changes: [Change]) -> Bool {
+  every at: Size {
+    clears.has(at) == (at < findings.size and is_cleared(findings[at], changes))
+  }
 }
 
 spec fn is_cleared(finding: Finding, changes: [Change]) -> Bool {
@@ -92,26 +100,94 @@ pub fn confirm(readers: Readers, action: Action, proposed: Amounts) -> Correctio
   claim if result is some(correction) { correction.is_sound(readers.findings) }
 
   // The user will type in what the report says, so those are the amounts to judge.
-  var changes = List<Change>(), amounts = Amounts()
-  for cell in proposed.keys().sorted() {
-    change = try Change.written(cell, proposed[cell])
-    amounts[cell] = change.amount
-    changes.push(change)
-  }
-
-  var clears = List<Size>()
-  for at in readers.of_any(amounts.keys()) {
-    finding = readers.findings[at]
-    outcome = outcome_with(finding.equation, amounts)
-    if outcome != finding.outcome and outcome is not :passed { return none }
-    if finding.outcome is :failed and outcome is :passed { clears.push(at) }
-  }
-
+  changes = try write_out(proposed)
+  clears = try failures_cleared(readers, changes)
   if clears.is_empty() { return none }
   Correction { action, changes, clears }
 }
 
+fn write_out(proposed: Amounts) -> List<Change>? {
+  claim if result is some(changes) {
+    changes.all(change => change.is_as_written()) and have_distinct_cells(changes)
+  }
+
+  var changes = List<Change>()
+  cells = proposed.keys().sorted()
+  for done, cell in cells {
+    invariant changes.size == done
+      and every at, change in changes { change.cell == cells[at] and change.is_as_written() }
+
+    changes.push(try Change.written(cell, proposed[cell]))
+  }
+
+  changes
+}
+
+// Returns none if the changes would do harm.
+fn failures_cleared(readers: Readers, changes: [Change]) -> List<Size>? {
+  claim if result is some(clears) {
+    are_cleared(clears, readers.findings, changes)
+      and readers.findings.all(finding => is_unharmed(finding, changes))
+  }
+
+  amounts = amounts_of(changes)
+  positions = readers.of_any(changes.map(change => change.cell))
+  findings = readers.findings
+  prove every at, finding in findings {
+    positions.has(at) or changed_equation(finding.equation, changes) == finding.equation
+  }
+
+  var clears = List<Size>()
+  for done, at in positions {
+    invariant every each: Size {
+      clears.has(each)
+        == (positions[..done].has(each)
+          and each < findings.size
+          and is_cleared(findings[each], changes))
+    }
+
+    invariant every each in positions[..done] {
+      each < findings.size and is_unharmed(findings[each], changes)
+    }
+
+    finding = findings[at]
+    outcome = outcome_with(finding.equation, amounts)
+    prove outcome == changed_equation(finding.equation, changes).outcome()
+    if outcome != finding.outcome and outcome is not :passed { return none }
+    if finding.outcome is :failed and outcome is :passed { clears.push(at) }
+  }
+
+  clears
+}
+
+spec fn are_amounts_of(amounts: Amounts, changes: [Change]) -> Bool {
+  every cell: Cell {
+    if changes.first_where(each => each.cell == cell) is some(change) {
+      amounts.get(cell) is some(amount) and amount == change.amount
+    } else {
+      not amounts.has(cell)
+    }
+  }
+}
+
+fn amounts_of(changes: [Change]) -> Amounts {
+  claim are_amounts_of(result, changes)
+
+  var amounts = Amounts()
+  for done, change in changes {
+    invariant are_amounts_of(amounts, changes[..done])
+
+    if not amounts.has(change.cell) { amounts[change.cell] = change.amount }
+  }
+
+  amounts
+}
+
 pub fn outcome_with(equation: Equation, amounts: Amounts) -> Outcome {
+  claim every changes: List<Change> {
+    if are_amounts_of(amounts, changes) { result == changed_equation(equation, changes).outcome() }
+  }
+
   Equation {
     left: substitute(equation.left, amounts),
     comparison: equation.comparison,
@@ -121,6 +197,10 @@ pub fn outcome_with(equation: Equation, amounts: Amounts) -> Outcome {
 }
 
 fn substitute(side: Expression, amounts: Amounts) -> Expression {
+  claim every changes: List<Change> {
+    if are_amounts_of(amounts, changes) { result == changed(side, changes) }
+  }
+
   match side {
     :number(_) => side
     :cell(cell, figure) => {
