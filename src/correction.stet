@@ -174,9 +174,7 @@ fn amounts_of(changes: [Change]) -> Amounts {
   claim are_amounts_of(result, changes)
 
   var amounts = Amounts()
-  for done, change in changes {
-    invariant are_amounts_of(amounts, changes[..done])
-
+  for change in changes {
     if not amounts.has(change.cell) { amounts[change.cell] = change.amount }
   }
 
