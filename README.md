@@ -12,9 +12,26 @@ It lists each check that failed or lacks data, and ends with:
 
     Verdict: rejected (7 passed, 3 failed, 2 lacking data)
 
-Without `--brief` it lists the checks that passed too. `--json` writes JSON, with every list in full, and `--suspects N` sets how many equally good cells are listed for one failure (5 by default). It exits with 0 if the return is ready, 1 if it's rejected, 3 if it's incomplete, 2 for bad input and 4 if the report couldn't be written.
+Without `--brief` it lists the checks that passed too. `--json` writes JSON, with every list in full, and `--suspects N` sets how many equally good cells, or corrections, are listed for one failure (5 by default). It exits with 0 if the return is ready, 1 if it's rejected, 3 if it's incomplete, 2 for bad input and 4 if the report couldn't be written.
 
 A table is *empty* in a period if it's due then and none of its cells has a figure, whether or not a check reads it. A 0 is a figure, so a bank with nothing to report files a 0. A return with an empty table is incomplete, or rejected if a check fails. The report lists each one, by period and then in the order of the rules, as `empty table     Loans in Q1`, or under `empty_tables` in the JSON.
+
+## Corrections
+Some mistakes touch several cells, and changing one cell then helps little or hides the mistake. So after the clusters come *corrections*, which each change two or more cells of one period together:
+
+    Correction: move each by 37000, which would clear adds in Q1; net in Q1
+      Funds[equity, v] in Q1 is 127000, and would be 90000
+      Capital[equity, v] in Q1 is 127000, and would be 90000
+
+| Kind | Its action | For |
+|-|-|-|
+| Units | `multiply Loans by 1000`, `divide Loans by 1000000` | a table in the wrong units. Figures with another precision than the table's stay. |
+| Swap | `swap two figures`, `swap rows a and b`, `swap columns x and y` | two cells of a row or a column, or two whole rows or columns, that traded places |
+| Same amount | `move each by 20` | two to four figures that are off by one amount, such as a wrong figure and its copy, or a wrong part and its totals |
+
+A correction is listed if it's among the best for some failure that it clears, and clears more in all than the suspects for that failure. [NOTES.md](NOTES.md) has the exact rules. Make one correction whole, and then judge the return again. The text names five of its cells, and the JSON has them all, under `corrections`, followed by `unlisted_corrections` and `search_cut_short`.
+
+**The search has a limit** of 300 million steps, which take about 5 to 10 seconds, and confirming what it found can take 75 million more. A step is about the work of looking up one cell, and counts for more once the search meets a number of about 300 digits or more. So it stops at the same point on each run, and the report then says `the search for corrections was cut short`. The corrections that are listed still do what they say, but others, even better ones, may have been missed. It tries units first, then two figures off by one amount, then swaps, and then three and four figures. Long sums cost most: two unrelated wrong figures in a table of 1,000 rows and 20 columns, with totals both ways, reach the limit.
 
 ## The input
 **The rules** are JSON, as in [example/rules.json](example/rules.json).
@@ -36,7 +53,7 @@ A table is *empty* in a period if it's due then and none of its cells has a figu
 | `"F 01.01"[r010, c010]` | a name with more in it than ASCII letters, digits, `_` and single dots. Single quotes work too. |
 
 ## The library
-Add it to a project with `stet add DIR bank/crosscheck`, and `import bank/crosscheck`. [crosscheck.stet](crosscheck.stet) has all that a caller can use. `judge` returns the verdict, a finding for each check in each place, the empty tables, and the clusters with their suspects. `summarize` puts names on those, and `read_rules` and `read_figures` read the two formats.
+Add it to a project with `stet add DIR bank/crosscheck`, and `import bank/crosscheck`. [crosscheck.stet](crosscheck.stet) has all that a caller can use. `judge` returns the verdict, a finding for each check in each place, the empty tables, the clusters with their suspects, and the corrections. `summarize` puts names on those, and `read_rules` and `read_figures` read the two formats.
 
     table = Table { name: "T", rows: ["part", "total"], columns: ["x"], precision: :exact }
     var filing = Filing(["Q1"], [table])
@@ -57,9 +74,9 @@ Add it to a project with `stet add DIR bank/crosscheck`, and `import bank/crossc
 - It lists every empty table, and no other.
 - A return is ready just when something was checked, all of it passed and no table is empty. It is rejected just when something failed.
 
-It's also proved that `Filing.add` puts a figure in the cell that was named and changes no other, and that `summarize` keeps the verdict, each result with its name, the counts, the empty tables, and each suspect's cell, value and cleared failures.
+It's also proved that `Filing.add` puts a figure in the cell that was named and changes no other, and that `summarize` keeps the verdict, each result with its name, the counts, the empty tables, and each suspect's and each correction's cells, values and cleared failures.
 
-**Checked on every call**, by code that's proved: a suggested value, read back from the text that's shown for it, clears all the failures that it lists, breaks no passing check, and makes no check fail that lacked data. A value that falls short is never shown.
+**Checked on every call**, by code that's proved: a suggested value, read back from the text that's shown for it, clears all the failures that it lists, breaks no passing check, and makes no check fail that lacked data. A value that falls short is never shown. Likewise a correction, with all of its values read back from their texts, clears just the failures that it lists, and changes no check's outcome except to a pass.
 
 **A limit.** If a formula reads a cell inside `abs`, `min`, `max`, a product of figures or a division by one, and again elsewhere, it allows for that cell's rounding each time, unless all those readings are within one division of a sum by a sum. So `a / (a + b) + b / (a + b) >= 1.01`, `abs(a - b) / b <= 0.1` and `a * (10 - a) = 26` can pass, or lack data, where no true amounts would meet them, and the return can then be called ready. They never fail wrongly. A cure for such a check may be missed, too.
 
@@ -70,7 +87,8 @@ It's also proved that `Filing.add` puts a figure in the cell that was named and 
 - Writing the text and the JSON, the ranges that a failure shows, the list of checks that apply nowhere, the order of the empty tables, and the exit code. src/prose.tests types in the values that the text suggests, and judges the return again.
 - That crosscheck.stet passes each call on unchanged to the code that's proved, and that another project can add the library.
 - Grouping the failures, finding the best value for a cell, and ranking the suspects.
+- Finding, ranking and counting the corrections, that each is of one of the three kinds and its action describes it, and the limit on the search. src/mistakes.tests compares small random returns with a model that tries every correction, and files each one that's listed.
 
-A return of 160,000 figures and 600 checks (209,360 results) takes about a second and 250 MB with 160 wrong figures in it, and 12 to 24 seconds and 400 MB with 40,000.
+A return of 160,000 figures and 600 checks (209,360 results) takes about a second and 250 MB if nothing fails, 3 seconds and 280 MB with 160 wrong figures in it, and 15 to 30 seconds and 420 MB with 40,000. The search for corrections finishes in both.
 
 A check that sums a column again for each of its rows, as `T[$row, x] <= 0.25 * sum(T[*, x])` does, costs far more. With 2,000 rows it takes 4 seconds and 500 MB, or nearly a minute and 4.5 GB if one row fails. Matching each row's share, as `T[$row, share] = T[$row, x] / sum(T[*, x])` does, takes 3 seconds for 1,000 rows, and half a minute and 470 MB for 500 rows if one fails. Where the return has a cell for the total, compare with that.

@@ -8,11 +8,12 @@ import system
 // Judges whether a return's tables agree within rounding. Exits with 0 if it's ready to file, 1 if
 // it's rejected, 3 if it's incomplete, 2 for bad input and 4 if the report couldn't be written.
 data Options {
-  rules: cli.File,                // the periods, tables and checks, in JSON
-  figures: cli.File,              // the reported figures, in CSV
-  as_json: Bool,                  // write the report as JSON
-  brief: Bool,                    // count the checks that passed, but don't list them
-  suspects: Quota = usual_quota,  // how many equally good cells to list for one failure
+  rules: cli.File,    // the periods, tables and checks, in JSON
+  figures: cli.File,  // the reported figures, in CSV
+  as_json: Bool,      // write the report as JSON
+  brief: Bool,        // count the checks that passed, but don't list them
+  // how many equally good cells or corrections to list for one failure
+  suspects: Quota = usual_quota,
 }
 
 Options is cli.Cli { rules as "RULES", figures as "FIGURES", as_json as "--json" }
