@@ -1,17 +1,20 @@
 # Notes
 
 ## Open questions
-None.
+- Should a draft put in clear-cut values that together break a passing check? With the checks `a = 60`, `b = 60` and `a + b <= 100`, and 30 in both cells, each 60 is clear-cut and does no harm alone. The ticket would put in both, but rule 5 outranks it, so the second is left to a person. The report doesn't say why, since the ticket gives it no words for that.
 
 ## Rules that must always hold
 1. A difference that rounding alone could explain never fails a check.
 2. A check passes only if some true amounts meet it, so long as it's a sum, or any cell that it reads twice is read only within one division of a sum by a sum. So a total that's too far from its parts never passes.
 3. A blank is never taken for a zero, unless the check says that it may be.
 4. Every applicable check is reported exactly once, as passed, failed or lacking data.
-5. A suggested value clears all the failures that it claims to, and breaks no passing check.
+5. A suggested value clears all the failures that it claims to, and breaks no passing check. That holds of the values in a draft too, taken together.
 6. A return is ready just when something was checked, all of it passed, and no table is empty.
 7. A correction, made whole as the report writes it, clears just the failures that it lists, and changes no check's outcome except to a pass.
 8. Corrections have no bearing on the outcomes, the verdict, the exit code, the clusters or the suspects.
+9. A draft differs from the figures in just the cells that the report says were put in.
+10. With a draft, the rest of the report and the verdict's exit code are those of the figures as given.
+11. No existing file is ever changed.
 
 ## Other rules
 **Judging**
@@ -25,7 +28,7 @@ None.
 - In a run of `*` and `/`, a divisor divides the last factor before it that could share a cell with it. So `a / (a + b) * c` and `c * a / (a + b)` both hold a division of sums.
 
 **Suspects**
-- Each suggested value holds when it's the only change, so make one change and judge the return again.
+- Each suggested value holds when it's the only change, so make one change and judge the return again. Only a draft's values are judged together.
 - Failures are in one cluster if they read the same cell, or are linked by other failures that do. The largest cluster comes first.
 - A cell gets one suggested value: of those that do no harm, one that clears the most failures. That's the one that undoes a slip (a sign, a factor of 10, 100, 1,000 or 1,000,000, or two neighbouring digits), or else the one that comes closest to balancing an equality on the figures as reported, or else the nearest.
 - A cell is a suspect if, for some failure that it clears, no other cell's value clears that one and more in all. Ties go to a slip, then to the cell with fewer passing checks, then to the later period. Those beyond the quota are counted.
@@ -43,6 +46,16 @@ None.
 - A set of cells counts once, in its first form. If two forms still tie, rows come before columns, the smaller amount before the larger, and then the lower values before the higher.
 - A correction is listed if it's among the best for some failure that it clears: it clears more in all than each suspect that clears that failure, and no other correction that clears it clears more, or as many and is of an earlier kind. Those beyond the quota are counted, as cells are.
 - The search stops at a fixed amount of work, so in the same way on each run, and the report then says so.
+
+**Drafts**
+- A cluster is *clear-cut* if it has just one suspect, that suspect clears all its failures, no more cells would do as well, and no listed correction clears any of those failures. That's so even if the search for corrections was cut short.
+- A draft puts in each clear-cut cluster's suggested value, in the report's order and as the report writes it.
+- If those values would together make a passing check fail or lack data, each is put in only if it doesn't do that along with the ones put in before it.
+- Values that fill in blanks may together make a check fail that lacked data. They're still put in.
+- The file has the header and the lines of the figures in their order, with every other field as it was given, spaces and all. A cell that had no line gets one at the end, with an empty precision if there's that column.
+- Lines end with a line feed, and empty lines and a byte-order mark are dropped. A field is quoted only if it has a comma, a quote or a line break, or starts with a byte-order mark.
+- It's written whatever the verdict, whole or not at all, and before the report. So it stays if the report then can't be written.
+- Anything that has the file's name counts as existing, even a folder or a link that leads nowhere.
 
 **Input and output**
 - Bad input gives no verdict. That includes an unknown field, column or name, a cell or a check id that's given twice, and a figure for a table that isn't due.
