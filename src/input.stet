@@ -1,4 +1,5 @@
 // Reads the two files that the command takes: the rules, in JSON, and the figures, in CSV.
+// It also writes the figures again, with some new values in them.
 import csv
 import json { Json }
 import ./check { Check }
@@ -71,14 +72,17 @@ fn check_header(names: [Text]) {
   }
 }
 
-fn add_figure(reader: csv.Reader, edit filing: Filing) {
-  address = Address {
+fn read_address(reader: csv.Reader) -> Address {
+  Address {
     period: field(reader, "period"),
     table: field(reader, "table"),
     row: field(reader, "row"),
     column: field(reader, "column"),
   }
+}
 
+fn add_figure(reader: csv.Reader, edit filing: Filing) {
+  address = read_address(reader)
   amount = read_amount(field(reader, "value").trim())
   precision = (reader.get("precision") else "").trim()
   filing.add(address, amount, if precision.is_empty() { none } else { Precision.parse(precision) })
@@ -93,4 +97,47 @@ fn read_amount(value: Str) -> Fraction? {
 
 fn field(reader: csv.Reader, name: Str) -> Str {
   reader.get(name) else panic("the header was checked")
+}
+
+// A line of the figures, just as it was given. The precision is empty if there's no such column.
+data Line { address: Address, value: Text, precision: Text }
+
+// Returns the figures with these values in their cells, and every other field as it was.
+pub fn with_values(text: Str, values: Map<Address, Text>) -> Text {
+  (header, lines) = read_lines(text) catch csv.ParseError(e) { fail Problem { message: "{e}" } }
+  var writer = csv.Writer.for_programs(',', line_ending: :lf)
+  writer.write_row(header)
+  for line in put_in(lines, values) { writer.write_row(header.map(name => line.field(name))) }
+  writer.take_text()
+}
+
+fn read_lines(text: Str) -> (List<Text>, List<Line>) {
+  var reader = csv.named_reader(text, ','), lines = List<Line>()
+  check_header(reader.names)
+  while reader.next() {
+    precision = reader.get("precision") else ""
+    lines.push(Line { address: read_address(reader), value: field(reader, "value"), precision })
+  }
+
+  (reader.names, lines)
+}
+
+// A cell that has no line gets one at the end.
+fn put_in(lines: [Line], values: Map<Address, Text>) -> List<Line> {
+  kept = lines.map(line => Line { ..line, value: values.get(line.address) else line.value })
+  given = Set.of(lines.map(line => line.address))
+  added = values.keys().filter(address => not given.has(address))
+  kept + added.map(address => Line { address, value: values[address], precision: "" })
+}
+
+fn Line.field(self, name: Str) -> Text {
+  match name {
+    "period" => @address.period
+    "table" => @address.table
+    "row" => @address.row
+    "column" => @address.column
+    "value" => @value
+    "precision" => @precision
+    else => panic("the header was checked")
+  }
 }
