@@ -215,16 +215,18 @@ fn name_correction(
 ) -> NamedCorrection {
   claim result.is_for(correction, filing, results)
 
-  changes = correction.changes.map(change => NamedChange {
+  NamedCorrection {
+    action: action_text(filing, correction),
+    changes: correction.changes.map(change => name_change(filing, change)),
+    clears: labels(results, correction.clears),
+  }
+}
+
+pub fn name_change(filing: Filing, change: Change) -> NamedChange {
+  NamedChange {
     cell: filing.address(change.cell),
     reported: filing.figure(change.cell).amount.map(amount => amount.text()),
     suggested: change.text,
-  })
-
-  NamedCorrection {
-    action: action_text(filing, correction),
-    changes,
-    clears: labels(results, correction.clears),
   }
 }
 
