@@ -170,7 +170,7 @@ spec fn are_amounts_of(amounts: Amounts, changes: [Change]) -> Bool {
   }
 }
 
-fn amounts_of(changes: [Change]) -> Amounts {
+pub fn amounts_of(changes: [Change]) -> Amounts {
   claim are_amounts_of(result, changes)
 
   var amounts = Amounts()

@@ -46,3 +46,27 @@ test "a cluster is left to a person if a correction clears one of its failures" 
   expect put_in(["70", "30", "1"], ["#a = 30", "#b = 70", "#c = 9"]) == "c=9"
   expect put_in(["70", "30"], ["#a = 31", "#b = 72"]) == "a=31 b=72"
 }
+
+test "a value is left to a person if it would break a passing check along with an earlier one" {
+  formulas: List<Text> = ["#a = 60", "#b = 61", "#c = 5"]
+  expect put_in(["30", "20", "1"], formulas + ["#a + #b + #c <= 130"]) == "a=60 b=61 c=5"
+  expect put_in(["30", "20", "1"], formulas + ["#a + #b + #c <= 100"]) == "a=60 c=5"
+}
+
+test "a passing check is broken if it would come to lack data" {
+  expect put_in(["10", "-30"], ["#a = 60", "#b = -60", "1 / (#a + #b) <= 1"]) == "a=60"
+}
+
+test "values that hold together all go in, though the first two alone wouldn't" {
+  formulas: List<Text> = ["#a = 60", "#b = 61", "#c = 50", "#a + #b - #c <= 100"]
+  expect put_in(["30", "20", "1"], formulas) == "a=60 b=61 c=50"
+}
+
+test "blanks are filled in, though a check that lacked data then fails" {
+  filing = column_of(["", ""])
+  var checks = checks_of(["#a = 60", "#b = 61", "#a + #b <= 100"], :zero)
+  checks[2].blanks = :lacking
+  report = judge(filing, checks)
+  expect report.findings[2].outcome is :lacking_data
+  expect write(header, filing, report).text == "{header}Q1,T,a,x,60\nQ1,T,b,x,61\n"
+}
