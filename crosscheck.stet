@@ -6,6 +6,7 @@ import ./src/check
 import ./src/cluster
 import ./src/correction
 import ./src/coverage
+import ./src/draft
 import ./src/equation
 import ./src/expression
 import ./src/figure
@@ -65,6 +66,9 @@ pub type Slip = slip.Slip
 pub type NamedCorrection = summaries.NamedCorrection
 pub type NamedChange = summaries.NamedChange
 
+// What `write_draft` returns.
+pub type Draft = draft.Draft
+
 pub const usual_quota: Quota = cluster.usual_quota
 
 // Reads the rules' JSON, and returns a filing with no figures yet, and its checks.
@@ -84,6 +88,12 @@ pub fn judge(filing: Filing, checks: [Check], suspects_per_failure: Quota = usua
 // Puts names on a report. The filing and the checks have to be the ones that were judged.
 pub fn summarize(filing: Filing, checks: [Check], report: Report) -> Summary {
   summaries.summarize(filing, checks, report)
+}
+
+// Returns the figures' CSV with the clear-cut values put in, and a list of those for a summary's
+// `draft`. The figures have to be the text that was read into the filing that was judged.
+pub fn write_draft(figures: Str, filing: Filing, report: Report) -> Draft fails Problem {
+  draft.write(figures, filing, report)
 }
 
 // Writes a summary for people. For JSON, pass it to `json.encode`.

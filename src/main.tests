@@ -1,6 +1,8 @@
 // These tests run the real main on a simulated machine.
 import json
-import server/scenarios { CommandResult, run_command, start_command, write_file }
+import server/scenarios {
+  CommandResult, check_concurrent, read_file, run_command, start_command, write_file,
+}
 
 const rules = """
   \{"periods": ["Q1"],
@@ -731,4 +733,240 @@ test "the JSON has each correction in full, and leaves out the value of a blank"
     + `"unlisted_corrections":0,"search_cut_short":false}`
     + "\n"
   expect_rejection(sheets, checks, "--json --brief", stdout)
+}
+
+fn with_sheets(sheets: [Sheet], checks: [Text], scene: fn(Str)) {
+  figures = header + sheets.map(sheet => sheet.figures()).join("")
+  scenarios.run(main, autostart: false, () => {
+    write_file("rules", rules_of(`["Q1"]`, sheets.map(sheet => sheet.table()), checks))
+    write_file("figures", figures)
+    scene(figures)
+    expect read_file("figures") == figures
+  })
+}
+
+test "a draft has each clear-cut value, and can be judged again" with scenarios {
+  sheets: List<Sheet> = [
+    Sheet {
+      name: "Loans",
+      precision: "1000",
+      columns: "good bad all",
+      rows: ["homes 410000 72000 437000", "firms 320000 55000 375000", "total 730000 82000 812000"],
+    },
+    Sheet {
+      name: "Assets",
+      precision: "1000",
+      columns: "v",
+      rows: ["cash 120000", "bonds 830000", "total 990000"],
+    },
+    Sheet { name: "Funds", precision: "1000", columns: "v", rows: ["total 950000"] },
+    Sheet { name: "Key", precision: "1000", columns: "v", rows: ["size 950000"] },
+  ]
+
+  checks: List<Text> = [
+    `{"id": "down", "formula": "Loans[total, $column] = sum(Loans[homes..firms, $column])"}`,
+    `{"id": "across", "formula": "Loans[$row, all] = Loans[$row, good] + Loans[$row, bad]"}`,
+    `{"id": "adds", "formula": "Assets[total, v] = Assets[cash, v] + Assets[bonds, v]"}`,
+    `{"id": "balances", "formula": "Assets[total, v] = Funds[total, v]"}`,
+    `{"id": "size", "formula": "Key[size, v] = Assets[total, v]"}`,
+  ]
+
+  stdout = """
+    failed          down in Q1, column bad: (81500 to 82500) should be = (126000 to 128000)
+    failed          across in Q1, row homes: (436500 to 437500) should be = (481000 to 483000)
+    failed          adds in Q1: (989500 to 990500) should be = (949000 to 951000)
+    failed          balances in Q1: (989500 to 990500) should be = (949500 to 950500)
+    failed          size in Q1: (949500 to 950500) should be = (989500 to 990500)
+
+    3 linked failures: adds in Q1; balances in Q1; size in Q1
+      Assets[total, v] in Q1 is 990000, and 950000 would clear them all
+
+    2 linked failures: down in Q1, column bad; across in Q1, row homes
+      Loans[homes, bad] in Q1 is 72000 (two digits may be swapped), and 27000 would clear them all
+
+    Draft: put in Assets[total, v] in Q1; Loans[homes, bad] in Q1
+
+    Verdict: rejected (4 passed, 5 failed, 0 lacking data)
+
+    """
+  with_sheets(sheets, checks, figures => {
+    expect run_command("rules figures --brief --draft draft")
+      == CommandResult { exit_code: 1, stdout }
+    expect read_file("draft")
+      == figures.replace(",72000,", ",27000,").replace(",990000,", ",950000,")
+    expect run_command("rules draft --brief")
+      == CommandResult { stdout: "Verdict: ready (9 passed, 0 failed, 0 lacking data)\n" }
+  })
+}
+
+const fee_check = `{"id": "fee", "formula": "B[fee, v] >= 0"}`
+
+fn fee_of(value: Str) -> Sheet {
+  Sheet { name: "B", precision: "1", columns: "v", rows: ["fee {value}"] }
+}
+
+test "a draft leaves a cluster alone if more cells would do as well" with scenarios {
+  parts = Sheet { name: "A", precision: "1", columns: "v", rows: ["x 31", "y 42", "total 90"] }
+  adds = `{"id": "adds", "formula": "A[total, v] = A[x, v] + A[y, v]"}`
+  stdout = """
+    failed          adds in Q1: (89.5 to 90.5) should be = (72 to 74)
+    failed          fee in Q1: (-17.5 to -16.5) should be >= 0
+
+    1 failure: adds in Q1
+      A[x, v] in Q1 is 31, and 48 would clear it
+      2 more cells would do as well
+
+    1 failure: fee in Q1
+      B[fee, v] in Q1 is -17 (its sign may be wrong), and 17 would clear it
+
+    Draft: put in B[fee, v] in Q1
+
+    Verdict: rejected (0 passed, 2 failed, 0 lacking data)
+
+    """
+  with_sheets([parts, fee_of("-17")], [adds, fee_check], figures => {
+    expect run_command("rules figures --suspects 1 --draft draft")
+      == CommandResult { exit_code: 1, stdout }
+    expect read_file("draft") == figures.replace("-17", "17")
+  })
+}
+
+test "a draft leaves a correction alone, and is written with nothing put in" with scenarios {
+  sheet = Sheet { name: "T", precision: "1", columns: "x", rows: ["a 70", "b 30"] }
+  checks: List<Text> = [
+    `{"id": "first", "formula": "T[a, x] = 30"}`,
+    `{"id": "second", "formula": "T[b, x] = 70"}`,
+  ]
+  stdout = """
+    failed          first in Q1: (69.5 to 70.5) should be = 30
+    failed          second in Q1: (29.5 to 30.5) should be = 70
+
+    1 failure: first in Q1
+      T[a, x] in Q1 is 70, and 30 would clear it
+
+    1 failure: second in Q1
+      T[b, x] in Q1 is 30, and 70 would clear it
+
+    Correction: swap two figures, which would clear first in Q1; second in Q1
+      T[a, x] in Q1 is 70, and would be 30
+      T[b, x] in Q1 is 30, and would be 70
+
+    Draft: nothing was put in
+
+    Verdict: rejected (0 passed, 2 failed, 0 lacking data)
+
+    """
+  with_sheets([sheet], checks, figures => {
+    expect run_command("rules figures --draft draft") == CommandResult { exit_code: 1, stdout }
+    expect read_file("draft") == figures
+  })
+}
+
+test "a draft gives a blank its line, and the JSON lists it last" with scenarios {
+  checks: List<Text> = [
+    `{"id": "down", "formula": "T[total, $column] = sum(T[homes..\"firms, small\", $column])", "blanks": "zero"}`,
+    `{"id": "same", "formula": "T[$row, x] = T[$row, y]", "blanks": "zero"}`,
+  ]
+
+  table = table_t(`["homes", "firms, small", "total"]`, `["x", "y"]`, "0.5")
+  figures = """
+    value,period,table,row,column
+    10.0,Q1,T,homes,x
+    10.0,Q1,T,homes,y
+    7.5,Q1,T,"firms, small",x
+    17.5,Q1,T,total,x
+    17.5,Q1,T,total,y
+
+    """
+  stdout = `{"verdict":"rejected","counts":{"passed":3,"failed":2,"lacking_data":0},`
+    + `"results":[{"at":{"check":"down","period":"Q1","column":"y"},"outcome":"failed",`
+    + `"mismatch":{"left":{"low":"17.25","high":"17.75"},"comparison":"=","right":{"low":"9.75","high":"10.25"}}},`
+    + `{"at":{"check":"same","period":"Q1","row":"firms, small"},"outcome":"failed",`
+    + `"mismatch":{"left":{"low":"7.25","high":"7.75"},"comparison":"=","right":{"low":"0","high":"0"}}}],`
+    + `"not_applicable":[],"empty_tables":[],"clusters":[{`
+    + `"failures":[{"check":"down","period":"Q1","column":"y"},{"check":"same","period":"Q1","row":"firms, small"}],`
+    + `"suspects":[{"cell":{"period":"Q1","table":"T","row":"firms, small","column":"y"},"suggested":"7.5",`
+    + `"clears":[{"check":"down","period":"Q1","column":"y"},{"check":"same","period":"Q1","row":"firms, small"}]}],`
+    + `"unlisted":0,"unexplained":[],"common_cells":[]}],`
+    + `"corrections":[],"unlisted_corrections":0,"search_cut_short":false,`
+    + `"draft":[{"cell":{"period":"Q1","table":"T","row":"firms, small","column":"y"},"suggested":"7.5"}]}`
+    + "\n"
+  judged_again = """
+    passed          down in Q1, column x
+    passed          down in Q1, column y
+    passed          same in Q1, row homes
+    passed          same in Q1, row firms, small
+    passed          same in Q1, row total
+
+    Verdict: ready (5 passed, 0 failed, 0 lacking data)
+
+    """
+  scenarios.run(main, autostart: false, () => {
+    write_file("rules", rules_of(`["Q1"]`, [table], checks))
+    write_file("figures", figures)
+    expect run_command("rules figures --json --brief --draft draft")
+      == CommandResult { exit_code: 1, stdout }
+    expect read_file("draft") == "{figures}7.5,Q1,T,\"firms, small\",y\n"
+    expect run_command("rules draft") == CommandResult { stdout: judged_again }
+  })
+}
+
+test "a draft is written whatever the verdict" with scenarios {
+  (value, exit_code) = each(("17", u8(0)), ("_", u8(3)))
+  with_sheets([fee_of(value)], [fee_check], figures => {
+    run = run_command("rules figures --json --draft draft")
+    expect run.exit_code == exit_code and run.stdout.ends_with(`,"draft":[]}` + "\n")
+    expect read_file("draft") == figures
+  })
+}
+
+test "the report names five of the cells that were put in, and counts the rest" with scenarios {
+  sheet = Sheet {
+    name: "T",
+    precision: "1",
+    columns: "a b c d e f g",
+    rows: ["r -1 -2 -3 -4 -5 -6 -7"],
+  }
+
+  with_sheets([sheet], [`{"id": "sign", "formula": "T[r, $column] >= 0"}`], figures => {
+    expect run_command("rules figures --draft draft").stdout.contains(
+      "\n\nDraft: put in T[r, a] in Q1; T[r, b] in Q1; T[r, c] in Q1; T[r, d] in Q1; T[r, e] in Q1; and 2 more\n\nVerdict: "
+    )
+
+    expect read_file("draft") == figures.replace("-", "")
+  })
+}
+
+test "a draft never replaces a file" with scenarios {
+  name = each("old.csv", "figures", "rules")
+  with_sheets([fee_of("-17")], [fee_check], _ => {
+    write_file("old.csv", "keep me\n")
+    before = read_file(name)
+    expect run_command("rules figures --draft {name}")
+      == CommandResult { exit_code: 2, stderr: "crosscheck: {name}: it already exists\n" }
+    expect read_file(name) == before
+  })
+}
+
+test "of two runs that draft to one file, just one does" with scenarios {
+  with_sheets([fee_of("-17")], [fee_check], figures => {
+    write_file("other", figures.replace("-17", "-25"))
+    check_concurrent("rules figures --draft draft", "rules other --draft draft")
+  })
+}
+
+test "bad input gives no draft" with scenarios {
+  with_sheets([fee_of("n/a")], [fee_check], _ => {
+    run = run_command("rules figures --draft draft")
+    expect run.exit_code == 2 and run.stdout == "" and read_file("draft") is none
+  })
+}
+
+test "a draft that can't be written gives no report" with scenarios {
+  with_sheets([fee_of("-17")], [fee_check], _ => {
+    expect run_command("rules figures --draft missing/draft.csv") == CommandResult {
+      exit_code: 4,
+      stderr: "crosscheck: missing/draft.csv: no such file or folder\n",
+    }
+  })
 }

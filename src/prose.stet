@@ -1,7 +1,9 @@
 // Writes a Summary for people. The verdict comes last, where a terminal leaves it in view.
 import printf
 import ./filing { Address }
-import ./summary { Bounds, CheckResult, Explanation, Label, NamedCorrection, Summary, Suspect }
+import ./summary {
+  Bounds, CheckResult, Explanation, Label, NamedChange, NamedCorrection, Summary, Suspect,
+}
 
 // The text names this many items of a list, and counts the rest. The JSON has them all.
 const named_items = 5
@@ -22,6 +24,7 @@ pub fn write(summary: Summary) -> Text {
   }
 
   if summary.search_cut_short { lines += ["the search for corrections was cut short", ""] }
+  if summary.draft is some(changes) { lines += [draft_line(changes), ""] }
 
   counts = summary.counts
   lines.push(
@@ -102,6 +105,11 @@ fn correction_lines(correction: NamedCorrection) -> List<Text> {
   unnamed = correction.changes.size - named_items
   if unnamed > 0 { lines.push("  and {unnamed} more") }
   lines
+}
+
+fn draft_line(changes: [NamedChange]) -> Text {
+  if changes.is_empty() { return "Draft: nothing was put in" }
+  "Draft: put in {short_list(changes, change => change.cell.text())}"
 }
 
 fn label(at: Label) -> Text {

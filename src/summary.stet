@@ -25,6 +25,7 @@ pub data Summary {
   corrections: List<NamedCorrection>,
   unlisted_corrections: Int,
   search_cut_short: Bool,
+  draft: List<NamedChange>? = none,  // what was put in, if a draft was written
 }
 
 pub Summary is Json

@@ -37,3 +37,17 @@ expect_exit 1 "$PROGRAM" "$example/rules.json" "$example/figures.csv" --brief > 
 grep -q 'is 7686100 (two digits may be swapped), and 7668100 would clear them all' report
 sed 's/7686100/7668100/' "$example/figures.csv" > figures.csv
 expect_exit 3 "$PROGRAM" "$example/rules.json" figures.csv > report
+
+# A draft makes that same change, and takes no name that's in use, even by a link to nothing.
+draft_to() { "$PROGRAM" "$example/rules.json" "$example/figures.csv" --draft "$1" > report; }
+expect_exit 1 draft_to draft.csv
+cmp draft.csv figures.csv
+mkdir folder
+ln -s nowhere link
+for name in draft.csv folder link /dev/null; do
+  expect_exit 2 draft_to "$name"
+  grep -q "$name" err
+  [ ! -s report ]
+done
+[ ! -e nowhere ]
+expect_exit 4 draft_to missing/draft.csv
