@@ -69,9 +69,10 @@ write_figures() {
   }' > figures.csv
 }
 
+# Takes the exit code, the verdict's line and, to ask for a draft, its name.
 expect_verdict() {
   code=0
-  "$PROGRAM" rules.json figures.csv --brief > report || code=$?
+  "$PROGRAM" rules.json figures.csv --brief ${3:+--draft "$3"} > report || code=$?
   if [ "$code" != "$1" ] || [ "$(tail -n 1 report)" != "$2" ]; then
     echo "expected $2 and exit code $1, but got $(tail -n 1 report) and $code" >&2
     exit 1
@@ -85,11 +86,19 @@ expect_verdict 0 'Verdict: ready (209360 passed, 0 failed, 0 lacking data)'
 # Each of the 160 planted cells fails its row and its column, and the 15 that are subtotals also fail
 # the total. They, and no others, are the suspects.
 write_figures planted
-expect_verdict 1 'Verdict: rejected (209025 passed, 335 failed, 0 lacking data)'
+expect_verdict 1 'Verdict: rejected (209025 passed, 335 failed, 0 lacking data)' draft.csv
 sed -n 's/^  \(T.* in Q[1-4]\) is .* would clear them all$/\1/p' report | sort > suspects
 sort planted | diff - suspects
 [ "$(grep -c 'would clear' report)" = 160 ]
 [ "$(grep -c 'cut short' report)" = 0 ]
+
+# The draft differs in just those cells, and is ready.
+grep -q '^Draft: put in .*; and 155 more$' report
+paste -d , figures.csv draft.csv |
+  awk -F , '$1 $2 $3 $4 != $6 $7 $8 $9 || $5 != $10 { print $7 "[" $8 ", " $9 "] in " $6 }' |
+  sort | diff - suspects
+mv draft.csv figures.csv
+expect_verdict 0 'Verdict: ready (209360 passed, 0 failed, 0 lacking data)'
 
 # Each of the 40 swaps fails the sums of two columns, and the 5 that are in subtotals also fail those
 # columns' totals. They, and no others, are the corrections.
