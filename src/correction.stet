@@ -61,7 +61,7 @@ spec fn is_unharmed(finding: Finding, changes: [Change]) -> Bool {
   outcome == finding.outcome or outcome is :passed
 }
 
-spec fn changed_equation(equation: Equation, changes: [Change]) -> Equation {
+internal spec fn changed_equation(equation: Equation, changes: [Change]) -> Equation {
   Equation {
     ..equation,
     left: changed(equation.left, changes),
@@ -69,7 +69,7 @@ spec fn changed_equation(equation: Equation, changes: [Change]) -> Equation {
   }
 }
 
-spec fn changed(side: Expression, changes: [Change]) -> Expression {
+internal spec fn changed(side: Expression, changes: [Change]) -> Expression {
   claim changes.any(change => side.reads(change.cell)) or result == side
 
   match side {
@@ -160,7 +160,7 @@ fn failures_cleared(readers: Readers, changes: [Change]) -> List<Size>? {
   clears
 }
 
-spec fn are_amounts_of(amounts: Amounts, changes: [Change]) -> Bool {
+internal spec fn are_amounts_of(amounts: Amounts, changes: [Change]) -> Bool {
   every cell: Cell {
     if changes.first_where(each => each.cell == cell) is some(change) {
       amounts.get(cell) is some(amount) and amount == change.amount

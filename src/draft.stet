@@ -1,10 +1,14 @@
 // Puts the values that leave no doubt into a copy of the figures, for a person to look over.
 import ./cluster { Cluster }
-import ./correction { Amounts, Change, amounts_of, outcome_with }
+import ./correction {
+  Amounts, Change, amounts_of, are_amounts_of, changed, changed_equation, outcome_with,
+}
+import ./expression { Expression }
 import ./filing { Filing }
+import ./finding { Finding }
 import ./input { with_values }
 import ./report { Report }
-import ./suggestion { Readers, Suggestion }
+import ./suggestion { Readers, Suggestion, depends_on }
 import ./summary { NamedChange, name_change }
 
 // `changes` are in the order that they were put in, and `text` is the figures' CSV with them.
@@ -12,6 +16,17 @@ pub data Draft { changes: List<NamedChange>, text: Text }
 
 // The figures have to be the ones that were read into the filing, and judged.
 pub fn write(figures: Str, filing: Filing, report: Report) -> Draft {
+  // What it lists are suggested values of clear-cut clusters, and together they do no harm.
+  claim if succeeds {
+    any made: List<Change> {
+      result.changes.size == made.size
+        and every at, change in made {
+          result.changes[at].is_for(change, filing) and is_clear_cut_change(change, report)
+        }
+        and hold_together(made, report.findings)
+    }
+  }
+
   changes = safe_changes(Readers(report.findings), clear_cut_changes(report))
   values = Map.of(changes, change => (filing.address(change.cell), value_of(change)))
   Draft {
@@ -22,7 +37,23 @@ pub fn write(figures: Str, filing: Filing, report: Report) -> Draft {
 
 fn value_of(change: Change) -> Text { change.text else "" }
 
+spec fn is_clear_cut_change(change: Change, report: Report) -> Bool {
+  any cluster in report.clusters {
+    cluster.suspects.size == 1
+      and cluster.unlisted == 0
+      and cluster.suspects[0].clears == cluster.failures
+      and every correction in report.corrections, at in cluster.failures {
+        not correction.clears.has(at)
+      }
+      and change.cell == cluster.suspects[0].cell
+      and change.amount == cluster.suspects[0].amount
+      and change.text == cluster.suspects[0].text
+  }
+}
+
 fn clear_cut_changes(report: Report) -> List<Change> {
+  claim every change in result { is_clear_cut_change(change, report) }
+
   var corrected = Set<Size>()
   for correction in report.corrections { corrected.extend(correction.clears) }
   report.clusters
@@ -42,17 +73,47 @@ fn change_for(suspect: Suggestion) -> Change {
   Change { cell: suspect.cell, amount: suspect.amount, text: suspect.text }
 }
 
+// With all of the changes made, what passed still passes, and so does each failure that reads one.
+spec fn hold_together(changes: [Change], findings: [Finding]) -> Bool {
+  every finding in findings { holds_with(finding, changes) }
+}
+
+spec fn holds_with(finding: Finding, changes: [Change]) -> Bool {
+  changed_equation(finding.equation, changes).outcome() is :passed or match finding.outcome {
+    :passed => false
+    :failed => not changes.any(change => depends_on(finding, change.cell))
+    :lacking_data => true
+  }
+}
+
 // Each value was confirmed as the only change, but two of them may share a passing check's slack.
 // Returns them all if they hold together, and otherwise each one that holds with those before it.
 fn safe_changes(readers: Readers, changes: [Change]) -> List<Change> {
+  claim every change in result { changes.has(change) }
+  claim hold_together(result, readers.findings)
+
   if all_hold(readers, readers.of_any(changes.map(change => change.cell)), amounts_of(changes)) {
     return changes
   }
 
   var kept = List<Change>(), amounts = Amounts()
   for change in changes {
+    invariant are_amounts_of(amounts, kept) and hold_together(kept, readers.findings)
+    invariant every each in kept { changes.has(each) }
+
+    if amounts.has(change.cell) { panic("no two clusters share a cell") }
     amounts[change.cell] = change.amount
+    prove are_amounts_of(amounts, kept + [change])
     if all_hold(readers, readers.of(change.cell), amounts) {
+      prove every finding in readers.findings {
+        depends_on(finding, change.cell)
+          or changed_equation(finding.equation, kept + [change])
+            == changed_equation(finding.equation, kept)
+      } by {
+        unread_changes_nothing(finding.equation.left, kept, change)
+        unread_changes_nothing(finding.equation.right, kept, change)
+      }
+
       kept.push(change)
     } else {
       _ = amounts.swap_remove(change.cell)
@@ -68,4 +129,8 @@ fn all_hold(readers: Readers, positions: [Size], amounts: Amounts) -> Bool {
     finding = readers.findings[at]
     finding.outcome is :lacking_data or outcome_with(finding.equation, amounts) is :passed
   })
+}
+
+proof fn unread_changes_nothing(side: Expression, changes: [Change], change: Change) {
+  claim side.reads(change.cell) or changed(side, changes + [change]) == changed(side, changes)
 }

@@ -124,6 +124,26 @@ fn read_lines(text: Str) -> (List<Text>, List<Line>) {
 
 // A cell that has no line gets one at the end.
 fn put_in(lines: [Line], values: Map<Address, Text>) -> List<Line> {
+  // The lines keep their order and their other fields, and only those cells' values change.
+  claim result.size >= lines.size and every at, line in lines {
+    result[at].address == line.address
+      and result[at].precision == line.precision
+      and (values.has(line.address) or result[at].value == line.value)
+  }
+
+  // Each of the values is in a line, and in every line for its cell.
+  claim every address, _ in values { result.any(line => line.address == address) }
+  claim every line in result {
+    not values.has(line.address) or line.value == values[line.address]
+  }
+
+  // A new line is for one of those cells, has no precision and repeats no other.
+  claim every at in lines.size..result.size {
+    values.has(result[at].address)
+      and result[at].precision == ""
+      and every earlier in 0..at { result[earlier].address != result[at].address }
+  }
+
   kept = lines.map(line => Line { ..line, value: values.get(line.address) else line.value })
   given = Set.of(lines.map(line => line.address))
   added = values.keys().filter(address => not given.has(address))

@@ -65,6 +65,9 @@ fn refuse_existing(file: cli.File) {
 }
 
 fn main() -> u8 {
+  // No existing file is ever changed.
+  claim never uses files except [files.read, io.save_new]
+
   options = cli.read<Options>("crosscheck") catch e { return cli.report(e) }
   var (summary, draft) = judge_files(options) catch e {
     return io.report(2, "crosscheck: {system.unquoted_line(e.message)}")

@@ -116,7 +116,7 @@ spec fn NamedCorrection.is_for(
     and every at, change in @changes { change.is_for(correction.changes[at], filing) }
 }
 
-spec fn NamedChange.is_for(self, change: Change, filing: Filing) -> Bool {
+internal spec fn NamedChange.is_for(self, change: Change, filing: Filing) -> Bool {
   filing.is_address_of(@cell, change.cell) and @suggested == change.text
 }
 
