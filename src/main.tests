@@ -970,3 +970,19 @@ test "a draft that can't be written gives no report" with scenarios {
     }
   })
 }
+
+test "a draft breaks no passing check, and the rest of the report stays as it was" with scenarios {
+  sheet = Sheet { name: "T", precision: "1", columns: "x", rows: ["a 30", "b 30"] }
+  checks: List<Text> = [
+    `{"id": "each", "formula": "T[$row, x] = 60"}`,
+    `{"id": "cap", "formula": "T[a, x] + T[b, x] <= 100"}`,
+  ]
+
+  with_sheets([sheet], checks, figures => {
+    plain = run_command("rules figures")
+    stdout = plain.stdout.replace("Verdict: ", "Draft: put in T[a, x] in Q1\n\nVerdict: ")
+    expect run_command("rules figures --draft draft") == CommandResult { ..plain, stdout }
+    expect read_file("draft") == figures.replace("a,x,30", "a,x,60")
+    expect run_command("rules draft").stdout.contains("passed          cap in Q1\n")
+  })
+}

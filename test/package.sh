@@ -18,3 +18,26 @@ stet add "$library" bank/crosscheck
 } > src/main.stet
 
 [ "$(stet run src/main.stet)" = 'rejected: T[part, x] in Q1 could be 40' ]
+
+# A caller can get a draft's text, and have the report name what was put in.
+cat > src/main.stet <<'END'
+import bank/crosscheck { Draft, judge, read_figures, read_rules, summarize, write_draft, write_text }
+
+const rules = `{"periods": ["Q1"], "checks": [{"id": "fee", "formula": "T[a, x] >= 0"}],`
+  + `"tables": [{"name": "T", "rows": ["a"], "columns": ["x"], "precision": "1"}]}`
+const figures = "period,table,row,column,value\nQ1,T,a,x,-17\n"
+
+fn main() {
+  var (filing, checks) = read_rules(rules)
+  read_figures(figures, edit filing)
+  report = judge(filing, checks)
+  draft: Draft = write_draft(figures, filing, report)
+  var summary = summarize(filing, checks, report)
+  summary.draft = draft.changes
+  Console.print("{draft.text}{write_text(summary)}")
+}
+END
+
+stet run src/main.stet > printed
+grep -qx 'Q1,T,a,x,17' printed
+grep -qx 'Draft: put in T\[a, x\] in Q1' printed
