@@ -12,7 +12,7 @@ It lists each check that failed or lacks data, and ends with:
 
     Verdict: rejected (7 passed, 3 failed, 2 lacking data)
 
-Without `--brief` it lists the checks that passed too. `--json` writes JSON, with every list in full, and `--suspects N` sets how many equally good cells, or corrections, are listed for one failure (5 by default). It exits with 0 if the return is ready, 1 if it's rejected, 3 if it's incomplete, 2 for bad input and 4 if the report couldn't be written.
+Without `--brief` it lists the checks that passed too. `--json` writes JSON, with every list in full, and `--suspects N` sets how many equally good cells, or corrections, are listed for one failure (5 by default). It exits with 0 if the return is ready, 1 if it's rejected, 3 if it's incomplete, 2 for bad input and 4 if the report or a draft couldn't be written.
 
 A table is *empty* in a period if it's due then and none of its cells has a figure, whether or not a check reads it. A 0 is a figure, so a bank with nothing to report files a 0. A return with an empty table is incomplete, or rejected if a check fails. The report lists each one, by period and then in the order of the rules, as `empty table     Loans in Q1`, or under `empty_tables` in the JSON.
 
@@ -32,6 +32,17 @@ Some mistakes touch several cells, and changing one cell then helps little or hi
 A correction is listed if it's among the best for some failure that it clears, and clears more in all than the suspects for that failure. [NOTES.md](NOTES.md) has the exact rules. Make one correction whole, and then judge the return again. The text names five of its cells, and the JSON has them all, under `corrections`, followed by `unlisted_corrections` and `search_cut_short`.
 
 **The search has a limit** of 300 million steps, which take about 5 to 10 seconds, and confirming what it found can take 75 million more. A step is about the work of looking up one cell, and counts for more once the search meets a number of about 300 digits or more. So it stops at the same point on each run, and the report then says `the search for corrections was cut short`. The corrections that are listed still do what they say, but others, even better ones, may have been missed. It tries units first, then two figures off by one amount, then swaps, and then three and four figures. Long sums cost most: two unrelated wrong figures in a table of 1,000 rows and 20 columns, with totals both ways, reach the limit.
+
+## Drafts
+`--draft FILE` also writes the figures to FILE with the clear-cut values put in, ready to be looked over and judged again. The verdict, the exit code and the rest of the report are still those of the figures as given, and one more paragraph comes just before the verdict:
+
+    Draft: put in Loans[total, net] in 2026Q4
+
+It names five cells and counts the rest, or says `Draft: nothing was put in`. The JSON lists them all in a last field, `draft`, in the form of a correction's `changes`.
+
+A cluster is *clear-cut* if it has just one suspect, that suspect clears all its failures, no more cells would do as well, and no listed correction clears any of those failures. Other clusters, and corrections, are left to a person. **So is a clear-cut value that would break a passing check along with the others,** as when two parts could each grow within a cap, but not both. The one that comes first in the report is then put in.
+
+The file keeps the header, the order of the lines and every other field, and a cell that had no line gets one at the end. It's written whatever the verdict, unless the input is bad. If FILE already exists, the exit code is 2, and if it can't be written, 4. There's then no report.
 
 ## The input
 **The rules** are JSON, as in [example/rules.json](example/rules.json).
@@ -62,6 +73,8 @@ Add it to a project with `stet add DIR bank/crosscheck`, and `import bank/crossc
     checks = [Check { id: "fits", formula: Formula.parse("T[part, x] <= T[total, x]") }]
     report = judge(filing, checks)
 
+For a draft, give `write_draft` the text that `read_figures` read, the filing and the report. It returns the draft's `text` and its `changes`. Set a summary's `draft` to those changes to have its text or its JSON name them.
+
 `Fraction.parse` and `Precision.parse` fail with a `Problem` on text that they can't read, such as "1,040" or "". For a blank, pass `none` or leave the cell out.
 
 ## How sure it is
@@ -76,7 +89,9 @@ Add it to a project with `stet add DIR bank/crosscheck`, and `import bank/crossc
 
 It's also proved that `Filing.add` puts a figure in the cell that was named and changes no other, and that `summarize` keeps the verdict, each result with its name, the counts, the empty tables, and each suspect's and each correction's cells, values and cleared failures.
 
-**Checked on every call**, by code that's proved: a suggested value, read back from the text that's shown for it, clears all the failures that it lists, breaks no passing check, and makes no check fail that lacked data. A value that falls short is never shown. Likewise a correction, with all of its values read back from their texts, clears just the failures that it lists, and changes no check's outcome except to a pass.
+Of a draft, it's proved that each change that it lists is the suggested value of a clear-cut cluster. Once the figures have been split into lines and fields, it's proved that putting in values gives each of those cells its value, changes no other field, and adds a line only for such a cell that had none. The command's only way to write a file is one that refuses a name that's in use.
+
+**Checked on every call**, by code that's proved: a suggested value, read back from the text that's shown for it, clears all the failures that it lists, breaks no passing check, and makes no check fail that lacked data. A value that falls short is never shown. Likewise a correction, with all of its values read back from their texts, clears just the failures that it lists, and changes no check's outcome except to a pass. And with all of the changes that a draft lists, every check that passed still passes, and so does each failure that reads one of their cells.
 
 **A limit.** If a formula reads a cell inside `abs`, `min`, `max`, a product of figures or a division by one, and again elsewhere, it allows for that cell's rounding each time, unless all those readings are within one division of a sum by a sum. So `a / (a + b) + b / (a + b) >= 1.01`, `abs(a - b) / b <= 0.1` and `a * (10 - a) = 26` can pass, or lack data, where no true amounts would meet them, and the return can then be called ready. They never fail wrongly. A cure for such a check may be missed, too.
 
@@ -88,7 +103,8 @@ It's also proved that `Filing.add` puts a figure in the cell that was named and 
 - That crosscheck.stet passes each call on unchanged to the code that's proved, and that another project can add the library.
 - Grouping the failures, finding the best value for a cell, and ranking the suspects.
 - Finding, ranking and counting the corrections, that each is of one of the three kinds and its action describes it, and the limit on the search. src/mistakes.tests compares small random returns with a model that tries every correction, and files each one that's listed.
+- That a draft puts in every clear-cut value that it can, in order, that its text has the changes that it lists, reading and writing its CSV, and that it leaves the rest of the report alone. src/draft.tests compares random drafts with a plain model, and judges each one again.
 
-A return of 160,000 figures and 600 checks (209,360 results) takes about a second and 250 MB if nothing fails, 3 seconds and 280 MB with 160 wrong figures in it, and 15 to 30 seconds and 420 MB with 40,000. The search for corrections finishes in both.
+A return of 160,000 figures and 600 checks (209,360 results) takes about a second and 250 MB if nothing fails, 3 seconds and 280 MB with 160 wrong figures in it, and 15 to 30 seconds and 420 MB with 40,000. The search for corrections finishes in both. A draft adds a fraction of a second, and up to 120 MB.
 
 A check that sums a column again for each of its rows, as `T[$row, x] <= 0.25 * sum(T[*, x])` does, costs far more. With 2,000 rows it takes 4 seconds and 500 MB, or nearly a minute and 4.5 GB if one row fails. Matching each row's share, as `T[$row, share] = T[$row, x] / sum(T[*, x])` does, takes 3 seconds for 1,000 rows, and half a minute and 470 MB for 500 rows if one fails. Where the return has a cell for the total, compare with that.
