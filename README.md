@@ -82,24 +82,36 @@ For a draft, give `write_draft` the text that `read_figures` read, the filing an
 - Each check is reported exactly once for every period, row and column where it applies, and for no others, as passed, failed or lacking data. It applies where it's listed and each table is due in the period that it's read for.
 - Each result is of the check's own formula, on the figures that the filing has in the cells that the formula names.
 - A difference that rounding alone could explain never fails a check. If any true amounts round to the reported figures and meet the check exactly, it doesn't fail.
-- A check passes only if there are such amounts, so a total that's too far from its parts never passes. That holds of any *sum*, which adds, subtracts, and multiplies or divides by constants, however often it reads a cell. It also holds of any formula that reads no cell twice, or in which each cell that's read twice is read only within one division of a sum by a sum, as in `share = 100 * a / (a + b)` or `abs((now - before) / before) <= 0.2`.
+- A check passes only if some true amounts round to the figures and meet it, so a total that's too far from its parts never passes. That's proved of three kinds of formula, and **A limit** below covers the rest:
+  - a *sum*, which only adds, subtracts, and multiplies or divides by constants, however often it reads a cell
+  - one that reads no cell twice
+  - one that repeats a cell only within one division of a sum by a sum, as in `share = 100 * a / (a + b)` or `abs((now - before) / before) <= 0.2`
 - A check that reads a blank lacks data, unless it takes blanks for zero. Only a blank or a division can leave a check lacking data.
 - It lists every empty table, and no other.
 - A return is ready just when something was checked, all of it passed and no table is empty. It is rejected just when something failed.
 
-It's also proved that `Filing.add` puts a figure in the cell that was named and changes no other, and that `summarize` keeps the verdict, each result with its name, the counts, the empty tables, and each suspect's and each correction's cells, values and cleared failures.
+**Also proved:**
+- `Filing.add` puts a figure in the cell that was named, and changes no other.
+- `summarize` keeps the verdict, each result with its name, the counts and the empty tables. Of each suspect and correction, it keeps the cells, the suggested values and the failures that they clear.
+- Each change that a draft lists is the suggested value of a cluster that's clear-cut in the report.
+- Putting values into the figures' lines changes just those cells' values, and adds a line only for a cell that had none. Reading and writing the lines is only tested.
+- The command can only write a file in a way that refuses a name that's in use.
 
-Of a draft, it's proved that each change that it lists is the suggested value of a clear-cut cluster. Once the figures have been split into lines and fields, it's proved that putting in values gives each of those cells its value, changes no other field, and adds a line only for such a cell that had none. The command's only way to write a file is one that refuses a name that's in use.
+**Checked on every call**, by code that's proved. Values are judged as the report writes them, and any that fall short are left out.
+- A suggested value clears all the failures that it lists, breaks no passing check, and makes no check fail that lacked data.
+- A correction, made whole, clears just the failures that it lists, and changes no check's outcome except to a pass.
+- A draft's changes, taken together, break no passing check, and clear each failure that reads one of their cells. They can make a check fail that lacked data.
 
-**Checked on every call**, by code that's proved: a suggested value, read back from the text that's shown for it, clears all the failures that it lists, breaks no passing check, and makes no check fail that lacked data. A value that falls short is never shown. Likewise a correction, with all of its values read back from their texts, clears just the failures that it lists, and changes no check's outcome except to a pass. And with all of the changes that a draft lists, every check that passed still passes, and so does each failure that reads one of their cells.
+None of that shows that a value is the true figure, or that no better one was missed.
 
-**A limit.** If a formula reads a cell inside `abs`, `min`, `max`, a product of figures or a division by one, and again elsewhere, it allows for that cell's rounding each time, unless all those readings are within one division of a sum by a sum. So `a / (a + b) + b / (a + b) >= 1.01`, `abs(a - b) / b <= 0.1` and `a * (10 - a) = 26` can pass, or lack data, where no true amounts would meet them, and the return can then be called ready. They never fail wrongly. A cure for such a check may be missed, too.
+**A limit.** Other formulas that read a cell twice may allow for its rounding twice. That happens when one reading is inside `abs`, `min`, `max`, a product of figures or a division by a figure. So `abs(a - b) / b <= 0.1`, `c / (a + b) * a >= 9`, `a / (a + b) + b / (a + b) >= 1.01` and `a * (10 - a) = 26` can pass, or lack data, where no true amounts would meet them, and the return can then be called ready. Such a check never fails wrongly, but a value that would clear it may be missed.
 
 **Only tested:**
 - Reading the files, the numbers, the formulas and spans such as `"cash..bonds"`, and that valid input is accepted. Random returns go from the two files to their results, and are compared with a plain model (src/model.tests).
+- That a formula is still of the same kind once it's parsed and its figures are filled in, so that a sum is judged as a sum.
 - That a division of sums is still judged exactly where it stands among other factors, as in `a / (a + b) * c`, or beside a sum that repeats its own cells. src/quotient.tests compares random divisions with a plain model.
 - That like terms are collected inside `abs`, `min`, `max` and divisors too, and that a division only lacks data if its divisor could be zero.
-- Writing the text and the JSON, the ranges that a failure shows, the list of checks that apply nowhere, the order of the empty tables, and the exit code. src/prose.tests types in the values that the text suggests, and judges the return again.
+- Writing the text and the JSON, the reported figures that they quote, the ranges that a failure shows, the list of checks that apply nowhere, the order of the empty tables, and the exit code. src/prose.tests types in the values that the text suggests, and judges the return again.
 - That crosscheck.stet passes each call on unchanged to the code that's proved, and that another project can add the library.
 - Grouping the failures, finding the best value for a cell, and ranking the suspects.
 - Finding, ranking and counting the corrections, that each is of one of the three kinds and its action describes it, and the limit on the search. src/mistakes.tests compares small random returns with a model that tries every correction, and files each one that's listed.
