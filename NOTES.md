@@ -1,7 +1,7 @@
 # Notes
 
 ## Open questions
-- Should a draft put in clear-cut values that together break a passing check? With the checks `a = 60`, `b = 60` and `a + b <= 100`, and 30 in both cells, each 60 is clear-cut and does no harm alone. The ticket would put in both, but rule 5 outranks it, so the second is left to a person. The report doesn't say why, since the ticket gives it no words for that.
+None.
 
 ## Rules that must always hold
 1. A difference that rounding alone could explain never fails a check.
@@ -15,6 +15,7 @@
 9. A draft differs from the figures in just the cells that the report says were put in.
 10. With a draft, the rest of the report and the verdict's exit code are those of the figures as given.
 11. No existing file is ever changed.
+12. Every value in a draft clears an `=` check of its own period.
 
 ## Other rules
 **Judging**
@@ -30,8 +31,8 @@
 **Suspects**
 - Each suggested value holds when it's the only change, so make one change and judge the return again. Only a draft's values are judged together.
 - Failures are in one cluster if they read the same cell, or are linked by other failures that do. The largest cluster comes first.
-- A cell gets one suggested value: of those that do no harm, one that clears the most failures. That's the one that undoes a slip (a sign, a factor of 10, 100, 1,000 or 1,000,000, or two neighbouring digits), or else the one that comes closest to balancing an equality on the figures as reported, or else the nearest.
-- A cell is a suspect if, for some failure that it clears, no other cell's value clears that one and more in all. Ties go to a slip, then to the cell with fewer passing checks, then to the later period. Those beyond the quota are counted.
+- A cell gets one suggested value: of those that do no harm, one that clears the most failures. Among those, one that undoes a slip (a sign, a factor of 10, 100, 1,000 or 1,000,000, or two neighbouring digits) is preferred only if it clears an `=` check, or restores a sign that must change anyway. Otherwise it's the one that comes closest to balancing an equality on the figures as reported, or else the nearest.
+- A cell is a suspect if, for some failure that it clears, no other cell's value clears that one and more in all. Ties go to a value that was preferred for undoing a slip, then to the cell with fewer passing checks, then to the later period. Those beyond the quota are counted.
 - A suggested value is a multiple of the cell's step. An exact figure only gains decimals if that clears more, and at most 17 more than the numbers in its checks have.
 - A value is judged as the report writes it, so one of more than 5,000 digits is never suggested.
 - Where failures are left that no suspect clears, the cells that most of them read are named, if any two share one.
@@ -49,8 +50,9 @@
 
 **Drafts**
 - A cluster is *clear-cut* if it has just one suspect, that suspect clears all its failures, no more cells would do as well, and no listed correction clears any of those failures. That's so even if the search for corrections was cut short.
+- The suspect must also clear at least one `=` check that's reported for the period of its own cell. So a value that only meets a bound, or only fits a later period, is left to a person, even if it undoes a slip.
 - A draft puts in each clear-cut cluster's suggested value, in the report's order and as the report writes it.
-- If those values would together make a passing check fail or lack data, each is put in only if it doesn't do that along with the ones put in before it.
+- If those values would together make a passing check fail or lack data, each is put in only if it doesn't do that along with the ones put in before it. The report doesn't say why one was left out.
 - Values that fill in blanks may together make a check fail that lacked data. They're still put in.
 - The file has the header and the lines of the figures in their order, with every other field as it was given, spaces and all. A cell that had no line gets one at the end, with an empty precision if there's that column.
 - Lines end with a line feed, and empty lines and a byte-order mark are dropped. A field is quoted only if it has a comma, a quote or a line break, or starts with a byte-order mark.
