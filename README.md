@@ -40,7 +40,7 @@ A correction is listed if it's among the best for some failure that it clears, a
 
 It names five cells and counts the rest, or says `Draft: nothing was put in`. The JSON lists them all in a last field, `draft`, in the form of a correction's `changes`.
 
-A cluster is *clear-cut* if it has just one suspect, that suspect clears all its failures, no more cells would do as well, and no listed correction clears any of those failures. Other clusters, and corrections, are left to a person. **So is a clear-cut value that would break a passing check along with the others,** as when two parts could each grow within a cap, but not both. The one that comes first in the report is then put in.
+A cluster is *clear-cut* if it has just one suspect, that suspect clears all its failures, no more cells would do as well, and no listed correction clears any of those failures. One of them must also be an `=` check that's reported for the period of the suspect's own cell, so a draft neither moves a figure just to meet a bound, nor changes an earlier period just to fit a later one. Other clusters, and corrections, are left to a person. **So is a clear-cut value that would break a passing check along with the others,** as when two parts could each grow within a cap, but not both. The one that comes first in the report is then put in.
 
 The file keeps the header, the order of the lines and every other field, and a cell that had no line gets one at the end. It's written whatever the verdict, unless the input is bad. If FILE already exists, the exit code is 2, and if it can't be written, 4. There's then no report.
 

@@ -4,6 +4,7 @@ import ./correction {
   Amounts, Change, amounts_of, are_amounts_of, changed, changed_equation, outcome_with,
 }
 import ./expression { Expression }
+import ./figure { Cell }
 import ./filing { Filing }
 import ./finding { Finding }
 import ./input { with_values }
@@ -42,6 +43,11 @@ spec fn is_clear_cut_change(change: Change, report: Report) -> Bool {
     cluster.suspects.size == 1
       and cluster.unlisted == 0
       and cluster.suspects[0].clears == cluster.failures
+      and any at in cluster.failures {
+        report.findings.get(at) is some(finding)
+          and finding.equation.comparison is :equal
+          and finding.place.period == change.cell.period
+      }
       and every correction in report.corrections, at in cluster.failures {
         not correction.clears.has(at)
       }
@@ -57,16 +63,23 @@ fn clear_cut_changes(report: Report) -> List<Change> {
   var corrected = Set<Size>()
   for correction in report.corrections { corrected.extend(correction.clears) }
   report.clusters
-    .filter(cluster => is_clear_cut(cluster, corrected))
+    .filter(cluster => is_clear_cut(cluster, report.findings, corrected))
     .map(cluster => change_for(cluster.suspects[0]))
 }
 
 // `corrected` has the failures that a listed correction clears.
-fn is_clear_cut(cluster: Cluster, corrected: Set<Size>) -> Bool {
+fn is_clear_cut(cluster: Cluster, findings: [Finding], corrected: Set<Size>) -> Bool {
   [suspect] = cluster.suspects else return false
   cluster.unlisted == 0
     and suspect.clears == cluster.failures
+    and suspect.clears.any(at => can_settle(findings[at], suspect.cell))
     and not cluster.failures.any(at => corrected.has(at))
+}
+
+// A bound doesn't say what the true figure is, and a later period's check is no reason to change
+// one that was probably filed already.
+fn can_settle(finding: Finding, cell: Cell) -> Bool {
+  finding.equation.comparison is :equal and finding.place.period == cell.period
 }
 
 fn change_for(suspect: Suggestion) -> Change {

@@ -22,7 +22,7 @@ fn put_in(
 
 test "the values go in in the report's order, which has the largest cluster first" {
   filing = column_of(["-17", "5", ""])
-  report = judge(filing, checks_of(["#a >= 0", "#b = 5", "#c = 40", "#c >= 30"], :zero))
+  report = judge(filing, checks_of(["#a = 17", "#b = 5", "#c = 40", "#c >= 30"], :zero))
   draft = write("{header}Q1,T,a,x,-17\nQ1,T,b,x,5\n", filing, report)
   expect draft.text == "{header}Q1,T,a,x,17\nQ1,T,b,x,5\nQ1,T,c,x,40\n"
   expect draft.changes.map(change => (change.cell.text(), change.reported, change.suggested))
@@ -48,6 +48,18 @@ test "a cluster is left to a person if its one suspect leaves a failure" {
 test "a cluster is left to a person if a correction clears one of its failures" {
   expect put_in(["70", "30", "1"], ["#a = 30", "#b = 70", "#c = 9"]) == "c=9"
   expect put_in(["70", "30"], ["#a = 31", "#b = 72"]) == "a=31 b=72"
+}
+
+test "a value that only meets a bound is left to a person, even if it undoes a slip" {
+  bound = each("#a >= 0", "#a > 5", "#a <= -40", "#a < -20")
+  expect put_in(["-17"], [bound]) == ""
+
+  // An equality only counts if the value clears it.
+  expect put_in(["-17"], [bound, "0 * #a = 0"]) == ""
+}
+
+test "a value that's left to a person takes none of a passing check's slack" {
+  expect put_in(["30", "20"], ["#a >= 60", "#b = 61", "#a + #b <= 100"]) == "b=61"
 }
 
 test "a value is left to a person if it would break a passing check along with an earlier one" {
@@ -131,12 +143,18 @@ fn Return.is_harmed_by(self, changes: [NamedChange]) -> Bool {
   not @with_changes(changes).passes().has_all(@passes())
 }
 
+fn Return.is_equality_in(self, at: Label, period: Text) -> Bool {
+  at.period == period
+    and @checks.any(check => check.id == at.check and check.formula.comparison is :equal)
+}
+
 fn Return.expected(self, summary: Summary) -> List<NamedChange> {
   var clear_cut = List<NamedChange>()
   for cluster in summary.clusters {
     if cluster.suspects.size != 1 or cluster.unlisted > 0 { continue }
     suspect = cluster.suspects[0]
     if cluster.failures.any(at => not suspect.clears.has(at)) { continue }
+    if not suspect.clears.any(at => @is_equality_in(at, suspect.cell.period)) { continue }
     if summary.corrections.any(each => each.clears.any(at => cluster.failures.has(at))) { continue }
     clear_cut.push(NamedChange {
       cell: suspect.cell,

@@ -805,7 +805,8 @@ fn fee_of(value: Str) -> Sheet {
   Sheet { name: "B", precision: "1", columns: "v", rows: ["fee {value}"] }
 }
 
-test "a draft leaves a cluster alone if more cells would do as well" with scenarios {
+test "a draft leaves a cluster alone if more cells would do as well, or it only fails a bound"
+    with scenarios {
   parts = Sheet { name: "A", precision: "1", columns: "v", rows: ["x 31", "y 42", "total 90"] }
   adds = `{"id": "adds", "formula": "A[total, v] = A[x, v] + A[y, v]"}`
   stdout = """
@@ -819,7 +820,7 @@ test "a draft leaves a cluster alone if more cells would do as well" with scenar
     1 failure: fee in Q1
       B[fee, v] in Q1 is -17 (its sign may be wrong), and 17 would clear it
 
-    Draft: put in B[fee, v] in Q1
+    Draft: nothing was put in
 
     Verdict: rejected (0 passed, 2 failed, 0 lacking data)
 
@@ -827,7 +828,119 @@ test "a draft leaves a cluster alone if more cells would do as well" with scenar
   with_sheets([parts, fee_of("-17")], [adds, fee_check], figures => {
     expect run_command("rules figures --suspects 1 --draft draft")
       == CommandResult { exit_code: 1, stdout }
-    expect read_file("draft") == figures.replace("-17", "17")
+    expect read_file("draft") == figures
+  })
+}
+
+test "a draft doesn't hide a breach of a bound" with scenarios {
+  sheets: List<Sheet> = [
+    Sheet { name: "T", precision: "1000", columns: "x", rows: ["capital 60000", "risk 1000000"] },
+    Sheet { name: "U", precision: "1000", columns: "x", rows: ["risk 1000000"] },
+  ]
+
+  checks: List<Text> = [
+    `{"id": "ratio", "formula": "T[capital, x] / T[risk, x] >= 0.08"}`,
+    `{"id": "tie", "formula": "T[risk, x] = U[risk, x]"}`,
+  ]
+
+  stdout = """
+    failed          ratio in Q1: (0.0594702648676 to 0.0605302651326) should be >= 0.08
+    passed          tie in Q1
+
+    1 failure: ratio in Q1
+      T[capital, x] in Q1 is 60000, and 80000 would clear it
+
+    Draft: nothing was put in
+
+    Verdict: rejected (1 passed, 1 failed, 0 lacking data)
+
+    """
+  with_sheets(sheets, checks, figures => {
+    expect run_command("rules figures --draft draft") == CommandResult { exit_code: 1, stdout }
+    expect read_file("draft") == figures
+  })
+}
+
+const balances =
+  `{"name": "T", "rows": ["open", "move", "close"], "columns": ["x"], "precision": "1"}`
+
+const carried = `{"id": "carried", "formula": "T[open, x] = T[close, x, -1]"}`
+
+test "a draft doesn't change an earlier period to fit a later one" with scenarios {
+  rolls = `{"id": "rolls", "formula": "T[close, x] = T[open, x] + T[move, x]", "periods": ["Q2"]}`
+  figures = "{header}Q1,T,close,x,500,\nQ2,T,open,x,900,\nQ2,T,move,x,10,\nQ2,T,close,x,910,\n"
+  stdout = """
+    failed          carried in Q2: (899.5 to 900.5) should be = (499.5 to 500.5)
+    passed          rolls in Q2
+
+    1 failure: carried in Q2
+      T[close, x] in Q1 is 500, and 900 would clear it
+
+    Draft: nothing was put in
+
+    Verdict: rejected (1 passed, 1 failed, 0 lacking data)
+
+    """
+  scenarios.run(main, autostart: false, () => {
+    write_file("rules", rules_of(`["Q1", "Q2"]`, [balances], [carried, rolls]))
+    write_file("figures", figures)
+    expect run_command("rules figures --draft draft") == CommandResult { exit_code: 1, stdout }
+    expect read_file("draft") == figures
+  })
+}
+
+test "a draft has the values that clear an equality of their own period" with scenarios {
+  fees = `{"name": "F", "rows": ["fee", "cost", "share"], "columns": ["x"], "precision": "1", "periods": ["Q2"]}`
+  checks: List<Text> = [
+    carried,
+    `{"id": "rolls", "formula": "T[close, x] = T[open, x] + T[move, x]"}`,
+    `{"id": "sign", "formula": "F[fee, x] >= 0"}`,
+    `{"id": "paid", "formula": "F[fee, x] = F[cost, x]"}`,
+    `{"id": "cap", "formula": "F[share, x] <= 25"}`,
+  ]
+
+  figures = header
+    + "Q1,T,open,x,470,\nQ1,T,move,x,30,\nQ1,T,close,x,640,\n"
+    + "Q2,T,open,x,500,\nQ2,T,move,x,10,\nQ2,T,close,x,510,\n"
+    + "Q2,F,fee,x,-17,\nQ2,F,cost,x,17,\nQ2,F,share,x,31,\n"
+  stdout = """
+    failed          carried in Q2: (499.5 to 500.5) should be = (639.5 to 640.5)
+    failed          rolls in Q1: (639.5 to 640.5) should be = (499 to 501)
+    failed          sign in Q2: (-17.5 to -16.5) should be >= 0
+    failed          paid in Q2: (-17.5 to -16.5) should be = (16.5 to 17.5)
+    failed          cap in Q2: (30.5 to 31.5) should be <= 25
+
+    2 linked failures: carried in Q2; rolls in Q1
+      T[close, x] in Q1 is 640, and 500 would clear them all
+
+    2 linked failures: sign in Q2; paid in Q2
+      F[fee, x] in Q2 is -17 (its sign may be wrong), and 17 would clear them all
+
+    1 failure: cap in Q2
+      F[share, x] in Q2 is 31, and 25 would clear it
+
+    Draft: put in T[close, x] in Q1; F[fee, x] in Q2
+
+    Verdict: rejected (1 passed, 5 failed, 0 lacking data)
+
+    """
+  judged_again = """
+    failed          cap in Q2: (30.5 to 31.5) should be <= 25
+
+    1 failure: cap in Q2
+      F[share, x] in Q2 is 31, and 25 would clear it
+
+    Verdict: rejected (5 passed, 1 failed, 0 lacking data)
+
+    """
+  scenarios.run(main, autostart: false, () => {
+    write_file("rules", rules_of(`["Q1", "Q2"]`, [balances, fees], checks))
+    write_file("figures", figures)
+    expect run_command("rules figures --brief --draft draft")
+      == CommandResult { exit_code: 1, stdout }
+    expect read_file("draft") == figures.replace(",640,", ",500,").replace(",-17,", ",17,")
+    expect run_command("rules draft --brief")
+      == CommandResult { exit_code: 1, stdout: judged_again }
   })
 }
 
@@ -928,13 +1041,17 @@ test "the report names five of the cells that were put in, and counts the rest" 
     rows: ["r -1 -2 -3 -4 -5 -6 -7"],
   }
 
-  with_sheets([sheet], [`{"id": "sign", "formula": "T[r, $column] >= 0"}`], figures => {
-    expect run_command("rules figures --draft draft").stdout.contains(
-      "\n\nDraft: put in T[r, a] in Q1; T[r, b] in Q1; T[r, c] in Q1; T[r, d] in Q1; T[r, e] in Q1; and 2 more\n\nVerdict: "
-    )
+  with_sheets(
+    [sheet],
+    [`{"id": "sign", "formula": "T[r, $column] = abs(T[r, $column])"}`],
+    figures => {
+      expect run_command("rules figures --draft draft").stdout.contains(
+        "\n\nDraft: put in T[r, a] in Q1; T[r, b] in Q1; T[r, c] in Q1; T[r, d] in Q1; T[r, e] in Q1; and 2 more\n\nVerdict: "
+      )
 
-    expect read_file("draft") == figures.replace("-", "")
-  })
+      expect read_file("draft") == figures.replace("-", "")
+    },
+  )
 }
 
 test "a draft never replaces a file" with scenarios {

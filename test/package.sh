@@ -23,7 +23,7 @@ stet add "$library" bank/crosscheck
 cat > src/main.stet <<'END'
 import bank/crosscheck { Draft, judge, read_figures, read_rules, summarize, write_draft, write_text }
 
-const rules = `{"periods": ["Q1"], "checks": [{"id": "fee", "formula": "T[a, x] >= 0"}],`
+const rules = `{"periods": ["Q1"], "checks": [{"id": "fee", "formula": "T[a, x] = 17"}],`
   + `"tables": [{"name": "T", "rows": ["a"], "columns": ["x"], "precision": "1"}]}`
 const figures = "period,table,row,column,value\nQ1,T,a,x,-17\n"
 
