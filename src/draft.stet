@@ -17,7 +17,8 @@ pub data Draft { changes: List<NamedChange>, text: Text }
 
 // The figures have to be the ones that were read into the filing, and judged.
 pub fn write(figures: Str, filing: Filing, report: Report) -> Draft {
-  // What it lists are suggested values of clear-cut clusters, and together they do no harm.
+  // What it lists are suggested values of clear-cut clusters, and together they do no harm. If the
+  // suspects are as sound as `judge` makes them, each value clears an `=` check of its own period.
   claim if succeeds {
     any made: List<Change> {
       result.changes.size == made.size
@@ -25,10 +26,12 @@ pub fn write(figures: Str, filing: Filing, report: Report) -> Draft {
           result.changes[at].is_for(change, filing) and is_clear_cut_change(change, report)
         }
         and hold_together(made, report.findings)
+        and (not has_sound_suspects(report) or clear_their_own_equalities(made, report.findings))
     }
   }
 
   changes = safe_changes(Readers(report.findings), clear_cut_changes(report))
+  proof if has_sound_suspects(report) { clear_cut_changes_clear(changes, report) }
   values = Map.of(changes, change => (filing.address(change.cell), value_of(change)))
   Draft {
     changes: changes.map(change => name_change(filing, change)),
@@ -37,6 +40,24 @@ pub fn write(figures: Str, filing: Filing, report: Report) -> Draft {
 }
 
 fn value_of(change: Change) -> Text { change.text else "" }
+
+spec fn has_sound_suspects(report: Report) -> Bool {
+  every cluster in report.clusters, suspect in cluster.suspects {
+    suspect.is_sound(report.findings)
+  }
+}
+
+spec fn clear_their_own_equalities(changes: [Change], findings: [Finding]) -> Bool {
+  every change in changes {
+    any finding in findings {
+      finding.equation.comparison is :equal
+        and finding.place.period == change.cell.period
+        and depends_on(finding, change.cell)
+        and finding.outcome is :failed
+        and changed_equation(finding.equation, changes).outcome() is :passed
+    }
+  }
+}
 
 spec fn is_clear_cut_change(change: Change, report: Report) -> Bool {
   any cluster in report.clusters {
@@ -146,4 +167,16 @@ fn all_hold(readers: Readers, positions: [Size], amounts: Amounts) -> Bool {
 
 proof fn unread_changes_nothing(side: Expression, changes: [Change], change: Change) {
   claim side.reads(change.cell) or changed(side, changes + [change]) == changed(side, changes)
+}
+
+proof fn clear_cut_changes_clear(changes: [Change], report: Report) {
+  require has_sound_suspects(report), hold_together(changes, report.findings)
+  require every change in changes { is_clear_cut_change(change, report) }
+  claim clear_their_own_equalities(changes, report.findings)
+
+  prove every cluster in report.clusters, suspect in cluster.suspects, at in suspect.clears {
+    report.findings.get(at) is some(finding)
+      and finding.outcome is :failed
+      and depends_on(finding, suspect.cell)
+  }
 }
