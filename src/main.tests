@@ -391,6 +391,89 @@ fn expect_rejection(sheets: [Sheet], checks: [Text], options: Str, stdout: Str) 
   expect_report(own_rules, figures, options, CommandResult { exit_code: 1, stdout })
 }
 
+fn pot_with_cut(cut: Str) -> Sheet {
+  rows: List<Text> = ["a 9000", "b 1000", "pot 1000000", "cut {cut}"]
+  Sheet { name: "T", precision: "1000", columns: "x", rows }
+}
+
+test "a cut that's more than the whole pot fails, though its divisor is a span" with scenarios {
+  share = `{"id": "share", "formula": "T[cut, x] = T[a, x] * T[pot, x] / sum(T[a..b, x])"}`
+  stdout = """
+    failed          share in Q1: (1049500 to 1050500) should be = (849575 to 950475)
+
+    1 failure: share in Q1
+      T[a, x] in Q1 is 9000, and -21000 would clear it
+      T[b, x] in Q1 is 1000, and 0 would clear it
+      T[pot, x] in Q1 is 1000000, and 1167000 would clear it
+      T[cut, x] in Q1 is 1050000, and 900000 would clear it
+
+    Verdict: rejected (0 passed, 1 failed, 0 lacking data)
+
+    """
+  expect_rejection([pot_with_cut("1050000")], [share], "", stdout)
+}
+
+test "each row's cut can reach either end of its range, but not pass it" with scenarios {
+  sheet = Sheet {
+    name: "T",
+    precision: "1000",
+    columns: "a b pot cut",
+    rows: [
+      "under 9000 1000 1000000 849000",
+      "low 9000 1000 1000000 850000",
+      "high 9000 1000 1000000 950000",
+      "over 9000 1000 1000000 951000",
+    ],
+  }
+
+  share =
+    `{"id": "share", "formula": "T[$row, cut] = T[$row, a] * T[$row, pot] / sum(T[$row, a..b])"}`
+  stdout = """
+    failed          share in Q1, row under: (848500 to 849500) should be = (849575 to 950475)
+    passed          share in Q1, row low
+    passed          share in Q1, row high
+    failed          share in Q1, row over: (950500 to 951500) should be = (849575 to 950475)
+
+    1 failure: share in Q1, row under
+      T[under, cut] in Q1 is 849000 (two digits may be swapped), and 894000 would clear it
+      T[under, a] in Q1 is 9000, and 6000 would clear it
+      T[under, b] in Q1 is 1000, and 2000 would clear it
+      T[under, pot] in Q1 is 1000000, and 943000 would clear it
+
+    1 failure: share in Q1, row over
+      T[over, cut] in Q1 is 951000 (two digits may be swapped), and 915000 would clear it
+      T[over, a] in Q1 is 9000, and 19000 would clear it
+      T[over, b] in Q1 is 1000, and 0 would clear it
+      T[over, pot] in Q1 is 1000000, and 1057000 would clear it
+
+    Verdict: rejected (2 passed, 2 failed, 0 lacking data)
+
+    """
+  expect_rejection([sheet], [share], "", stdout)
+}
+
+test "a wrong cut fails, whichever factor is named through $row" with scenarios {
+  checks: List<Text> = [
+    `{"id": "first", "formula": "T[cut, x] = T[$row, x] * T[pot, x] / sum(T[a..b, x])", "rows": ["a"]}`,
+    `{"id": "second", "formula": "T[cut, x] = T[a, x] * T[$row, x] / (T[a, x] + T[b, x])", "rows": ["pot"]}`,
+  ]
+
+  stdout = """
+    failed          first in Q1, row a: (799500 to 800500) should be = (849575 to 950475)
+    failed          second in Q1, row pot: (799500 to 800500) should be = (849575 to 950475)
+
+    2 linked failures: first in Q1, row a; second in Q1, row pot
+      T[a, x] in Q1 is 9000, and 4000 would clear them all
+      T[b, x] in Q1 is 1000, and 2000 would clear them all
+      T[pot, x] in Q1 is 1000000, and 889000 would clear them all
+      T[cut, x] in Q1 is 800000, and 900000 would clear them all
+
+    Verdict: rejected (0 passed, 2 failed, 0 lacking data)
+
+    """
+  expect_rejection([pot_with_cut("800000")], checks, "", stdout)
+}
+
 test "a table in thousands is multiplied, apart from its ratio, and five cells are named"
     with scenarios {
   sheets: List<Sheet> = [
