@@ -124,6 +124,7 @@ pub table Setting | pattern: Str {
   distance        | "abs(N / D + 9999) - 9999"
   beside_a_repeat | "N / D + #d - #d"
   after_a_figure  | "#d * N / D"
+  around_a_figure | "N * #d / D"
   times_a_figure  | "N / D * #d"
   over_a_figure   | "N / D / #d"
   times_a_share   | "N / D * #d / (2 * #d - 1)"
