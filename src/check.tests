@@ -25,6 +25,14 @@ test "a check covers every period, and every row and column that it steps throug
   expect check("Y[$row,$column] >= 0").places() == "Q3ax Q3ay Q3bx Q3by Q3cx Q3cy"
 }
 
+test "the first table that uses $row supplies its names, whatever the operators" {
+  operators = ["*", "/", "+"]
+  (first, second, third) = (each(operators), each(operators), each(operators))
+  last = each("U[a,x]", "sum(U[*,x])", "U[a,y]", "sum(U[a,y..y])")
+  formula = "1 {first} U[$row,x] {second} T[$row,x] {third} {last} = 1"
+  expect check(formula).places() == "Q1b Q1a Q2b Q2a Q3b Q3a"
+}
+
 test "a place that's listed twice is covered once" {
   narrowed = Check {
     ..check("T[$row,$column] >= 0"),
