@@ -16,6 +16,7 @@ None.
 10. With a draft, the rest of the report and the verdict's exit code are those of the figures as given.
 11. No existing file is ever changed.
 12. Every value in a draft clears an `=` check of its own period.
+13. A check gets the same outcome, ranges and suggested values whether its cells are written one by one or named through spans, `*`, `$row` and `$column`.
 
 ## Other rules
 **Judging**
@@ -26,7 +27,7 @@ None.
 - A check lacks data if a divisor could be zero within its rounding.
 - Like terms are collected, across both sides and inside each operand, so a total gets the same allowance however its check is written. A cell that cancels out has no allowance, but still can't be blank.
 - One sum divided by another has exactly the range that true amounts could give, with each cell the same above and below the line. A failure shows that range, and suggested values are judged by it.
-- In a run of `*` and `/`, a divisor divides the last factor before it that could share a cell with it. So `a / (a + b) * c` and `c * a / (a + b)` both hold a division of sums.
+- In a run of `*` and `/`, a divisor divides the last factor before it that shares a cell with it, in the place that's being checked. So `a / (a + b) * c` and `c * a / (a + b)` both hold a division of sums.
 
 **Suspects**
 - Each suggested value holds when it's the only change, so make one change and judge the return again. Only a draft's values are judged together.

@@ -110,6 +110,7 @@ None of that shows that a value is the true figure, or that no better one was mi
 - Reading the files, the numbers, the formulas and spans such as `"cash..bonds"`, and that valid input is accepted. Random returns go from the two files to their results, and are compared with a plain model (src/model.tests).
 - That a formula is still of the same kind once it's parsed and its figures are filled in, so that a sum is judged as a sum.
 - That a division of sums is still judged exactly where it stands among other factors, as in `a / (a + b) * c`, or beside a sum that repeats its own cells. src/quotient.tests compares random divisions with a plain model.
+- That a check gets the same outcome, ranges and suggested values whether its cells are written one by one or named through spans, `*`, `$row` and `$column`. src/spelling.tests judges random checks both ways.
 - That like terms are collected inside `abs`, `min`, `max` and divisors too, and that a division only lacks data if its divisor could be zero.
 - Writing the text and the JSON, the reported figures that they quote, the ranges that a failure shows, the list of checks that apply nowhere, the order of the empty tables, and the exit code. src/prose.tests types in the values that the text suggests, and judges the return again.
 - That crosscheck.stet passes each call on unchanged to the code that's proved, and that another project can add the library.

@@ -1,5 +1,5 @@
 // A supplied check: where it applies, and the equation that it makes in each of those places.
-part check_meaning, check_proofs
+part check_meaning, check_product, check_proofs
 
 import ./axis { Axis, Selection }
 import ./coverage { Coverage, Place }
@@ -7,7 +7,7 @@ import ./equation { Equation }
 import ./expression { Binary, Blanks, Books, Expression }
 import ./figure { Cell, Figure }
 import ./filing { Filing, Layout }
-import ./formula { Formula, Index, Reference, Term }
+import ./formula { Factor, Formula, Index, Reference, Term }
 import ./problem { Problem }
 import ./ratio { Ratio, order_is_transitive }
 
@@ -144,6 +144,7 @@ fn fill(term: Term, filing: Filing, place: Place) -> List<Expression> {
     :cells(reference) => fill_cells(reference, filing, place)
     :unary(operator, operand) => [:unary(operator, join(:add, fill(operand, filing, place)))]
     :combined(operator, terms) => [join(operator, fill_each(terms, filing, place))]
+    :product(factors) => [fill_product(factors, filing, place)]
   }
 }
 
@@ -167,9 +168,23 @@ fn fill_each(terms: [Term], filing: Filing, place: Place) -> List<Expression> {
   operands
 }
 
+fn fill_product(factors: [Factor], filing: Filing, place: Place) -> Expression {
+  claim if succeeds { is_product_of(result, factors, filing, place) }
+
+  var product = Product {}
+  for done, factor in factors {
+    invariant product.is_made_of(factors[..done], filing, place)
+
+    operand = join(:add, fill(factor.term, filing, place))
+    if factor.is_divisor { product.divide_by(operand) } else { product.multiply_by(operand) }
+  }
+
+  product.into_expression()
+}
+
 // The tree is balanced, so that a sum of any length is shallow enough to walk by recursion.
 fn join(operator: Binary, take operands: List<Expression>) -> Expression {
-  require operands.size > 0, operator is not :divide or operands.size <= 2
+  require operands.size > 0, operator is not :divide
   claim every books: Books {
     result.true_value(books) == folded(operator, true_values(operands, books))
   }

@@ -82,3 +82,35 @@ test "an equation reads the cells of its place, matching rows by name" {
   expect equation.left.range(:lacking)?.low.text() == "21"
   expect equation.right.range(:lacking)?.low.text() == "-1700"
 }
+
+// Writes an expression with every group in parentheses, and just the row of each cell.
+fn shape_of(side: Expression) -> Text {
+  match side {
+    :number(number) => number.text()
+    :cell(cell, _) => ["a", "b", "c"][cell.row]
+    :unary(operator, operand) => "{operator.name}({shape_of(operand)})"
+    :binary(operator, left, right) => "{operator.name}({shape_of(left)} {shape_of(right)})"
+  }
+}
+
+fn shape(side: Str, row: Text? = none) -> Text {
+  place = Place { check: 0, period: 1, row, column: none }
+  shape_of(check("0 = {side}").equation(sample_filing(), place).right)
+}
+
+test "the factors are divided by all the divisors at once" {
+  expect shape("8 / 4 * -3 / 0.5") == "divide(multiply(8 negate(3)) multiply(4 0.5))"
+}
+
+test "a divisor stays with the last factor before it that shares a cell with it" {
+  expect shape("T[a,x] / (T[a,x] + T[b,x]) * T[c,x]") == "multiply(c divide(a add(a b)))"
+  expect shape("T[a,x] * T[c,x] / (T[a,x] + T[b,x])") == "multiply(c divide(a add(a b)))"
+  expect shape("T[a,x] * T[c,x] / sum(T[a..b,x])") == "multiply(c divide(a add(a b)))"
+  expect shape("T[c,x] * T[a,x] / sum(T[*,x]) / 2")
+    == "divide(multiply(c divide(a add(a add(b c)))) 2)"
+  expect shape("T[a,x] / T[$row,x] / T[a,x]", row: "a") == "divide(divide(a a) a)"
+  expect shape("T[a,x] / T[$row,x] / T[a,x]", row: "b") == "divide(divide(a a) b)"
+
+  other = each("T[b,x]", "U[a,x]", "T[a,y]", "T[a,x,-1]")
+  expect shape("T[a,x] / {other} * T[c,x]").starts_with("divide(multiply(a c) ")
+}

@@ -100,6 +100,13 @@ spec fn values_of(term: Term, filing: Filing, place: Place, books: Books) -> [Ra
     :combined(operator, terms) => [
       folded(operator, terms.flat_map(each => values_of(each, filing, place, books))),
     ]
+    :product(factors) => [
+      worked_out(
+        factors.map(
+          each => (each.is_divisor, folded(:add, values_of(each.term, filing, place, books)))
+        )
+      ),
+    ]
   }
 }
 
@@ -110,6 +117,13 @@ spec fn folded(operator: Binary, values: [Ratio?]) -> Ratio? {
   }
 
   applied(operator, folded(operator, values[..values.size - 1]), values[values.size - 1])
+}
+
+// Multiplies or divides by each value in turn. The Bool says that it's a divisor.
+spec fn worked_out(factors: [(Bool, Ratio?)]) -> Ratio? {
+  (is_divisor, value) = factors.last() else return Ratio { top: 1, bottom: 1 }
+  before = worked_out(factors[..factors.size - 1])
+  applied(if is_divisor { :divide } else { :multiply }, before, value)
 }
 
 spec fn applied(operator: Binary, x: Ratio?, y: Ratio?) -> Ratio? {

@@ -35,6 +35,120 @@ spec fn are_filled_from_each(
     }
 }
 
+spec fn factor_values(
+  factors: [Factor],
+  filing: Filing,
+  place: Place,
+  books: Books,
+) -> [(Bool, Ratio?)] {
+  factors.map(each => (each.is_divisor, folded(:add, values_of(each.term, filing, place, books))))
+}
+
+spec fn is_product_of(side: Expression, factors: [Factor], filing: Filing, place: Place) -> Bool {
+  show_figures_of([side], factors.flat_map(each => each.term.mentions()), filing, place)
+    and every books: Books {
+      side.true_value(books) == worked_out(factor_values(factors, filing, place, books))
+    }
+}
+
+spec fn Product.is_made_of(self, factors: [Factor], filing: Filing, place: Place) -> Bool {
+  (every cell: Cell, figure: Frozen<Figure> {
+    @shows(cell, figure)
+      == calls_for(factors.flat_map(each => each.term.mentions()), filing, place, cell, figure)
+  })
+    and every books: Books {
+      @true_value(books) == worked_out(factor_values(factors, filing, place, books))
+    }
+}
+
+spec fn Product.shows(self, cell: Cell, figure: Frozen<Figure>) -> Bool {
+  @factors.any(each => each.shows(cell, figure))
+    or @quotients.any(each => each.shows(cell, figure))
+    or @divisors.any(each => each.shows(cell, figure))
+}
+
+spec fn Product.true_value(self, books: Books) -> Ratio? {
+  grouped(multiplied(@factors, books), multiplied(@quotients, books), multiplied(@divisors, books))
+}
+
+spec fn grouped(factors: Ratio?, quotients: Ratio?, divisors: Ratio?) -> Ratio? {
+  applied(:divide, applied(:multiply, factors, quotients), divisors)
+}
+
+spec fn multiplied(operands: [Expression], books: Books) -> Ratio? {
+  last = operands.last() else return Ratio { top: 1, bottom: 1 }
+  applied(:multiply, multiplied(operands[..operands.size - 1], books), last.true_value(books))
+}
+
+proof fn factor_joins(factors: Ratio?, quotients: Ratio?, divisors: Ratio?, factor: Ratio?) {
+  claim grouped(applied(:multiply, factors, factor), quotients, divisors)
+    == applied(:multiply, grouped(factors, quotients, divisors), factor)
+}
+
+proof fn divisor_joins(factors: Ratio?, quotients: Ratio?, divisors: Ratio?, divisor: Ratio?) {
+  claim grouped(factors, quotients, applied(:multiply, divisors, divisor))
+    == applied(:divide, grouped(factors, quotients, divisors), divisor)
+
+  if divisors is some(x) and divisor is some(y) {
+    prove x.times(y).inverse() == applied(:multiply, x.inverse(), y.inverse())
+  }
+}
+
+proof fn quotient_joins(
+  others: Ratio?,
+  quotients: Ratio?,
+  divisors: Ratio?,
+  top: Ratio?,
+  bottom: Ratio?,
+) {
+  claim grouped(others, applied(:multiply, quotients, applied(:divide, top, bottom)), divisors)
+    == applied(:divide, grouped(applied(:multiply, others, top), quotients, divisors), bottom)
+}
+
+proof fn halves_multiply(first: [Expression], rest: [Expression], books: Books) {
+  claim multiplied(first + rest, books)
+    == applied(:multiply, multiplied(first, books), multiplied(rest, books))
+
+  if rest.last() is some(last) {
+    middle = rest[..rest.size - 1]
+    halves_multiply(first, middle, books)
+    regroups(:multiply, multiplied(first, books), multiplied(middle, books), last.true_value(books))
+  }
+}
+
+proof fn factor_comes_out(factors: [Expression], at: Size, others: [Expression], books: Books) {
+  require at < factors.size, others == factors[..at] + factors[at + 1..]
+  claim multiplied(factors, books)
+    == applied(:multiply, multiplied(others, books), factors[at].true_value(books))
+
+  halves_multiply(factors[..at + 1], factors[at + 1..], books)
+  halves_multiply(factors[..at], factors[at + 1..], books)
+  prove factors[..at + 1] + factors[at + 1..] == factors
+  prove multiplied(factors[..at + 1], books)
+    == applied(:multiply, multiplied(factors[..at], books), factors[at].true_value(books))
+  factors_trade_places(
+    multiplied(factors[..at], books),
+    factors[at].true_value(books),
+    multiplied(factors[at + 1..], books),
+  )
+}
+
+proof fn factors_trade_places(a: Ratio?, b: Ratio?, c: Ratio?) {
+  claim applied(:multiply, applied(:multiply, a, b), c)
+    == applied(:multiply, applied(:multiply, a, c), b)
+}
+
+proof fn multiplying_folds(operands: [Expression], books: Books) {
+  claim operands.is_empty()
+    or folded(:multiply, true_values(operands, books)) == multiplied(operands, books)
+
+  if operands.size > 1 {
+    multiplying_folds(operands[..operands.size - 1], books)
+    prove true_values(operands, books)[..operands.size - 1]
+      == true_values(operands[..operands.size - 1], books)
+  }
+}
+
 proof fn one_more_term(
   operands: [Expression],
   terms: [Term],
@@ -59,7 +173,7 @@ proof fn named_cells_have(reference: Reference, filing: Filing, place: Place) {
 }
 
 proof fn halves_fold(operator: Binary, first: [Expression], rest: [Expression]) {
-  require first.size > 0, rest.size > 0, operator is not :divide or rest.size == 1
+  require first.size > 0, rest.size > 0, operator is not :divide
   claim every books: Books {
     folded(operator, true_values(first + rest, books)) == applied(
       operator,
@@ -73,7 +187,7 @@ proof fn halves_fold(operator: Binary, first: [Expression], rest: [Expression]) 
 }
 
 proof fn folds_apart(operator: Binary, first: [Ratio?], rest: [Ratio?]) {
-  require first.size > 0, rest.size > 0, operator is not :divide or rest.size == 1
+  require first.size > 0, rest.size > 0, operator is not :divide
   claim folded(operator, first + rest)
     == applied(operator, folded(operator, first), folded(operator, rest))
 

@@ -17,7 +17,10 @@ pub type Term =
   | number(Fraction)
   | cells(Reference)  // several only if it's an argument of sum, min or max
   | unary(Unary, Term)
-  | combined(Binary, List<Term>)  // has exactly two terms if it's a division
+  | combined(Binary, List<Term>)  // a sum, or the least or the greatest of the terms
+  | product(List<Factor>)         // a run of `*` and `/`, as it was written
+
+pub data Factor { term: Term, is_divisor: Bool }
 
 pub data Reference { table: Text, rows: Index, columns: Index, periods_back: Size }
 
@@ -55,6 +58,7 @@ pub spec fn Term.mentions(self) -> [Reference] {
     :cells(reference) => [reference]
     :unary(_, operand) => operand.mentions()
     :combined(_, terms) => terms.flat_map(term => term.mentions())
+    :product(factors) => factors.flat_map(factor => factor.term.mentions())
   }
 }
 
@@ -66,6 +70,7 @@ fn Term.references(self) -> List<Reference> {
     :cells(reference) => [reference]
     :unary(_, operand) => operand.references()
     :combined(_, terms) => terms.flat_map(term => term.references())
+    :product(factors) => factors.flat_map(factor => factor.term.references())
   }
 }
 
@@ -114,46 +119,17 @@ fn parse_sum(edit input: Scanner) -> Term {
   }
 }
 
-// The factors are divided by all the divisors at once. But a divisor that could share a cell with
-// an earlier factor stays with it, so that `a / (a + b) * c` still has its division of two sums.
 fn parse_product(edit input: Scanner) -> Term {
-  var factors: List<Term> = [parse_factor(edit input)], divisors = List<Term>()
-  var quotients = List<List<Term>>()
+  var factors: List<Factor> = [Factor { term: parse_factor(edit input), is_divisor: false }]
   loop {
-    if input.eat_token("*") {
-      factors.push(parse_factor(edit input))
-    } else if input.eat_token("/") {
-      divisor = parse_factor(edit input)
-      if factors.find_last_where(factor => factor.could_share_a_cell(divisor)) is some(at) {
-        quotients.push([factors.remove(at), divisor])
-      } else {
-        divisors.push(divisor)
-      }
-    } else {
-      break
-    }
+    is_divisor = input.eat_token("/")
+    if not is_divisor and not input.eat_token("*") { break }
+    factors.push(Factor { term: parse_factor(edit input), is_divisor })
   }
 
-  for pair in take quotients { factors.push(combine(input, :divide, pair)) }
-  product = combine(input, :multiply, factors)
-  if divisors.is_empty() { return product }
-  combine(input, :divide, [product, combine(input, :multiply, divisors)])
-}
-
-fn Term.could_share_a_cell(self, other: Term) -> Bool {
-  others = other.references()
-  @references().any(reference => others.any(each => reference.could_overlap(each)))
-}
-
-fn Reference.could_overlap(self, other: Reference) -> Bool {
-  @table == other.table
-    and @periods_back == other.periods_back
-    and @rows.could_overlap(other.rows)
-    and @columns.could_overlap(other.columns)
-}
-
-fn Index.could_overlap(self, other: Index) -> Bool {
-  self is not :fixed(:one(_)) or other is not :fixed(:one(_)) or self == other
+  if factors.size == 1 { return factors.remove(0).term }
+  for factor in factors { expect_single(input, factor.term) }
+  :product(factors)
 }
 
 fn combine(input: Scanner, operator: Binary, take terms: List<Term>) -> Term {

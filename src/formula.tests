@@ -8,8 +8,11 @@ fn Term.shape(self) -> Text {
     }
     :unary(operator, operand) => "{operator.name}({operand.shape()})"
     :combined(operator, terms) => "{operator.name}({terms.map(term => term.shape()).join(" ")})"
+    :product(factors) => "product({factors.map(factor => factor.shape()).join(" ")})"
   }
 }
+
+fn Factor.shape(self) -> Text { "{if @is_divisor { "/" } else { "" }}{@term.shape()}" }
 
 fn shape(side: Str) -> Text { Formula.parse("0 = {side}").right.shape() }
 
@@ -19,21 +22,11 @@ fn refusal(text: Str) -> Text {
 }
 
 test "products bind before sums" {
-  expect shape("T[a,x] + 2 * T[b,x] - 3") == "add(a multiply(2 b) negate(3))"
+  expect shape("T[a,x] + 2 * T[b,x] - 3") == "add(a product(2 b) negate(3))"
   expect shape("1 - (2 - 3)") == "add(1 negate(add(2 negate(3))))"
-  expect shape("8 / 4 * -3 / 0.5") == "divide(multiply(8 negate(3)) multiply(4 0.5))"
+  expect shape("8 / 4 * -3 / 0.5") == "product(8 /4 negate(3) /0.5)"
   expect shape("max(0, min(T[*,x]), abs(sum(T[a..c,x], 1)))")
     == "greater(0 lesser(…) absolute(add(… 1)))"
-}
-
-test "a divisor stays with the last factor before it that could share a cell with it" {
-  expect shape("T[a,x] / (T[a,x] + T[b,x]) * T[c,x]") == "multiply(c divide(a add(a b)))"
-  expect shape("T[a,x] * T[c,x] / (T[a,x] + T[b,x])") == "multiply(c divide(a add(a b)))"
-  expect shape("T[c,x] * T[a,x] / sum(T[*,x]) / 2") == "divide(multiply(c divide(a add(…))) 2)"
-  expect shape("T[a,x] / T[$row,x] / T[a,x]") == "divide(divide(a …) a)"
-
-  other = each("T[b,x]", "U[a,x]", "T[a,y]", "T[a,x,-1]")
-  expect shape("T[a,x] / {other} * T[c,x]").starts_with("divide(multiply(a c) ")
 }
 
 test "each comparison is read" {
