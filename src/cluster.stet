@@ -2,7 +2,7 @@
 import ./figure { Cell }
 import ./finding { Finding }
 import ./proposal { Proposal, propose }
-import ./suggestion { Readers, Suggestion }
+import ./suggestion { Gate, Readers, Suggestion }
 
 // Failures are given by their positions in the findings.
 pub data Cluster {
@@ -25,11 +25,19 @@ pub fn explain(readers: Readers, suspects_per_failure: Quota) -> List<Cluster> {
   proposals = Map.of(propose(readers.findings), proposal => (proposal.cell, copy proposal))
   var groups = group_failures(readers)
   groups.sort_by(group => -group.failures.size)
-  groups.map(group => {
+  var gate = Gate(readers), clusters = List<Cluster>()
+  for group in groups {
+    invariant gate.readers.findings == readers.findings
+    invariant every cluster in clusters, suspect in cluster.suspects {
+      suspect.is_sound(readers.findings)
+    }
+
     var candidates = group.cells.filter_map(cell => proposals.get(cell).map(found => copy found))
     candidates.sort_by(proposal => rank(proposal, readers))
-    explain_group(group.failures, candidates, readers, suspects_per_failure)
-  })
+    clusters.push(explain_group(group.failures, candidates, edit gate, suspects_per_failure))
+  }
+
+  clusters
 }
 
 data Group { failures: List<Size>, cells: Set<Cell> }
@@ -76,10 +84,11 @@ data Standing { clears: Int, listed: Int = 0 }
 fn explain_group(
   failures: [Size],
   candidates: [Proposal],
-  readers: Readers,
+  edit gate: Gate,
   suspects_per_failure: Quota,
 ) -> Cluster {
-  claim every suspect in result.suspects { suspect.is_sound(readers.findings) }
+  claim gate.readers.findings == old gate.readers.findings
+  claim every suspect in result.suspects { suspect.is_sound(gate.readers.findings) }
 
   var suspects = List<Suggestion>(), unlisted = 0, standings = Map<Size, Standing>()
   for candidate in candidates {
@@ -89,13 +98,13 @@ fn explain_group(
       continue
     }
 
-    suspect = readers.confirm(candidate.cell, candidate.amount) else continue
+    suspect = gate.confirm(candidate.cell, candidate.amount) else continue
     record(suspect, edit standings)
     suspects.push(suspect)
   }
 
   unexplained = failures.filter(at => not standings.has(at))
-  common_cells = most_read_cells(unexplained, readers.findings)
+  common_cells = most_read_cells(unexplained, gate.readers.findings)
   Cluster { failures, suspects, unlisted, unexplained, common_cells }
 }
 

@@ -53,11 +53,11 @@ spec fn are_cleared(clears: [Size], findings: [Finding], changes: [Change]) -> B
 }
 
 spec fn is_cleared(finding: Finding, changes: [Change]) -> Bool {
-  finding.outcome is :failed and changed_equation(finding.equation, changes).outcome() is :passed
+  finding.outcome is :failed and changed_equation(finding.equation, changes).judgment() is :passed
 }
 
 spec fn is_unharmed(finding: Finding, changes: [Change]) -> Bool {
-  outcome = changed_equation(finding.equation, changes).outcome()
+  outcome = changed_equation(finding.equation, changes).judgment()
   outcome == finding.outcome or outcome is :passed
 }
 
@@ -152,7 +152,7 @@ fn failures_cleared(readers: Readers, changes: [Change]) -> List<Size>? {
 
     finding = findings[at]
     outcome = outcome_with(finding.equation, amounts)
-    prove outcome == changed_equation(finding.equation, changes).outcome()
+    prove outcome == changed_equation(finding.equation, changes).judgment()
     if outcome != finding.outcome and outcome is not :passed { return none }
     if finding.outcome is :failed and outcome is :passed { clears.push(at) }
   }
@@ -183,7 +183,7 @@ pub fn amounts_of(changes: [Change]) -> Amounts {
 
 pub fn outcome_with(equation: Equation, amounts: Amounts) -> Outcome {
   claim every changes: List<Change> {
-    if are_amounts_of(amounts, changes) { result == changed_equation(equation, changes).outcome() }
+    if are_amounts_of(amounts, changes) { result == changed_equation(equation, changes).judgment() }
   }
 
   Equation {

@@ -11,6 +11,7 @@ import ./input { with_values }
 import ./report { Report }
 import ./suggestion { Readers, Suggestion, depends_on }
 import ./summary { NamedChange, name_change }
+import ./tally { Tally }
 
 // `changes` are in the order that they were put in, and `text` is the figures' CSV with them.
 pub data Draft { changes: List<NamedChange>, text: Text }
@@ -54,7 +55,7 @@ spec fn clear_their_own_equalities(changes: [Change], findings: [Finding]) -> Bo
         and finding.place.period == change.cell.period
         and depends_on(finding, change.cell)
         and finding.outcome is :failed
-        and changed_equation(finding.equation, changes).outcome() is :passed
+        and changed_equation(finding.equation, changes).judgment() is :passed
     }
   }
 }
@@ -113,7 +114,7 @@ spec fn hold_together(changes: [Change], findings: [Finding]) -> Bool {
 }
 
 spec fn holds_with(finding: Finding, changes: [Change]) -> Bool {
-  changed_equation(finding.equation, changes).outcome() is :passed or match finding.outcome {
+  changed_equation(finding.equation, changes).judgment() is :passed or match finding.outcome {
     :passed => false
     :failed => not changes.any(change => depends_on(finding, change.cell))
     :lacking_data => true
@@ -126,35 +127,81 @@ fn safe_changes(readers: Readers, changes: [Change]) -> List<Change> {
   claim every change in result { changes.has(change) }
   claim hold_together(result, readers.findings)
 
-  if all_hold(readers, readers.of_any(changes.map(change => change.cell)), amounts_of(changes)) {
-    return changes
-  }
+  positions = readers.of_any(changes.map(change => change.cell))
+  if all_hold(readers, positions, amounts_of(changes)) { return changes }
 
-  var kept = List<Change>(), amounts = Amounts()
+  findings = readers.findings
+  var tallies = Map.of(positions, at => (at, Tally(findings[at].equation)))
+  var kept = List<Change>(), cells = Set<Cell>()
   for change in changes {
-    invariant are_amounts_of(amounts, kept) and hold_together(kept, readers.findings)
-    invariant every each in kept { changes.has(each) }
+    invariant are_tallies_of(tallies, findings, kept) and hold_together(kept, findings)
+    invariant every each in kept { changes.has(each) and cells.has(each.cell) }
 
-    if amounts.has(change.cell) { panic("no two clusters share a cell") }
-    amounts[change.cell] = change.amount
-    prove are_amounts_of(amounts, kept + [change])
-    if all_hold(readers, readers.of(change.cell), amounts) {
-      prove every finding in readers.findings {
-        depends_on(finding, change.cell)
-          or changed_equation(finding.equation, kept + [change])
-            == changed_equation(finding.equation, kept)
-      } by {
-        unread_changes_nothing(finding.equation.left, kept, change)
-        unread_changes_nothing(finding.equation.right, kept, change)
-      }
-
-      kept.push(change)
-    } else {
-      _ = amounts.swap_remove(change.cell)
-    }
+    if cells.has(change.cell) { panic("no two clusters share a cell") }
+    cells.add(change.cell)
+    if try_change(edit tallies, readers, kept, change) { kept.push(change) }
   }
 
   kept
+}
+
+spec fn are_tallies_of(tallies: Map<Size, Tally>, findings: [Finding], changes: [Change]) -> Bool {
+  every at, each in tallies {
+    at < findings.size and each.equation() == changed_equation(findings[at].equation, changes)
+  }
+}
+
+// Makes the change in the tallies, and returns true, if it holds along with the `kept` ones.
+fn try_change(
+  edit tallies: Map<Size, Tally>,
+  readers: Readers,
+  kept: [Change],
+  change: Change,
+) -> Bool {
+  proved require are_tallies_of(tallies, readers.findings, kept),
+    hold_together(kept, readers.findings)
+  proved require every each in kept { each.cell != change.cell }
+  claim are_tallies_of(tallies, readers.findings, if result { kept + [change] } else { kept })
+  claim if result { hold_together(kept + [change], readers.findings) }
+
+  prove every finding in readers.findings {
+    after = changed_equation(finding.equation, kept + [change])
+    before = changed_equation(finding.equation, kept)
+    after == tally.changed_equation(before, change.cell, change.amount)
+      and (depends_on(finding, change.cell) or after == before)
+  } by {
+    one_more_change(finding.equation.left, kept, change)
+    one_more_change(finding.equation.right, kept, change)
+  }
+
+  var tried = Map<Size, Tally>()
+  positions = readers.of(change.cell)
+  for done, at in positions {
+    invariant are_tallies_of(tried, readers.findings, kept + [change])
+    invariant every each in positions[..done] {
+      tried.has(each) and holds_with(readers.findings[each], kept + [change])
+    }
+
+    changed_tally = tallies[at].with_amount(change.cell, change.amount)
+    was = readers.findings[at].outcome
+    if was is not :lacking_data and changed_tally.outcome() is not :passed { return false }
+    tried[at] = changed_tally
+  }
+
+  spec before = tallies
+  for at, each in tried {
+    invariant every other, now in tallies {
+      if tried.has(other) and not _rest.has(other) {
+        tried.get(other) == now
+      } else {
+        before.get(other) == now
+      }
+    }
+
+    tallies[at] = each
+  }
+
+  true
 }
 
 // A failure that reads a clear-cut cell is in its cluster, so it has to pass too.
@@ -165,7 +212,10 @@ fn all_hold(readers: Readers, positions: [Size], amounts: Amounts) -> Bool {
   })
 }
 
-proof fn unread_changes_nothing(side: Expression, changes: [Change], change: Change) {
+proof fn one_more_change(side: Expression, changes: [Change], change: Change) {
+  require every each in changes { each.cell != change.cell }
+  claim changed(side, changes + [change])
+    == tally.changed(changed(side, changes), change.cell, change.amount)
   claim side.reads(change.cell) or changed(side, changes + [change]) == changed(side, changes)
 }
 

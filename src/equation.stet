@@ -64,7 +64,20 @@ spec fn Equation.shows(self, cell: Cell, figure: Frozen<Figure>) -> Bool {
   @left.shows(cell, figure) or @right.shows(cell, figure)
 }
 
+// The outcome that judging it gives. Claims use this, so that they hold of an equation that was
+// only judged in part.
+pub spec fn Equation.judgment(self) -> Outcome {
+  glance = @comparison.glance(@left.rough_range(@blanks), @right.rough_range(@blanks))
+  if glance.is_certain or @left_minus_right().reads_no_cell_twice() {
+    glance.outcome
+  } else {
+    @careful_outcome()
+  }
+}
+
 pub fn Equation.outcome(self) -> Outcome {
+  claim result == @judgment()
+
   // A difference that rounding alone could explain never fails a check.
   claim if result is :failed {
     every books: Books { not @is_explained_by(books) }
@@ -83,22 +96,34 @@ pub fn Equation.outcome(self) -> Outcome {
 
   // A cell that's read twice makes the sides' ranges too wide. Collecting terms and dividing sums
   // exactly mend that, but they're slow, and only matter if the outcome is in doubt.
-  if (@left.range(@blanks, :rough), @right.range(@blanks, :rough)) is (some(left), some(right)) {
-    if not @comparison.could_hold(left, right) { return :failed }
-    if @comparison.must_hold(left, right) or not @repeats_a_cell() {
-      spec whole = @left_minus_right()
-      proof if whole.reads_no_cell_twice() {
-        @explain_by_sides(left, right)
-      } else if whole.is_consistent() {
-        whole.reports_face_values()
-      }
+  (left, right) = (@left.range(@blanks, :rough), @right.range(@blanks, :rough))
+  glance = @comparison.glance(left, right)
+  if not glance.is_certain and @repeats_a_cell() { return @careful_outcome() }
 
-      return :passed
+  spec whole = @left_minus_right()
+  proof if glance.outcome is :passed and left is some(first) and right is some(second) {
+    if whole.reads_no_cell_twice() {
+      @explain_by_sides(first, second)
+    } else if whole.is_consistent() {
+      whole.reports_face_values()
     }
-  } else if not @repeats_a_cell() {
-    return :lacking_data
   }
 
+  glance.outcome
+}
+
+// The outcome by the sides' rough ranges. Unless it's certain, it's only right if no cell repeats.
+pub data Glance { outcome: Outcome, is_certain: Bool }
+
+pub fn Comparison.glance(self, left: Range?, right: Range?) -> Glance {
+  (some(a), some(b)) = (left, right)
+    else return Glance { outcome: :lacking_data, is_certain: false }
+  if not @could_hold(a, b) { return Glance { outcome: :failed, is_certain: true } }
+  Glance { outcome: :passed, is_certain: @must_hold(a, b) }
+}
+
+// Goes by the range of the left side minus the right.
+fn Equation.careful_outcome(self) -> Outcome {
   difference = if @needs_collecting() {
     @difference()
   } else {

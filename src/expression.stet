@@ -195,6 +195,17 @@ pub spec fn Expression.is_ranged_exactly(self, quotients: Quotients) -> Bool {
     or (quotients is :exact and @repeats_only_in_quotients() and @is_consistent())
 }
 
+// The range that each part's own range gives, whatever cells they share.
+pub spec fn Expression.rough_range(self, blanks: Blanks) -> Range? {
+  match self {
+    :number(number) => Range.exactly(number)
+    :cell(_, figure) => figure_range(figure, blanks)
+    :unary(operator, operand) => operator.apply(try operand.rough_range(blanks))
+    :binary(operator, left, right) =>
+      operator.apply(try left.rough_range(blanks), try right.rough_range(blanks))
+  }
+}
+
 // Returns none if a figure that it needs is blank, or if a divisor could be zero.
 pub fn Expression.range(self, blanks: Blanks, quotients: Quotients = :exact) -> Range? {
   claim if result is some(range) {
@@ -208,6 +219,8 @@ pub fn Expression.range(self, blanks: Blanks, quotients: Quotients = :exact) -> 
   } else {
     result is not none or @divides()
   }
+
+  claim if quotients is :rough { result == @rough_range(blanks) }
 
   // Unless a cell repeats outside an exact quotient, the range is no wider than it has to be.
   claim if result is some(range) {

@@ -7,7 +7,7 @@ pub type Finding {
   internal readonly equation: Equation,
   pub readonly outcome: Outcome,
 }
-  claim @outcome == @equation.outcome()
+  claim @outcome == @equation.judgment()
 
 internal fn Finding.new(take place: Place, take equation: Equation) -> Finding {
   claim result.place == old place and result.equation == old equation

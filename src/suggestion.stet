@@ -1,10 +1,11 @@
 // The gate that every suggested value goes through. The search that proposes values needs no proof,
 // since `confirm` judges again each check that reads the cell.
-import ./equation { Equation, Outcome }
+import ./equation { Outcome }
 import ./expression { Expression }
-import ./figure { Cell, Figure }
+import ./figure { Cell }
 import ./finding { Finding }
 import ./fraction { Fraction }
+import ./tally { Tally, changed_equation }
 
 // A new amount for one cell, at that cell's precision. `text` is how the report writes the amount,
 // and `clears` has positions in the findings.
@@ -21,36 +22,15 @@ internal spec fn Suggestion.is_sound(self, findings: [Finding]) -> Bool {
 
 spec fn is_cleared(finding: Finding, cell: Cell, amount: Fraction) -> Bool {
   finding.outcome is :failed
-    and changed_equation(finding.equation, cell, amount).outcome() is :passed
+    and changed_equation(finding.equation, cell, amount).judgment() is :passed
 }
 
 spec fn is_unharmed(finding: Finding, cell: Cell, amount: Fraction) -> Bool {
-  outcome = changed_equation(finding.equation, cell, amount).outcome()
+  outcome = changed_equation(finding.equation, cell, amount).judgment()
   match finding.outcome {
     :passed => outcome is :passed
     :lacking_data => outcome is not :failed
     :failed => true
-  }
-}
-
-spec fn changed_equation(equation: Equation, cell: Cell, amount: Fraction) -> Equation {
-  Equation {
-    ..equation,
-    left: changed(equation.left, cell, amount),
-    right: changed(equation.right, cell, amount),
-  }
-}
-
-spec fn changed(side: Expression, target: Cell, amount: Fraction) -> Expression {
-  claim side.reads(target) or result == side
-
-  match side {
-    :cell(cell, figure) if cell == target =>
-      :cell(cell, Frozen.of(Figure { amount, precision: figure.precision }))
-    :number(_) | :cell(_, _) => side
-    :unary(operator, operand) => :unary(operator, changed(operand, target, amount))
-    :binary(operator, left, right) =>
-      :binary(operator, changed(left, target, amount), changed(right, target, amount))
   }
 }
 
@@ -126,26 +106,31 @@ pub fn Readers.of_any(self, cells: [Cell]) -> List<Size> {
   positions
 }
 
+// Every row of a long sum may have a suspect, so each finding's tally is kept for the next.
+pub type Gate { pub readonly readers: read Readers, tallies: Map<Size, Tally> }
+  claim every at, tally in @tallies { @readers.findings.get(at)?.equation == tally.equation() }
+
+pub fn Gate.new(readers: Readers) -> Gate { Gate { readers, tallies: Map() } }
+
 // Returns none if the amount would do harm, would clear nothing or has too many digits to read.
-pub fn Readers.confirm(self, cell: Cell, proposed: Fraction) -> Suggestion? {
-  claim if result is some(suggestion) { suggestion.is_sound(@findings) }
+pub fn Gate.confirm(edit self, cell: Cell, proposed: Fraction) -> Suggestion? {
+  claim @readers.findings == old @readers.findings
+  claim if result is some(suggestion) { suggestion.is_sound(@readers.findings) }
 
   // The user will type in what the report says, so that's the amount to judge.
   text = proposed.text()
   amount = Fraction.parse(text) catch _ { return none }
 
   var clears = List<Size>()
-  positions = @of(cell)
+  (findings, positions) = (@readers.findings, @readers.of(cell))
   for done, at in positions {
-    invariant clears.all(
-      each => each < @findings.size and is_cleared(@findings[each], cell, amount)
-    )
+    invariant @readers.findings == findings
+    invariant clears.all(each => each < findings.size and is_cleared(findings[each], cell, amount))
     invariant every each in positions[..done] {
-      each < @findings.size and is_unharmed(@findings[each], cell, amount)
+      each < findings.size and is_unharmed(findings[each], cell, amount)
     }
 
-    finding = @findings[at]
-    match (finding.outcome, outcome_with(finding.equation, cell, amount)) {
+    match (findings[at].outcome, @outcome_with(at, cell, amount)) {
       (:failed, :passed) => clears.push(at)
       (:failed, _) | (_, :passed) | (:lacking_data, :lacking_data) => {}
       else => return none
@@ -156,26 +141,11 @@ pub fn Readers.confirm(self, cell: Cell, proposed: Fraction) -> Suggestion? {
   Suggestion { cell, amount, text, clears }
 }
 
-fn outcome_with(equation: Equation, cell: Cell, amount: Fraction) -> Outcome {
-  claim result == changed_equation(equation, cell, amount).outcome()
+fn Gate.outcome_with(edit self, at: Size, cell: Cell, amount: Fraction) -> Outcome {
+  claim @readers.findings == old @readers.findings
+  claim at < @readers.findings.size
+    and result == changed_equation(@readers.findings[at].equation, cell, amount).judgment()
 
-  Equation {
-    left: substitute(equation.left, cell, amount),
-    comparison: equation.comparison,
-    right: substitute(equation.right, cell, amount),
-    blanks: equation.blanks,
-  }.outcome()
-}
-
-fn substitute(side: Expression, target: Cell, amount: Fraction) -> Expression {
-  claim result == changed(side, target, amount)
-
-  match side {
-    :cell(cell, figure) if cell == target =>
-      :cell(cell, Frozen.of(Figure { amount: copy amount, precision: figure.precision }))
-    :number(_) | :cell(_, _) => side
-    :unary(operator, operand) => :unary(operator, substitute(operand, target, amount))
-    :binary(operator, left, right) =>
-      :binary(operator, substitute(left, target, amount), substitute(right, target, amount))
-  }
+  if not @tallies.has(at) { @tallies[at] = Tally(@readers.findings[at].equation) }
+  @tallies[at].with_amount(cell, amount).outcome()
 }

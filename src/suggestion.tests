@@ -1,10 +1,16 @@
 import ./helpers { cell_a, checks_of, column_of, number }
 import ./report { judge }
 
+fn confirm_a(findings: [Finding], amount: Fraction) -> Suggestion? {
+  readers = Readers(findings)
+  var gate = Gate(readers)
+  gate.confirm(cell_a, amount)
+}
+
 // Returns the failures that are cleared by setting #a to `amount`, or none if that's refused.
 fn cleared_by(amount: Str, figures: [Text], formulas: [Text]) -> List<Size>? {
   report = judge(column_of(figures), checks_of(formulas))
-  Readers(report.findings).confirm(cell_a, number(amount))?.clears
+  confirm_a(report.findings, number(amount))?.clears
 }
 
 test "a value lists just the failures that it clears" {
@@ -32,13 +38,13 @@ test "a value that makes a check fail where it lacked data is refused" {
 test "a value is judged as it's written" {
   third = number("3").inverse() else panic("three isn't zero")
   findings = judge(column_of(["7~exact"]), checks_of(["3 * #a = 1", "#a <= 1"])).findings
-  suggestion = Readers(findings).confirm(cell_a, third) else panic("it clears the bound")
+  suggestion = confirm_a(findings, third) else panic("it clears the bound")
   expect (suggestion.text, suggestion.clears) == ("0.333333333333", [1])
 }
 
 test "a value that's too long to type back in isn't suggested" {
   long = number("1" + "0".repeat(2600))
   findings = judge(column_of(["0"]), checks_of(["#a >= 5"])).findings
-  expect Readers(findings).confirm(cell_a, long) is not none
-  expect Readers(findings).confirm(cell_a, long.times(long)) is none
+  expect confirm_a(findings, long) is not none
+  expect confirm_a(findings, long.times(long)) is none
 }
