@@ -1,6 +1,9 @@
+import bytes
 import ./cluster { explain }
+import ./filing { Address, Table }
+import ./fraction { Fraction }
 import ./helpers { changes_text, checks_of, column_of, corrections_of }
-import ./report { judge }
+import ./report { Report, judge }
 
 fn shortlist_of(figures: [Text], formulas: [Text], quota: Quota, steps: Int) -> Shortlist {
   filing = column_of(figures)
@@ -53,4 +56,46 @@ test "long numbers use up the steps sooner" {
   formulas: List<Text> = ["#a = #b", "#a = 5"]
   expect not shortlist_of(["2", "2"], formulas, 5, 5000).is_cut_short
   expect shortlist_of(["2{long}", "2{long}"], formulas, 5, 5000).is_cut_short
+}
+
+// Mistakes for which the search finds a correction in about every pair of rows.
+type Muddle = wrong_amounts | swapped_figures | swapped_rows
+
+fn Muddle.figure(self, row: Int, table: Str) -> Int {
+  match self {
+    :wrong_amounts => if table == "T" { 1000 * row } else { 7 * row + 1 }
+    :swapped_figures | :swapped_rows => if (row % 2 == 0) == (table == "T") { 1000 } else { 2000 }
+  }
+}
+
+// T and U should be alike, and the total of each is right.
+fn Muddle.judged(self) -> (Filing, Report) {
+  rows = List.filled_by(40, row => "r{row}")
+  columns: List<Text> = if self is :swapped_rows { ["x", "y"] } else { ["x"] }
+  tables = ["T", "U"].map(name => Table { name, rows, columns, precision: :exact })
+  var filing = Filing(["Q1"], tables)
+  var formulas: List<Text> = ["T[$row, $column] = U[$row, $column]"]
+  for table in ["T", "U"] {
+    amounts = List.filled_by(rows.size, row => @figure(row, table))
+    formulas.push("sum({table}[*, $column]) = {amounts.sum()}")
+    for at, row in rows {
+      for column in columns {
+        filing.add(Address { period: "Q1", table, row, column }, Fraction.from_int(amounts[at]))
+      }
+    }
+  }
+
+  report = judge(filing, checks_of(formulas))
+  (filing, report)
+}
+
+// At that rate, the usual steps would keep 150 MB.
+test "the search keeps under a byte for every two steps, whatever it finds" {
+  (filing, report) = each(Muddle.all).judged()
+  readers = Readers(report.findings)
+  steps = each(200_000, 600_000, 2_000_000)
+  var trial = Trial(filing, readers, report.clusters, Budget(steps))
+  search(edit trial) catch OutOfSteps(_) {}
+  expect report.corrections.size + report.unlisted_corrections >= 400
+  expect (bytes.memory_size(trial.candidates) else panic("it's plain data")) < steps / 2
 }
