@@ -85,7 +85,7 @@ internal spec fn changed(side: Expression, changes: [Change]) -> Expression {
 }
 
 // Returns none if the report can't write the amount exactly, or it has too many digits to read.
-pub fn Change.written(cell: Cell, proposed: Fraction?) -> Change? {
+fn Change.written(cell: Cell, proposed: Fraction?) -> Change? {
   claim if result is some(change) { change.cell == cell and change.is_as_written() }
 
   figure = proposed else return Change { cell, amount: none, text: none }
@@ -106,7 +106,7 @@ pub fn confirm(readers: Readers, action: Action, proposed: Amounts) -> Correctio
   Correction { action, changes, clears }
 }
 
-fn write_out(proposed: Amounts) -> List<Change>? {
+pub fn write_out(proposed: Amounts) -> List<Change>? {
   claim if result is some(changes) {
     changes.all(change => change.is_as_written()) and have_distinct_cells(changes)
   }

@@ -1,9 +1,9 @@
 // Runs the searches for mistakes that touch several cells, and picks the corrections to list.
 import ./amount { try_amounts }
 import ./budget { Budget, OutOfSteps, usual_steps }
-import ./candidate { Candidate, Kind }
+import ./candidate { Candidate, Candidates, Kind }
 import ./cluster { Cluster, Quota }
-import ./correction { Correction, confirm }
+import ./correction { Amounts, Correction, confirm }
 import ./filing { Filing }
 import ./suggestion { Readers }
 import ./swap { try_swaps }
@@ -32,22 +32,24 @@ pub fn find_corrections(
   search(edit trial) catch OutOfSteps(_) { is_cut_short = true }
   trial.budget.add(steps / 4)
 
-  var candidates = trial.candidates.values()
-  candidates.sort_with((a, b) => a.is_before(b))
+  var candidates = replace(edit trial.candidates, Candidates())
+  candidates.put_in_order(filing)
 
   var corrections = List<Correction>(), unlisted = 0, standings = Map<Size, Standing>()
-  for candidate in candidates {
+  for at in 0..candidates.count() {
+    candidate = candidates.get(at)
     fewest_rivals = listed_rivals(candidate, standings, trial).min() else continue
     if fewest_rivals >= quota {
       unlisted += 1
       continue
     }
 
-    pay_to_confirm(edit trial, candidate) catch OutOfSteps(_) {
+    amounts = candidate.amounts()
+    pay_to_confirm(edit trial, amounts) catch OutOfSteps(_) {
       return Shortlist { corrections, unlisted, is_cut_short: true }
     }
 
-    correction = confirm(readers, candidate.action, candidate.amounts) else continue
+    correction = confirm(readers, candidate.action, amounts) else continue
     record(candidate, edit standings)
     corrections.push(correction)
   }
@@ -64,8 +66,8 @@ fn search(edit trial: Trial) {
   try_amounts(edit trial, 4)
 }
 
-fn pay_to_confirm(edit trial: Trial, candidate: Candidate) {
-  cells = trial.readers_of(candidate.amounts).sum(at => trial.breadth(at))
+fn pay_to_confirm(edit trial: Trial, amounts: Amounts) {
+  cells = trial.readers_of(amounts).sum(at => trial.breadth(at))
   trial.budget.spend(:judge, cells)
 }
 

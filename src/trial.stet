@@ -2,9 +2,9 @@
 // work. Each method that spends the budget fails with OutOfSteps once that's gone.
 import ./balance { Balance, Push }
 import ./budget { Budget }
-import ./candidate { Candidate }
+import ./candidate { Candidates }
 import ./cluster { Cluster }
-import ./correction { Action, Amounts, Change, outcome_with }
+import ./correction { Action, Amounts, outcome_with, write_out }
 import ./equation { Equation, Outcome }
 import ./figure { Cell, Figure }
 import ./filing { Filing, TableInPeriod, table_of }
@@ -15,7 +15,7 @@ import ./suggestion { Readers }
 pub type Trial {
   pub readonly filing: read Filing,
   pub readonly readers: read Readers,
-  pub readonly candidates: Map<List<Cell>, Candidate>,  // the first form of each set of cells
+  pub candidates: Candidates,
   pub budget: Budget,
   failures_by_table: Map<TableInPeriod, List<Size>>,
   most_cleared: Map<Size, Int>,  // for a failure, the most that a suspect clears along with it
@@ -56,7 +56,7 @@ pub fn Trial.new(filing: Filing, readers: Readers, clusters: [Cluster], budget: 
   Trial {
     filing,
     readers,
-    candidates: Map(),
+    candidates: Candidates(),
     budget,
     failures_by_table,
     most_cleared,
@@ -171,12 +171,8 @@ pub fn Trial.is_harmless(edit self, amounts: Amounts) -> Bool {
   })
 }
 
-// Keeps the amounts as a candidate, unless they can't be written or their cells have a better form.
+// Keeps the amounts as a candidate, unless they can't be written.
 pub fn Trial.keep(edit self, action: Action, amounts: Amounts, clears: [Size]) {
   @budget.spend(:store, amounts.size)
-  if amounts.any((cell, amount) => Change.written(cell, amount) is none) { return }
-
-  candidate = Candidate(action, amounts, clears, @filing)
-  if @candidates.get(candidate.cells) is some(kept) and not candidate.is_before(kept) { return }
-  @candidates[copy candidate.cells] = candidate
+  if write_out(amounts) is some(changes) { @candidates.add(action, changes, clears) }
 }
