@@ -122,8 +122,8 @@ pub fn Comparison.glance(self, left: Range?, right: Range?) -> Glance {
   Glance { outcome: :passed, is_certain: @must_hold(a, b) }
 }
 
-// Goes by the range of the left side minus the right.
-fn Equation.careful_outcome(self) -> Outcome {
+// Goes by the range of the left side minus the right, for when a glance isn't enough.
+pub fn Equation.careful_outcome(self) -> Outcome {
   difference = if @needs_collecting() {
     @difference()
   } else {

@@ -113,7 +113,7 @@ pub fn Tally.outcome(self) -> Outcome {
   if glance.is_certain or not @repeats_a_cell { return glance.outcome }
 
   (left, right) = (@left.expression(), @right.expression())
-  Equation { left, comparison: @comparison, right, blanks: @blanks }.outcome()
+  Equation { left, comparison: @comparison, right, blanks: @blanks }.careful_outcome()
 }
 
 fn node_of(side: Expression, blanks: Blanks) -> Frozen<Node> {
