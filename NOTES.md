@@ -71,3 +71,4 @@ None.
 - Any other formula that reads a cell twice may be too lenient, as README.md describes.
 - A cure may be missed where a formula reads a cell twice, and its value rises and falls with it. For `min(a, 100 - a) >= 40` with 500 in `a`, no suspect is named, though 50 would do. The verdict isn't affected.
 - A check that sums a column again for each of its rows takes work that grows with the square of the rows. README.md has the cost.
+- So can a long sum that reads a cell twice, if most of its rows have a suspect.

@@ -31,7 +31,7 @@ Some mistakes touch several cells, and changing one cell then helps little or hi
 
 A correction is listed if it's among the best for some failure that it clears, and clears more in all than the suspects for that failure. [NOTES.md](NOTES.md) has the exact rules. Make one correction whole, and then judge the return again. The text names five of its cells, and the JSON has them all, under `corrections`, followed by `unlisted_corrections` and `search_cut_short`.
 
-**The search has a limit** of 300 million steps, which take about 5 to 10 seconds, and confirming what it found can take 75 million more. A step is about the work of looking up one cell, and counts for more once the search meets a number of about 300 digits or more. So it stops at the same point on each run, and the report then says `the search for corrections was cut short`. The corrections that are listed still do what they say, but others, even better ones, may have been missed. It tries units first, then two figures off by one amount, then swaps, and then three and four figures. Long sums cost most: two unrelated wrong figures in a table of 1,000 rows and 20 columns, with totals both ways, reach the limit.
+**The search has a limit** of 300 million steps, which take about 5 to 10 seconds and up to about 200 MB, and confirming what it found can take 75 million more. A step is about the work of looking up one cell, and counts for more once the search meets a number of about 300 digits or more. So it stops at the same point on each run, and the report then says `the search for corrections was cut short`. The corrections that are listed still do what they say, but others, even better ones, may have been missed. It tries units first, then two figures off by one amount, then swaps, and then three and four figures. Long sums cost most: two unrelated wrong figures in a table of 1,000 rows and 20 columns, with totals both ways, reach the limit.
 
 ## Drafts
 `--draft FILE` also writes the figures to FILE with the clear-cut values put in, ready to be looked over and judged again. The verdict, the exit code and the rest of the report are still those of the figures as given, and one more paragraph comes just before the verdict:
@@ -93,7 +93,7 @@ For a draft, give `write_draft` the text that `read_figures` read, the filing an
 **Also proved:**
 - `Filing.add` puts a figure in the cell that was named, and changes no other.
 - `summarize` keeps the verdict, each result with its name, the counts and the empty tables. Of each suspect and correction, it keeps the cells, the suggested values and the failures that they clear.
-- Each change that a draft lists is the suggested value of a cluster that's clear-cut in the report.
+- Each change that a draft lists is the suggested value of a cluster that's clear-cut in the report. If `judge` made that report, then with all the changes made, each clears an `=` check of its own period.
 - Putting values into the figures' lines changes just those cells' values, and adds a line only for a cell that had none. Reading and writing the lines is only tested.
 - The command can only write a file in a way that refuses a name that's in use.
 
@@ -117,7 +117,12 @@ None of that shows that a value is the true figure, or that no better one was mi
 - Grouping the failures, finding the best value for a cell, and ranking the suspects.
 - Finding, ranking and counting the corrections, that each is of one of the three kinds and its action describes it, and the limit on the search. src/mistakes.tests compares small random returns with a model that tries every correction, and files each one that's listed.
 - That a draft puts in every clear-cut value that it can, in order, that its text has the changes that it lists, reading and writing its CSV, and that it leaves the rest of the report alone. src/draft.tests compares random drafts with a plain model, and judges each one again.
+- The costs below. src/cost.tests counts how the work grows with a table's rows, and slow/memory.sh, which is run by hand, measures time and memory.
 
-A return of 160,000 figures and 600 checks (209,360 results) takes about a second and 250 MB if nothing fails, 3 seconds and 280 MB with 160 wrong figures in it, and 15 to 30 seconds and 420 MB with 40,000. The search for corrections finishes in both. A draft adds a fraction of a second, and up to 120 MB.
+A return of 160,000 figures and 600 checks (209,360 results) takes about a second and 250 MB if nothing fails, 3 seconds and 280 MB with 160 wrong figures in it, and 5 to 15 seconds and 420 MB with 40,000. The search for corrections finishes in both. A draft adds a fraction of a second, and up to 120 MB.
+
+One wrong column in a table with totals, such as one with the wrong sign, in the wrong units or sorted apart from its rows, takes about 5 seconds and up to 220 MB with 2,000 rows, and about 10 seconds and up to 340 MB with 20,000. From about 400 to 1,000 rows on, the search for corrections is cut short.
+
+That holds if the total's check reads each cell once. One that reads a cell twice, as `T[total, x] = sum(T[*, x]) - T[total, x]` does, is added up again for each suspect, so the same mistake can take a minute with 5,000 rows. Write it with a span that leaves out the total.
 
 A check that sums a column again for each of its rows, as `T[$row, x] <= 0.25 * sum(T[*, x])` does, costs far more. With 2,000 rows it takes 4 seconds and 500 MB, or nearly a minute and 4.5 GB if one row fails. Matching each row's share, as `T[$row, share] = T[$row, x] / sum(T[*, x])` does, takes 3 seconds for 1,000 rows, and half a minute and 470 MB for 500 rows if one fails. Where the return has a cell for the total, compare with that.
