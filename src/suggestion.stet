@@ -100,7 +100,14 @@ pub fn Readers.of_any(self, cells: [Cell]) -> List<Size> {
   }
 
   var positions = List<Size>()
-  for cell in cells { positions.extend(@of(cell)) }
+  for done, cell in cells {
+    invariant every at in 0..@findings.size, each in cells[..done] {
+      if depends_on(@findings[at], each) { positions.has(at) }
+    }
+
+    positions.extend(@of(cell))
+  }
+
   positions.sort()
   positions.dedup()
   positions
