@@ -86,7 +86,6 @@ fn Product.into_expression(take self) -> Expression {
     spec whole = old self
     halves_multiply(whole.factors, whole.quotients, books)
     multiplying_folds(whole.factors + whole.quotients, books)
-    multiplying_folds(whole.divisors, books)
   }
 
   claim every cell: Cell, figure: Frozen<Figure> {

@@ -88,10 +88,6 @@ proof fn factor_joins(factors: Ratio?, quotients: Ratio?, divisors: Ratio?, fact
 proof fn divisor_joins(factors: Ratio?, quotients: Ratio?, divisors: Ratio?, divisor: Ratio?) {
   claim grouped(factors, quotients, applied(:multiply, divisors, divisor))
     == applied(:divide, grouped(factors, quotients, divisors), divisor)
-
-  if divisors is some(x) and divisor is some(y) {
-    prove x.times(y).inverse() == applied(:multiply, x.inverse(), y.inverse())
-  }
 }
 
 proof fn quotient_joins(
@@ -123,30 +119,15 @@ proof fn factor_comes_out(factors: [Expression], at: Size, others: [Expression],
 
   halves_multiply(factors[..at + 1], factors[at + 1..], books)
   halves_multiply(factors[..at], factors[at + 1..], books)
-  prove factors[..at + 1] + factors[at + 1..] == factors
   prove multiplied(factors[..at + 1], books)
     == applied(:multiply, multiplied(factors[..at], books), factors[at].true_value(books))
-  factors_trade_places(
-    multiplied(factors[..at], books),
-    factors[at].true_value(books),
-    multiplied(factors[at + 1..], books),
-  )
-}
-
-proof fn factors_trade_places(a: Ratio?, b: Ratio?, c: Ratio?) {
-  claim applied(:multiply, applied(:multiply, a, b), c)
-    == applied(:multiply, applied(:multiply, a, c), b)
 }
 
 proof fn multiplying_folds(operands: [Expression], books: Books) {
   claim operands.is_empty()
     or folded(:multiply, true_values(operands, books)) == multiplied(operands, books)
 
-  if operands.size > 1 {
-    multiplying_folds(operands[..operands.size - 1], books)
-    prove true_values(operands, books)[..operands.size - 1]
-      == true_values(operands[..operands.size - 1], books)
-  }
+  if operands.size > 1 { multiplying_folds(operands[..operands.size - 1], books) }
 }
 
 proof fn one_more_term(
@@ -205,8 +186,6 @@ proof fn regroups(operator: Binary, a: Ratio?, b: Ratio?, c: Ratio?) {
 
   if a is some(x) and b is some(y) and c is some(z) {
     order_is_transitive(x, y, z)
-    order_is_transitive(x, z, y)
-    order_is_transitive(y, x, z)
     prove x.plus(y).plus(z) == x.plus(y.plus(z)) and x.times(y).times(z) == x.times(y.times(z))
   }
 }

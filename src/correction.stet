@@ -152,7 +152,6 @@ fn failures_cleared(readers: Readers, changes: [Change]) -> List<Size>? {
 
     finding = findings[at]
     outcome = outcome_with(finding.equation, amounts)
-    prove outcome == changed_equation(finding.equation, changes).judgment()
     if outcome != finding.outcome and outcome is not :passed { return none }
     if finding.outcome is :failed and outcome is :passed { clears.push(at) }
   }
