@@ -121,7 +121,7 @@ None of that shows that a value is the true figure, or that no better one was mi
 
 A return of 160,000 figures and 600 checks (209,360 results) takes about a second and 250 MB if nothing fails, 3 seconds and 280 MB with 160 wrong figures in it, and 5 to 15 seconds and 420 MB with 40,000. The search for corrections finishes in both. A draft adds a fraction of a second, and up to 120 MB.
 
-One wrong column in a table with totals, such as one with the wrong sign, in the wrong units or sorted apart from its rows, takes about 5 seconds and up to 220 MB with 2,000 rows, and about 10 seconds and up to 340 MB with 20,000. From about 400 to 1,000 rows on, the search for corrections is cut short.
+One wrong column in a table with totals, such as one with the wrong sign, in the wrong units or sorted apart from its rows, takes about 5 seconds and up to 220 MB with 2,000 rows, and about 10 seconds and up to 340 MB with 20,000. With 1,000 rows or more, and sometimes with 400, the search for corrections is cut short.
 
 That holds if the total's check reads each cell once. One that reads a cell twice, as `T[total, x] = sum(T[*, x]) - T[total, x]` does, is added up again for each suspect, so the same mistake can take a minute with 5,000 rows. Write it with a span that leaves out the total.
 
