@@ -11,19 +11,20 @@ None.
 5. A suggested value clears all the failures that it claims to, and breaks no passing check. That holds of the values in a draft too, taken together.
 6. A return is ready just when something was checked, all of it passed, and no table is empty.
 7. A correction, made whole as the report writes it, clears just the failures that it lists, and changes no check's outcome except to a pass.
-8. Corrections have no bearing on the outcomes, the verdict, the exit code, the clusters or the suspects.
+8. Corrections and drafts are only advice. The outcomes, the clusters, the suspects, the verdict and its exit code are those of the figures as given.
 9. A draft differs from the figures in just the cells that the report says were put in.
-10. With a draft, the rest of the report and the verdict's exit code are those of the figures as given.
+10. Every value in a draft clears an `=` check that's reported for the period of its own cell, even one that undoes a slip.
 11. No existing file is ever changed.
-12. Every value in a draft clears an `=` check of its own period.
-13. A check gets the same outcome, ranges and suggested values whether its cells are written one by one or named through spans, `*`, `$row` and `$column`.
+12. A check gets the same outcome, ranges and suggested values whether its cells are written one by one or named through spans, `*`, `$row` and `$column`.
 
 ## Other rules
+These are the rules that neither SPEC.md nor README.md gives.
+
 **Judging**
 - A return with no failure is incomplete if a check lacks data, or if no check applies.
 - A check doesn't apply in a period where it would read a table that isn't due, or a period before the first. A check that applies nowhere is named in the report.
 - A figure stands for anything within half its step, and a tie may have been rounded either way. It needn't be a multiple of its step.
-- A blank that's taken for zero is exactly zero, with no allowance for rounding. That holds in an empty table too, which changes no check's outcome, no count and no suspect.
+- A blank that's taken for zero is exactly zero, with no allowance for rounding.
 - A check lacks data if a divisor could be zero within its rounding.
 - Like terms are collected, across both sides and inside each operand, so a total gets the same allowance however its check is written. A cell that cancels out has no allowance, but still can't be blank.
 - One sum divided by another has exactly the range that true amounts could give, with each cell the same above and below the line. A failure shows that range, and suggested values are judged by it.
@@ -36,28 +37,25 @@ None.
 - A cell is a suspect if, for some failure that it clears, no other cell's value clears that one and more in all. Ties go to a value that was preferred for undoing a slip, then to the cell with fewer passing checks, then to the later period. Those beyond the quota are counted.
 - A suggested value is a multiple of the cell's step. An exact figure only gains decimals if that clears more, and at most 17 more than the numbers in its checks have.
 - A value is judged as the report writes it, so one of more than 5,000 digits is never suggested.
+- A value may be missed where a formula reads a cell twice, and rises and falls with it. For `min(a, 100 - a) >= 40` with 500 in `a`, no suspect is named, though 50 would do.
 - Where failures are left that no suspect clears, the cells that most of them read are named, if any two share one.
 
 **Corrections**
-- A correction changes two or more cells of one period together, and may clear failures in several clusters. Its cells are just those whose values change, and each keeps its own precision.
-- *Units.* A table's figures are multiplied or divided by 1000 or 1000000. Those with another precision than the table's stay. Dividing must leave each a multiple of its step, if it has one.
-- *Swap.* Two cells in one row or column trade values, or two whole rows or columns do. A blank trades places like a figure. It must clear an `=` check. If just two cells change, it's called `swap two figures`.
-- *Same amount.* Two to four figures, never blanks, each go up or down by one amount. That's the gap, on the figures as reported, in an `=` between sums that the correction clears. Any smaller part of the change, made alone, must make a passing check fail or lack data.
+- A correction may clear failures in several clusters. Its cells are just those whose values change, and each keeps its own precision.
+- *Units.* A table's figures are multiplied or divided by 1000 or 1000000. Dividing must leave each a multiple of its step, if it has one.
+- *Swap.* A blank trades places like a figure. A swap must clear an `=` check. If just two cells change, it's called `swap two figures`.
+- *Same amount.* Each figure goes up or down by the amount, and a blank never moves. The amount is the gap, on the figures as reported, in an `=` between sums that the correction clears. Any smaller part of the change, made alone, must make a passing check fail or lack data.
 - That amount is rounded to each cell's step, with halves away from zero. Nothing else is rounded, so there's no correction with a value whose decimals never end, or that has more than 5,000 digits.
 - Those that clear most come first. Ties go by kind (units, swap, same amount), then to fewer cells, the later period, the earlier cells (by table, row and column), and the smaller change in all, to which a blank adds nothing.
 - A set of cells counts once, in its first form. If two forms still tie, rows come before columns, the smaller amount before the larger, and then the lower values before the higher.
-- A correction is listed if it's among the best for some failure that it clears: it clears more in all than each suspect that clears that failure, and no other correction that clears it clears more, or as many and is of an earlier kind. Those beyond the quota are counted, as cells are.
-- The search stops at a fixed amount of work, so in the same way on each run, and the report then says so.
+- A correction is among the best for a failure if it clears more in all than each suspect that clears that failure, and no other correction that clears it clears more, or as many and is of an earlier kind. Those beyond the quota are counted, as cells are.
 
 **Drafts**
-- A cluster is *clear-cut* if it has just one suspect, that suspect clears all its failures, no more cells would do as well, and no listed correction clears any of those failures. That's so even if the search for corrections was cut short.
-- The suspect must also clear at least one `=` check that's reported for the period of its own cell. So a value that only meets a bound, or only fits a later period, is left to a person, even if it undoes a slip.
-- A draft puts in each clear-cut cluster's suggested value, in the report's order and as the report writes it.
-- If those values would together make a passing check fail or lack data, each is put in only if it doesn't do that along with the ones put in before it. The report doesn't say why one was left out.
-- Values that fill in blanks may together make a check fail that lacked data. They're still put in.
-- The file has the header and the lines of the figures in their order, with every other field as it was given, spaces and all. A cell that had no line gets one at the end, with an empty precision if there's that column.
+- A cluster can be clear-cut even if the search for corrections was cut short.
+- The clear-cut values go in in the report's order, and as the report writes them. They all go in unless they would together make a passing check fail or lack data. Each is then put in only if it doesn't do that along with the ones put in before it, and the report doesn't say why one was left out.
+- A field that's kept keeps its spaces too. A new line has an empty precision, if there's that column.
 - Lines end with a line feed, and empty lines and a byte-order mark are dropped. A field is quoted only if it has a comma, a quote or a line break, or starts with a byte-order mark.
-- It's written whatever the verdict, whole or not at all, and before the report. So it stays if the report then can't be written.
+- The file is written whole or not at all, and before the report. So it stays if the report then can't be written.
 - Anything that has the file's name counts as existing, even a folder or a link that leads nowhere.
 
 **Input and output**
@@ -66,9 +64,3 @@ None.
 - Numbers are written exactly, except that a bound whose decimals never end is shown to about 12 digits.
 - A failure shows the range of each side. If they share a figure, and those ranges seem to allow the check, it shows the range of their `difference` too.
 - The text report names five items of a list, and counts the rest.
-
-**Limits**
-- Any other formula that reads a cell twice may be too lenient, as README.md describes.
-- A cure may be missed where a formula reads a cell twice, and its value rises and falls with it. For `min(a, 100 - a) >= 40` with 500 in `a`, no suspect is named, though 50 would do. The verdict isn't affected.
-- A check that sums a column again for each of its rows takes work that grows with the square of the rows. README.md has the cost.
-- So can a long sum that reads a cell twice, if most of its rows have a suspect.
