@@ -2,7 +2,8 @@
 import ./figure { Cell }
 import ./finding { Finding }
 import ./proposal { Proposal, propose }
-import ./suggestion { Gate, Readers, Suggestion }
+import ./readers { Readers }
+import ./suggestion { Gate, Suggestion }
 
 // Failures are given by their positions in the findings.
 pub data Cluster {

@@ -5,7 +5,7 @@ import ./expression { Expression }
 import ./figure { Cell, Figure }
 import ./finding { Finding }
 import ./fraction { Fraction }
-import ./suggestion { Readers }
+import ./readers { Readers }
 
 // Changes to several cells of one period, which have to be made together. The changes go by table,
 // row and column, and `clears` has positions in the findings.

@@ -4,8 +4,8 @@ import sim
 import ./cluster { explain, usual_quota }
 import ./draft
 import ./input { read_figures, read_rules }
+import ./readers { Readers }
 import ./report { judge }
-import ./suggestion { Readers }
 
 // Each reads all of column y, where ROWS is a span of every row but the total.
 const long_checks: List<Text> = [

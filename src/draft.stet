@@ -8,8 +8,9 @@ import ./figure { Cell }
 import ./filing { Filing }
 import ./finding { Finding }
 import ./input { with_values }
+import ./readers { Readers, depends_on }
 import ./report { Report }
-import ./suggestion { Readers, Suggestion, depends_on }
+import ./suggestion { Suggestion }
 import ./summary { NamedChange, name_change }
 import ./tally { Tally }
 

@@ -6,8 +6,8 @@ import ./coverage { Coverage, Place, list_places }
 import ./filing { Filing, TableInPeriod }
 import ./finding { Finding }
 import ./problem { Problem }
+import ./readers { Readers }
 import ./shortlist { find_corrections }
-import ./suggestion { Readers }
 
 pub type Verdict = ready | rejected | incomplete
 

@@ -5,7 +5,7 @@ import ./candidate { Candidate, Candidates, Kind }
 import ./cluster { Cluster, Quota }
 import ./correction { Amounts, Correction, confirm }
 import ./filing { Filing }
-import ./suggestion { Readers }
+import ./readers { Readers }
 import ./swap { try_swaps }
 import ./trial { Trial }
 import ./units { try_units }

@@ -9,7 +9,7 @@ import ./equation { Equation, Outcome }
 import ./figure { Cell, Figure }
 import ./filing { Filing, TableInPeriod, table_of }
 import ./fraction { Fraction }
-import ./suggestion { Readers }
+import ./readers { Readers }
 
 // Failures are given by their positions in the findings.
 pub type Trial {
