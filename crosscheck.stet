@@ -2,6 +2,7 @@
 // the library, and README.md shows how to use it.
 pub module
 
+import ./src/change
 import ./src/check
 import ./src/cluster
 import ./src/correction
@@ -49,7 +50,7 @@ pub type Cluster = cluster.Cluster
 pub type Suggestion = suggestion.Suggestion
 pub type Correction = correction.Correction
 pub type Action = correction.Action
-pub type Change = correction.Change
+pub type Change = change.Change
 
 // What `summarize` returns.
 pub type Summary = summaries.Summary

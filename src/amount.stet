@@ -5,7 +5,7 @@
 // whole mustn't, so the next cell only has to be looked for in one of the checks that are broken so
 // far.
 import ./balance { Push }
-import ./correction { Amounts }
+import ./change { Amounts }
 import ./figure { Cell }
 import ./fraction { Fraction }
 import ./grid { round }

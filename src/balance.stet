@@ -1,8 +1,8 @@
 // A check between sums, as a weight for each cell. Trying a few new amounts then costs no more in a
-// long sum than in a short one.
+// long sum than in a short one. change.stet compares it with the other ways to judge a check again.
 import ./budget { Budget }
+import ./change { Amounts }
 import ./collect { is_linear, parts_of }
-import ./correction { Amounts }
 import ./equation { Comparison, Equation, Outcome }
 import ./expression { Blanks }
 import ./figure { Cell, Figure }

@@ -1,5 +1,5 @@
 import ./budget { usual_steps }
-import ./correction { outcome_with }
+import ./change { outcome_with }
 import ./helpers { Entry, Letter, Recipe, Small, cell_a, checks_of, column_of }
 import ./report { judge }
 

@@ -1,6 +1,7 @@
 // The corrections that a search has found, before they're confirmed, and the order that they're
 // listed in.
-import ./correction { Action, Amounts, Change }
+import ./change { Amounts, Change }
+import ./correction { Action }
 import ./figure { Cell }
 import ./filing { Filing }
 import ./fraction { Fraction }

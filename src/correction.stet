@@ -1,8 +1,9 @@
 // The gate that every correction goes through. The search that proposes corrections needs no proof,
 // since `confirm` judges again each check that reads one of their cells.
-import ./equation { Equation, Outcome }
-import ./expression { Expression }
-import ./figure { Cell, Figure }
+import ./change {
+  Amounts, Change, amounts_of, changed_equation, have_distinct_cells, is_cleared, outcome_with,
+  write_out,
+}
 import ./finding { Finding }
 import ./fraction { Fraction }
 import ./readers { Readers }
@@ -20,13 +21,6 @@ pub type Action =
   | swap_columns(first: Size, second: Size)
   | move_each(amount: Fraction)
 
-// A new amount for one cell, at that cell's precision. `text` is how the report writes the amount,
-// and a blank has neither.
-pub data Change { cell: Cell, amount: Fraction?, text: Text? }
-
-// The new amounts of some cells, with none for a blank.
-pub type Amounts = Map<Cell, Fraction?>
-
 // Typing in its texts gives its amounts. With all of those changes, the failures that pass are just
 // the ones that it lists, and no outcome changes except to a pass.
 internal spec fn Correction.is_sound(self, findings: [Finding]) -> Bool {
@@ -34,16 +28,7 @@ internal spec fn Correction.is_sound(self, findings: [Finding]) -> Bool {
     and have_distinct_cells(@changes)
     and @clears.size > 0
     and are_cleared(@clears, findings, @changes)
-    and findings.all(finding => is_unharmed(finding, @changes))
-}
-
-spec fn Change.is_as_written(self) -> Bool {
-  text = @text else return @amount is none
-  @amount is some(amount) and amount.is_read_from(text)
-}
-
-spec fn have_distinct_cells(changes: [Change]) -> Bool {
-  every i, a in changes, j, b in changes { i == j or a.cell != b.cell }
+    and findings.all(finding => is_same_or_passed(finding, @changes))
 }
 
 spec fn are_cleared(clears: [Size], findings: [Finding], changes: [Change]) -> Bool {
@@ -52,47 +37,9 @@ spec fn are_cleared(clears: [Size], findings: [Finding], changes: [Change]) -> B
   }
 }
 
-spec fn is_cleared(finding: Finding, changes: [Change]) -> Bool {
-  finding.outcome is :failed and changed_equation(finding.equation, changes).judgment() is :passed
-}
-
-spec fn is_unharmed(finding: Finding, changes: [Change]) -> Bool {
+spec fn is_same_or_passed(finding: Finding, changes: [Change]) -> Bool {
   outcome = changed_equation(finding.equation, changes).judgment()
   outcome == finding.outcome or outcome is :passed
-}
-
-internal spec fn changed_equation(equation: Equation, changes: [Change]) -> Equation {
-  Equation {
-    ..equation,
-    left: changed(equation.left, changes),
-    right: changed(equation.right, changes),
-  }
-}
-
-internal spec fn changed(side: Expression, changes: [Change]) -> Expression {
-  claim changes.any(change => side.reads(change.cell)) or result == side
-
-  match side {
-    :number(_) => side
-    :cell(cell, figure) => {
-      change = changes.first_where(each => each.cell == cell) else return side
-      :cell(cell, Frozen.of(Figure { amount: change.amount, precision: figure.precision }))
-    }
-    :unary(operator, operand) => :unary(operator, changed(operand, changes))
-    :binary(operator, left, right) =>
-      :binary(operator, changed(left, changes), changed(right, changes))
-  }
-}
-
-// Returns none if the report can't write the amount exactly, or it has too many digits to read.
-fn Change.written(cell: Cell, proposed: Fraction?) -> Change? {
-  claim if result is some(change) { change.cell == cell and change.is_as_written() }
-
-  figure = proposed else return Change { cell, amount: none, text: none }
-  text = figure.text()
-  amount = Fraction.parse(text) catch _ { return none }
-  if amount.compare(figure) != 0 { return none }
-  Change { cell, amount, text }
 }
 
 // Returns none if the amounts would do harm, would clear nothing or can't be written.
@@ -106,28 +53,11 @@ pub fn confirm(readers: Readers, action: Action, proposed: Amounts) -> Correctio
   Correction { action, changes, clears }
 }
 
-pub fn write_out(proposed: Amounts) -> List<Change>? {
-  claim if result is some(changes) {
-    changes.all(change => change.is_as_written()) and have_distinct_cells(changes)
-  }
-
-  var changes = List<Change>()
-  cells = proposed.keys().sorted()
-  for done, cell in cells {
-    invariant changes.size == done
-      and every at, change in changes { change.cell == cells[at] and change.is_as_written() }
-
-    changes.push(try Change.written(cell, proposed[cell]))
-  }
-
-  changes
-}
-
 // Returns none if the changes would do harm.
 fn failures_cleared(readers: Readers, changes: [Change]) -> List<Size>? {
   claim if result is some(clears) {
     are_cleared(clears, readers.findings, changes)
-      and readers.findings.all(finding => is_unharmed(finding, changes))
+      and readers.findings.all(finding => is_same_or_passed(finding, changes))
   }
 
   amounts = amounts_of(changes)
@@ -147,7 +77,7 @@ fn failures_cleared(readers: Readers, changes: [Change]) -> List<Size>? {
     }
 
     invariant every each in positions[..done] {
-      each < findings.size and is_unharmed(findings[each], changes)
+      each < findings.size and is_same_or_passed(findings[each], changes)
     }
 
     finding = findings[at]
@@ -157,55 +87,4 @@ fn failures_cleared(readers: Readers, changes: [Change]) -> List<Size>? {
   }
 
   clears
-}
-
-internal spec fn are_amounts_of(amounts: Amounts, changes: [Change]) -> Bool {
-  every cell: Cell {
-    if changes.first_where(each => each.cell == cell) is some(change) {
-      amounts.get(cell) is some(amount) and amount == change.amount
-    } else {
-      not amounts.has(cell)
-    }
-  }
-}
-
-pub fn amounts_of(changes: [Change]) -> Amounts {
-  claim are_amounts_of(result, changes)
-
-  var amounts = Amounts()
-  for change in changes {
-    if not amounts.has(change.cell) { amounts[change.cell] = change.amount }
-  }
-
-  amounts
-}
-
-pub fn outcome_with(equation: Equation, amounts: Amounts) -> Outcome {
-  claim every changes: List<Change> {
-    if are_amounts_of(amounts, changes) { result == changed_equation(equation, changes).judgment() }
-  }
-
-  Equation {
-    left: substitute(equation.left, amounts),
-    comparison: equation.comparison,
-    right: substitute(equation.right, amounts),
-    blanks: equation.blanks,
-  }.outcome()
-}
-
-fn substitute(side: Expression, amounts: Amounts) -> Expression {
-  claim every changes: List<Change> {
-    if are_amounts_of(amounts, changes) { result == changed(side, changes) }
-  }
-
-  match side {
-    :number(_) => side
-    :cell(cell, figure) => {
-      amount = amounts.get(cell) else return side
-      :cell(cell, Frozen.of(Figure { amount, precision: figure.precision }))
-    }
-    :unary(operator, operand) => :unary(operator, substitute(operand, amounts))
-    :binary(operator, left, right) =>
-      :binary(operator, substitute(left, amounts), substitute(right, amounts))
-  }
 }

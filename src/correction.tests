@@ -1,3 +1,4 @@
+import ./figure { Cell }
 import ./helpers { amount_of, cell_a, checks_of, column_of, number }
 import ./report { judge }
 

@@ -1,5 +1,6 @@
 // How a check depends on one cell while the other figures stay as they were reported. Those are
 // folded into constants, so trying an amount costs no more in a long sum than in a short one.
+// change.stet compares it with the other ways to judge a check again.
 import ./collect { is_tied_quotient }
 import ./equation { Equation }
 import ./expression { Binary, Blanks, Expression, Unary }

@@ -1,9 +1,6 @@
 // Puts the values that leave no doubt into a copy of the figures, for a person to look over.
+import ./change { Amounts, Change, amounts_of, changed_equation, changes_add_up, outcome_with }
 import ./cluster { Cluster }
-import ./correction {
-  Amounts, Change, amounts_of, are_amounts_of, changed, changed_equation, outcome_with,
-}
-import ./expression { Expression }
 import ./figure { Cell }
 import ./filing { Filing }
 import ./finding { Finding }
@@ -168,11 +165,11 @@ fn try_change(
   prove every finding in readers.findings {
     after = changed_equation(finding.equation, kept + [change])
     before = changed_equation(finding.equation, kept)
-    after == tally.changed_equation(before, change.cell, change.amount)
+    after == changed_equation(before, [change])
       and (depends_on(finding, change.cell) or after == before)
   } by {
-    one_more_change(finding.equation.left, kept, change)
-    one_more_change(finding.equation.right, kept, change)
+    changes_add_up(finding.equation.left, kept, [change])
+    changes_add_up(finding.equation.right, kept, [change])
   }
 
   var tried = Map<Size, Tally>()
@@ -183,7 +180,7 @@ fn try_change(
       tried.has(each) and holds_with(readers.findings[each], kept + [change])
     }
 
-    changed_tally = tallies[at].with_amount(change.cell, change.amount)
+    changed_tally = tallies[at].with_change(change)
     was = readers.findings[at].outcome
     if was is not :lacking_data and changed_tally.outcome() is not :passed { return false }
     tried[at] = changed_tally
@@ -211,13 +208,6 @@ fn all_hold(readers: Readers, positions: [Size], amounts: Amounts) -> Bool {
     finding = readers.findings[at]
     finding.outcome is :lacking_data or outcome_with(finding.equation, amounts) is :passed
   })
-}
-
-proof fn one_more_change(side: Expression, changes: [Change], change: Change) {
-  require every each in changes { each.cell != change.cell }
-  claim changed(side, changes + [change])
-    == tally.changed(changed(side, changes), change.cell, change.amount)
-  claim side.reads(change.cell) or changed(side, changes + [change]) == changed(side, changes)
 }
 
 proof fn clear_cut_changes_clear(changes: [Change], report: Report) {

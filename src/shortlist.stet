@@ -2,8 +2,9 @@
 import ./amount { try_amounts }
 import ./budget { Budget, OutOfSteps, usual_steps }
 import ./candidate { Candidate, Candidates, Kind }
+import ./change { Amounts }
 import ./cluster { Cluster, Quota }
-import ./correction { Amounts, Correction, confirm }
+import ./correction { Correction, confirm }
 import ./filing { Filing }
 import ./readers { Readers }
 import ./swap { try_swaps }

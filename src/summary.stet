@@ -1,10 +1,11 @@
 // A Report with names in place of positions and decimals in place of fractions, ready to be written
 // as JSON or as text. Numbers are strings, so that no reader of the JSON rounds them.
 import json { Json }
+import ./change { Change }
 import ./check { Check }
 import ./cluster { Cluster }
 import ./collect { collected }
-import ./correction { Change, Correction }
+import ./correction { Correction }
 import ./coverage { Place }
 import ./equation { Equation, Outcome }
 import ./expression { Blanks, Expression }

@@ -1,5 +1,6 @@
 // Searches for two cells, rows or columns that have traded places.
-import ./correction { Action, Amounts }
+import ./change { Amounts }
+import ./correction { Action }
 import ./figure { Cell }
 import ./filing { TableInPeriod, table_of }
 import ./fraction { Fraction }

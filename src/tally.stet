@@ -1,9 +1,10 @@
 // An equation with the ranges of its parts worked out. Judging it with a new amount in one cell
 // only works out the parts that hold the cell, so a long sum costs little more than a short one.
+// change.stet compares it with the other ways to judge a check again.
+import ./change { Change, changed, changed_equation, substitute }
 import ./equation { Comparison, Equation, Outcome }
 import ./expression { Binary, Blanks, Expression, Unary }
-import ./figure { Cell, Figure }
-import ./fraction { Fraction }
+import ./figure { Cell }
 import ./range { Range }
 
 pub type Tally {
@@ -31,29 +32,6 @@ data Extent { first: Cell, last: Cell }
 
 // A part that reads no more cells than this is worked out whole, which saves memory.
 const most_short_cells = 16
-
-pub spec fn changed_equation(equation: Equation, cell: Cell, amount: Fraction?) -> Equation {
-  Equation {
-    ..equation,
-    left: changed(equation.left, cell, amount),
-    right: changed(equation.right, cell, amount),
-  }
-}
-
-pub spec fn changed(side: Expression, target: Cell, amount: Fraction?) -> Expression {
-  claim side.reads(target) or result == side
-  claim every cell: Cell { result.reads(cell) == side.reads(cell) }
-  claim result.reads_no_cell_twice() == side.reads_no_cell_twice()
-
-  match side {
-    :cell(cell, figure) if cell == target =>
-      :cell(cell, Frozen.of(Figure { amount, precision: figure.precision }))
-    :number(_) | :cell(_, _) => side
-    :unary(operator, operand) => :unary(operator, changed(operand, target, amount))
-    :binary(operator, left, right) =>
-      :binary(operator, changed(left, target, amount), changed(right, target, amount))
-  }
-}
 
 pub spec fn Tally.equation(self) -> Equation {
   Equation { left: @left.side(), comparison: @comparison, right: @right.side(), blanks: @blanks }
@@ -95,13 +73,13 @@ pub fn Tally.new(equation: Equation) -> Tally {
   }
 }
 
-pub fn Tally.with_amount(self, cell: Cell, amount: Fraction?) -> Tally {
-  claim result.equation() == changed_equation(@equation(), cell, amount)
+pub fn Tally.with_change(self, change: Change) -> Tally {
+  claim result.equation() == changed_equation(@equation(), [change])
 
   Tally {
     ..self,
-    left: node_with(@left, cell, amount, @blanks),
-    right: node_with(@right, cell, amount, @blanks),
+    left: node_with(@left, change, @blanks),
+    right: node_with(@right, change, @blanks),
   }
 }
 
@@ -132,19 +110,16 @@ fn node_of(side: Expression, blanks: Blanks) -> Frozen<Node> {
   Frozen.of(Node { range: shape.range(blanks), shape, extent: extent_of(side) })
 }
 
-fn node_with(node: Frozen<Node>, cell: Cell, amount: Fraction?, blanks: Blanks) -> Frozen<Node> {
+fn node_with(node: Frozen<Node>, change: Change, blanks: Blanks) -> Frozen<Node> {
   proved require node.is_right(blanks)
-  claim result.side() == changed(node.side(), cell, amount) and result.is_right(blanks)
+  claim result.side() == changed(node.side(), [change]) and result.is_right(blanks)
 
-  if not could_read(node.extent, cell) { return node }
+  if not could_read(node.extent, change.cell) { return node }
   shape: Shape = match node.shape {
-    :short(side) => :short(substitute(side, cell, amount))
-    :unary(operator, operand) => :unary(operator, node_with(operand, cell, amount, blanks))
-    :binary(operator, left, right) => :binary(
-      operator,
-      node_with(left, cell, amount, blanks),
-      node_with(right, cell, amount, blanks),
-    )
+    :short(side) => :short(substitute(side, cell => change.amount_for(cell)))
+    :unary(operator, operand) => :unary(operator, node_with(operand, change, blanks))
+    :binary(operator, left, right) =>
+      :binary(operator, node_with(left, change, blanks), node_with(right, change, blanks))
   }
 
   Frozen.of(Node { range: shape.range(blanks), shape, extent: node.extent })
@@ -184,18 +159,5 @@ fn extent_of(side: Expression) -> Extent? {
       b = extent_of(right) else return a
       Extent { first: min(a.first, b.first), last: max(a.last, b.last) }
     }
-  }
-}
-
-fn substitute(side: Expression, target: Cell, amount: Fraction?) -> Expression {
-  claim result == changed(side, target, amount)
-
-  match side {
-    :cell(cell, figure) if cell == target =>
-      :cell(cell, Frozen.of(Figure { amount: copy amount, precision: figure.precision }))
-    :number(_) | :cell(_, _) => side
-    :unary(operator, operand) => :unary(operator, substitute(operand, target, amount))
-    :binary(operator, left, right) =>
-      :binary(operator, substitute(left, target, amount), substitute(right, target, amount))
   }
 }

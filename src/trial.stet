@@ -3,8 +3,9 @@
 import ./balance { Balance, Push }
 import ./budget { Budget }
 import ./candidate { Candidates }
+import ./change { Amounts, outcome_with, write_out }
 import ./cluster { Cluster }
-import ./correction { Action, Amounts, outcome_with, write_out }
+import ./correction { Action }
 import ./equation { Equation, Outcome }
 import ./figure { Cell, Figure }
 import ./filing { Filing, TableInPeriod, table_of }

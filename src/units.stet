@@ -1,5 +1,6 @@
 // Searches for tables that were reported in the wrong units.
-import ./correction { Action, Amounts }
+import ./change { Amounts }
+import ./correction { Action }
 import ./figure { Cell, Precision }
 import ./filing { TableInPeriod }
 import ./fraction { Fraction }
