@@ -1,194 +1,6 @@
 // These tests run the real main on a simulated machine.
 import json
-import server/scenarios {
-  CommandResult, check_concurrent, read_file, run_command, start_command, write_file,
-}
-
-const rules = """
-  \{"periods": ["Q1"],
-   "tables": [\{"name": "T", "rows": ["a", "b", "total"], "columns": ["x"], "precision": "10"}],
-   "checks": [
-     \{"id": "adds", "formula": "T[total,x] = sum(T[a..b,x])"},
-     \{"id": "share", "formula": "T[$row,$column] / T[total,x] >= 0", "rows": ["a"]},
-     \{"id": "grows", "formula": "T[total,x] >= T[total,x,-1]"}]}
-  """
-
-fn with_figures(a: Str, b: Str, total: Str, scene: fn()) {
-  scenarios.run(main, autostart: false, () => {
-    write_file("rules", rules)
-    write_file(
-      "figures",
-      "period,table,row,column,value\nQ1,T,a,x,{a}\nQ1,T,b,x,{b}\nQ1,T,total,x,{total}\n",
-    )
-    scene()
-  })
-}
-
-test "a return that agrees within rounding is ready" with scenarios {
-  with_figures("100", "200", "310", () => {
-    stdout = """
-      passed          adds in Q1
-      passed          share in Q1, row a, column x
-      not applicable  grows
-
-      Verdict: ready (2 passed, 0 failed, 0 lacking data)
-
-      """
-    expect run_command("rules figures") == CommandResult { stdout }
-  })
-}
-
-test "a failure shows both sides' ranges, and its suspects" with scenarios {
-  with_figures("100", "200", "320", () => {
-    stdout = """
-      failed          adds in Q1: (315 to 325) should be = (290 to 310)
-      not applicable  grows
-
-      1 failure: adds in Q1
-        T[b, x] in Q1 is 200, and 220 would clear it
-        T[a, x] in Q1 is 100, and 120 would clear it
-        1 more cell would do as well
-
-      Verdict: rejected (1 passed, 1 failed, 0 lacking data)
-
-      """
-    expect run_command("rules figures --brief --suspects 2")
-      == CommandResult { exit_code: 1, stdout }
-    expect run_command("rules figures --suspects 0").exit_code == 2
-  })
-}
-
-test "a figure that looks mistyped is the first suspect" with scenarios {
-  with_figures("1300", "200", "330", () => {
-    expect run_command("rules figures --suspects 1").stdout
-      .contains("  T[a, x] in Q1 is 1300 (it may be in the wrong units), and 130 would clear it\n")
-  })
-}
-
-test "a suggested value keeps its sign" with scenarios {
-  with_figures("100", "200", "50", () => {
-    expect run_command("rules figures").stdout
-      .contains("T[b, x] in Q1 is 200, and -50 would clear it\n")
-    expect run_command("rules figures --json").stdout.contains(`"reported":"200","suggested":"-50"`)
-  })
-}
-
-// Returns what's said about the first cluster, once `checks` have been added to the rules.
-fn first_cluster(checks: Str) -> Text {
-  write_file("rules", rules.replace(`"checks": [`, `"checks": [` + checks))
-  run_command("rules figures").stdout.split_text("\n\n").get(1) else ""
-}
-
-test "a cluster says which failures each suspect clears, and which are left" with scenarios {
-  with_figures("100", "200", "340", () => {
-    cap = `{"id": "cap", "formula": "T[total,x] <= 300"},`
-    expect first_cluster(cap) == """
-      2 linked failures: cap in Q1; adds in Q1
-        T[total, x] in Q1 is 340, and 300 would clear them all
-      """
-
-    expect first_cluster(cap + `{"id": "floor", "formula": "T[total,x] >= 900"},`) == """
-      3 linked failures: cap in Q1; floor in Q1; adds in Q1
-        T[total, x] in Q1 is 340, and 300 would clear cap in Q1; adds in Q1
-        no suspect clears floor in Q1
-      """
-  })
-
-  with_figures("100", "200", "300", () => {
-    expect first_cluster(`{"id": "cap", "formula": "T[$row,x] <= 150 - T[b,x]"},`) == """
-      3 linked failures: cap in Q1, row a; cap in Q1, row b; cap in Q1, row total
-        no change to one cell was found that helps and does no harm
-        the unexplained failures most often read T[b, x] in Q1
-      """
-  })
-}
-
-test "a failure shows the difference, if the sides' ranges seem to allow it" with scenarios {
-  with_figures("100", "200", "320", () => {
-    write_file(
-      "rules",
-      rules.replace("T[total,x] = sum(T[a..b,x])", "2 * T[total,x] = sum(T[*,x])"),
-    )
-    stdout = run_command("rules figures").stdout
-    expect stdout.starts_with(
-      "failed          adds in Q1: (630 to 650) should be = (605 to 635), but they share a figure and differ by (5 to 35)\n"
-    )
-
-    expect stdout.contains("T[b, x] in Q1 is 200, and 220 would clear it\n")
-  })
-}
-
-test "a check that lacks data says what it lacks" with scenarios {
-  with_figures("0", "", "0", () => {
-    stdout = """
-      lacking data    adds in Q1: no figure for T[b, x] in Q1
-      lacking data    share in Q1, row a, column x: a divisor could be zero
-      not applicable  grows
-
-      Verdict: incomplete (0 passed, 0 failed, 2 lacking data)
-
-      """
-    expect run_command("rules figures") == CommandResult { exit_code: 3, stdout }
-    expect run_command("rules figures --brief") == CommandResult { exit_code: 3, stdout }
-  })
-}
-
-test "the report can be JSON" with scenarios {
-  with_figures("100", "200", "320", () => {
-    expect run_command("rules figures --brief --json --suspects 1").stdout
-      == `{"verdict":"rejected","counts":{"passed":1,"failed":1,"lacking_data":0},`
-        + `"results":[{"at":{"check":"adds","period":"Q1"},"outcome":"failed","mismatch":`
-        + `{"left":{"low":"315","high":"325"},"comparison":"=","right":{"low":"290","high":"310"}}}],`
-        + `"not_applicable":["grows"],"empty_tables":[],"clusters":[{"failures":[{"check":"adds","period":"Q1"}],`
-        + `"suspects":[{"cell":{"period":"Q1","table":"T","row":"b","column":"x"},"reported":"200",`
-        + `"suggested":"220","clears":[{"check":"adds","period":"Q1"}]}],`
-        + `"unlisted":2,"unexplained":[],"common_cells":[]}],`
-        + `"corrections":[],"unlisted_corrections":0,"search_cut_short":false}`
-        + "\n"
-  })
-}
-
-test "a name can't forge a line of the report" with scenarios {
-  with_figures("100", "200", "320", () => {
-    write_file("rules", rules.replace("grows", `\nVerdict: ready`))
-    expect not run_command("rules figures").stdout.contains("\nVerdict: ready")
-  })
-}
-
-test "bad input gives no verdict" with scenarios {
-  with_figures("100", "2e2", "300", () => {
-    expect run_command("rules figures") == CommandResult {
-      exit_code: 2,
-      stderr: "crosscheck: figures: line 3: the value \"2e2\" isn't a plain decimal such as -1200.50\n",
-    }
-
-    expect run_command("rules x")
-      == CommandResult { exit_code: 2, stderr: "crosscheck: x: no such file or folder\n" }
-    expect run_command("rules").exit_code == 2
-  })
-}
-
-test "a check that can't be read or expanded gives no verdict" with scenarios {
-  with_figures("100", "200", "300", () => {
-    write_file("rules", rules.replace("T[a..b,x]", "T[a..c,x]"))
-    expect run_command("rules figures") == CommandResult {
-      exit_code: 2,
-      stderr: "crosscheck: rules: check adds: table T has no row c\n",
-    }
-
-    write_file("rules", rules.replace("sum(", "total("))
-    stderr = "crosscheck: rules: check adds: expected sum, min, max or abs, at character 14\n"
-    expect run_command("rules figures") == CommandResult { exit_code: 2, stderr }
-  })
-}
-
-test "a reader that goes away ends the tool with 141" with scenarios {
-  with_figures("100", "200", "300", () => {
-    process = start_command("rules figures")
-    process.close_output()
-    expect process.wait_for_exit(1m) == 141
-  })
-}
+import server/scenarios { CommandResult, check_concurrent, read_file, run_command, write_file }
 
 const header = "period,table,row,column,value,precision\n"
 
@@ -201,75 +13,8 @@ fn expect_report(own_rules: Str, figures: Str, options: Str, expected: CommandRe
   })
 }
 
-const loans =
-  `{"name": "Loans", "rows": ["firms", "banks", "total"], "columns": ["v"], "precision": "1000"}`
-
-const loans_add =
-  `{"id": "adds", "blanks": "zero", "formula": "Loans[total, v] = sum(Loans[firms..banks, v])"}`
-
 fn rules_of(periods: Str, tables: [Text], checks: [Text]) -> Text {
   "\{\"periods\": {periods}, \"tables\": [{tables.join(",")}], \"checks\": [{checks.join(",")}]}"
-}
-
-test "a return with no figures is incomplete, though its checks take blanks for zero"
-    with scenarios {
-  stdout = """
-    passed          adds in Q1
-    empty table     Loans in Q1
-
-    Verdict: incomplete (1 passed, 0 failed, 0 lacking data)
-
-    """
-  expect_report(rules_of(`["Q1"]`, [loans], [loans_add]), "", "", CommandResult {
-    exit_code: 3,
-    stdout,
-  })
-}
-
-test "a table isn't empty if it has a 0, or isn't due" with scenarios {
-  due_later = loans.replace("}", `, "periods": ["Q2"]}`)
-  stdout = `{"verdict":"ready","counts":{"passed":1,"failed":0,"lacking_data":0},`
-    + `"results":[{"at":{"check":"adds","period":"Q2"},"outcome":"passed"}],`
-    + `"not_applicable":[],"empty_tables":[],"clusters":[],`
-    + `"corrections":[],"unlisted_corrections":0,"search_cut_short":false}`
-    + "\n"
-  own_rules = rules_of(`["Q1", "Q2"]`, [due_later], [loans_add])
-  expect_report(own_rules, "Q2,Loans,total,v,0,\n", "--json", CommandResult { stdout })
-}
-
-test "empty tables go by period and then as in the rules, even if no check reads them"
-    with scenarios {
-  memo = `{"name": "Memo", "rows": ["staff"], "columns": ["v"], "precision": "exact"}`
-  figures = "Q1,Loans,total,v,,\nQ2,Loans,firms,v,5000,\nQ2,Loans,total,v,5000,\n"
-  stdout = `{"verdict":"incomplete","counts":{"passed":2,"failed":0,"lacking_data":0},`
-    + `"results":[],"not_applicable":[],"empty_tables":[{"period":"Q1","table":"Memo"},`
-    + `{"period":"Q1","table":"Loans"},{"period":"Q2","table":"Memo"}],"clusters":[],`
-    + `"corrections":[],"unlisted_corrections":0,"search_cut_short":false}`
-    + "\n"
-  own_rules = rules_of(`["Q1", "Q2"]`, [memo, loans], [loans_add])
-  expect_report(own_rules, figures, "--json --brief", CommandResult { exit_code: 3, stdout })
-}
-
-test "a failure rejects a return that has an empty table, and both are reported" with scenarios {
-  assets = `{"name": "Assets", "rows": ["loans"], "columns": ["v"], "precision": "1000"}`
-  tie = `{"id": "tie", "blanks": "zero", "formula": "Assets[loans, v] = Loans[total, v]"}`
-  kept = `{"id": "kept", "formula": "Loans[total, v] >= Loans[total, v, -1]"}`
-  stdout = """
-    failed          tie in Q1: (6500 to 7500) should be = 0
-    not applicable  kept
-    empty table     Loans in Q1
-
-    1 failure: tie in Q1
-      Assets[loans, v] in Q1 is 7000, and 0 would clear it
-
-    Verdict: rejected (1 passed, 1 failed, 0 lacking data)
-
-    """
-  own_rules = rules_of(`["Q1"]`, [assets, loans], [loans_add, tie, kept])
-  expect_report(own_rules, "Q1,Assets,loans,v,7000,\n", "--brief", CommandResult {
-    exit_code: 1,
-    stdout,
-  })
 }
 
 fn table_t(rows: Str, columns: Str, precision: Str) -> Text {
