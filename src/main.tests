@@ -21,92 +21,6 @@ fn table_t(rows: Str, columns: Str, precision: Str) -> Text {
   "\{\"name\": \"T\", \"rows\": {rows}, \"columns\": {columns}, \"precision\": \"{precision}\"}"
 }
 
-test "a share that no true amounts could give fails, and each figure gets a value" with scenarios {
-  share = `{"id": "share", "formula": "T[share, v] = T[a, v] / (T[a, v] + T[b, v])"}`
-  own_rules = rules_of(`["Q1"]`, [table_t(`["share", "a", "b"]`, `["v"]`, "1000")], [share])
-  figures = "Q1,T,share,v,0.9013,0.0001\nQ1,T,a,v,900000,\nQ1,T,b,v,100000,\n"
-  stdout = """
-    failed          share in Q1: (0.90125 to 0.90135) should be = (0.8995 to 0.9005)
-
-    1 failure: share in Q1
-      T[share, v] in Q1 is 0.9013, and 0.9 would clear it
-      T[a, v] in Q1 is 900000, and 913000 would clear it
-      T[b, v] in Q1 is 100000, and 99000 would clear it
-
-    Verdict: rejected (0 passed, 1 failed, 0 lacking data)
-
-    """
-  expect_report(own_rules, figures, "", CommandResult { exit_code: 1, stdout })
-}
-
-test "a percentage can reach the end of its range, but not pass it" with scenarios {
-  at_least = `{"id": "at_least", "formula": "T[a, v] / sum(T[*, v]) * 100 >= 9.5"}`
-  above = `{"id": "above", "formula": "T[a, v] / sum(T[*, v]) * 100 > 9.5"}`
-  own_rules = rules_of(`["Q1"]`, [table_t(`["a", "b"]`, `["v"]`, "1")], [at_least, above])
-  stdout = """
-    passed          at_least in Q1
-    failed          above in Q1: (8.5 to 9.5) should be > 9.5
-
-    1 failure: above in Q1
-      T[a, v] in Q1 is 9, and 10 would clear it
-      T[b, v] in Q1 is 91, and 90 would clear it
-
-    Verdict: rejected (1 passed, 1 failed, 0 lacking data)
-
-    """
-  expect_report(own_rules, "Q1,T,a,v,9,\nQ1,T,b,v,91,\n", "", CommandResult {
-    exit_code: 1,
-    stdout,
-  })
-}
-
-test "a growth rate has one earlier amount above and below the line" with scenarios {
-  growth = `{"id": "growth", "formula": "T[growth, v] = 100 * (T[loans, v] - T[loans, v, -1]) / T[loans, v, -1]"}`
-  own_rules = rules_of(`["Q1", "Q2"]`, [table_t(`["growth", "loans"]`, `["v"]`, "1000")], [growth])
-  figures = "Q1,T,loans,v,4500,\nQ2,T,loans,v,1000,\nQ2,T,growth,v,-55,0.1\n"
-  stdout = """
-    failed          growth in Q2: (-55.05 to -54.95) should be = (-90 to -62.5)
-
-    1 failure: growth in Q2
-      T[growth, v] in Q2 is -55, and -77.8 would clear it
-      T[loans, v] in Q2 is 1000, and 2000 would clear it
-      T[loans, v] in Q1 is 4500, and 2000 would clear it
-
-    Verdict: rejected (0 passed, 1 failed, 0 lacking data)
-
-    """
-  expect_report(own_rules, figures, "", CommandResult { exit_code: 1, stdout })
-}
-
-test "a share that rounding explains passes with any signs, unless its divisor could be zero"
-    with scenarios {
-  share = `{"id": "share", "blanks": "zero", "formula": "T[$row, share] = T[$row, a] / sum(T[$row, a..b])"}`
-  rows = `["high", "low", "negative", "mixed", "alone", "nil"]`
-  own_rules = rules_of(`["Q1"]`, [table_t(rows, `["share", "a", "b"]`, "1000")], [share])
-  figures = share_row("high", "0.9005", "900000", "100000")
-    + share_row("low", "0.8995", "900000", "100000")
-    + share_row("negative", "0.9005", "-900000", "-100000")
-    + share_row("mixed", "1.5015", "900000", "-300000")
-    + share_row("alone", "1", "5000", "")
-    + share_row("nil", "0", "0", "0")
-  stdout = """
-    passed          share in Q1, row high
-    passed          share in Q1, row low
-    passed          share in Q1, row negative
-    passed          share in Q1, row mixed
-    passed          share in Q1, row alone
-    lacking data    share in Q1, row nil: a divisor could be zero
-
-    Verdict: incomplete (5 passed, 0 failed, 1 lacking data)
-
-    """
-  expect_report(own_rules, figures, "", CommandResult { exit_code: 3, stdout })
-}
-
-fn share_row(row: Str, share: Str, a: Str, b: Str) -> Text {
-  "Q1,T,{row},share,{share},0.0001\nQ1,T,{row},a,{a},\nQ1,T,{row},b,{b},\n"
-}
-
 // A table and its figures in Q1. Each row has its name and then its figures, where "_" is a blank
 // and "0.8~0.01" has a precision of its own.
 data Sheet { name: Text, precision: Text, columns: Text, rows: List<Text> }
@@ -134,89 +48,6 @@ fn expect_rejection(sheets: [Sheet], checks: [Text], options: Str, stdout: Str) 
   own_rules = rules_of(`["Q1"]`, sheets.map(sheet => sheet.table()), checks)
   figures = sheets.map(sheet => sheet.figures()).join("")
   expect_report(own_rules, figures, options, CommandResult { exit_code: 1, stdout })
-}
-
-fn pot_with_cut(cut: Str) -> Sheet {
-  rows: List<Text> = ["a 9000", "b 1000", "pot 1000000", "cut {cut}"]
-  Sheet { name: "T", precision: "1000", columns: "x", rows }
-}
-
-test "a cut that's more than the whole pot fails, though its divisor is a span" with scenarios {
-  share = `{"id": "share", "formula": "T[cut, x] = T[a, x] * T[pot, x] / sum(T[a..b, x])"}`
-  stdout = """
-    failed          share in Q1: (1049500 to 1050500) should be = (849575 to 950475)
-
-    1 failure: share in Q1
-      T[a, x] in Q1 is 9000, and -21000 would clear it
-      T[b, x] in Q1 is 1000, and 0 would clear it
-      T[pot, x] in Q1 is 1000000, and 1167000 would clear it
-      T[cut, x] in Q1 is 1050000, and 900000 would clear it
-
-    Verdict: rejected (0 passed, 1 failed, 0 lacking data)
-
-    """
-  expect_rejection([pot_with_cut("1050000")], [share], "", stdout)
-}
-
-test "each row's cut can reach either end of its range, but not pass it" with scenarios {
-  sheet = Sheet {
-    name: "T",
-    precision: "1000",
-    columns: "a b pot cut",
-    rows: [
-      "under 9000 1000 1000000 849000",
-      "low 9000 1000 1000000 850000",
-      "high 9000 1000 1000000 950000",
-      "over 9000 1000 1000000 951000",
-    ],
-  }
-
-  share =
-    `{"id": "share", "formula": "T[$row, cut] = T[$row, a] * T[$row, pot] / sum(T[$row, a..b])"}`
-  stdout = """
-    failed          share in Q1, row under: (848500 to 849500) should be = (849575 to 950475)
-    passed          share in Q1, row low
-    passed          share in Q1, row high
-    failed          share in Q1, row over: (950500 to 951500) should be = (849575 to 950475)
-
-    1 failure: share in Q1, row under
-      T[under, cut] in Q1 is 849000 (two digits may be swapped), and 894000 would clear it
-      T[under, a] in Q1 is 9000, and 6000 would clear it
-      T[under, b] in Q1 is 1000, and 2000 would clear it
-      T[under, pot] in Q1 is 1000000, and 943000 would clear it
-
-    1 failure: share in Q1, row over
-      T[over, cut] in Q1 is 951000 (two digits may be swapped), and 915000 would clear it
-      T[over, a] in Q1 is 9000, and 19000 would clear it
-      T[over, b] in Q1 is 1000, and 0 would clear it
-      T[over, pot] in Q1 is 1000000, and 1057000 would clear it
-
-    Verdict: rejected (2 passed, 2 failed, 0 lacking data)
-
-    """
-  expect_rejection([sheet], [share], "", stdout)
-}
-
-test "a wrong cut fails, whichever factor is named through $row" with scenarios {
-  checks: List<Text> = [
-    `{"id": "first", "formula": "T[cut, x] = T[$row, x] * T[pot, x] / sum(T[a..b, x])", "rows": ["a"]}`,
-    `{"id": "second", "formula": "T[cut, x] = T[a, x] * T[$row, x] / (T[a, x] + T[b, x])", "rows": ["pot"]}`,
-  ]
-
-  stdout = """
-    failed          first in Q1, row a: (799500 to 800500) should be = (849575 to 950475)
-    failed          second in Q1, row pot: (799500 to 800500) should be = (849575 to 950475)
-
-    2 linked failures: first in Q1, row a; second in Q1, row pot
-      T[a, x] in Q1 is 9000, and 4000 would clear them all
-      T[b, x] in Q1 is 1000, and 2000 would clear them all
-      T[pot, x] in Q1 is 1000000, and 889000 would clear them all
-      T[cut, x] in Q1 is 800000, and 900000 would clear them all
-
-    Verdict: rejected (0 passed, 2 failed, 0 lacking data)
-
-    """
-  expect_rejection([pot_with_cut("800000")], checks, "", stdout)
 }
 
 test "a table in thousands is multiplied, apart from its ratio, and five cells are named"

@@ -2,6 +2,7 @@
 // `Inputs`, and runs the command inside `with_inputs`. The first test of any file is one to copy.
 //
 // - verdicts.tests: outcomes, empty tables and the verdict
+// - shares.tests: checks that divide one sum by another
 // - suspects.tests: clusters, and the values that are suggested for one cell
 // - command.tests: the output's form, bad input and closed pipes
 import json
