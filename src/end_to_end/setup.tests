@@ -4,6 +4,7 @@
 // - verdicts.tests: outcomes, empty tables and the verdict
 // - shares.tests: checks that divide one sum by another
 // - suspects.tests: clusters, and the values that are suggested for one cell
+// - corrections.tests: mistakes that touch several cells
 // - command.tests: the output's form, bad input and closed pipes
 import json
 import server/scenarios { read_file, write_file }
