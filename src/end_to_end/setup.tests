@@ -5,6 +5,7 @@
 // - shares.tests: checks that divide one sum by another
 // - suspects.tests: clusters, and the values that are suggested for one cell
 // - corrections.tests: mistakes that touch several cells
+// - drafts.tests: what `--draft` writes
 // - command.tests: the output's form, bad input and closed pipes
 import json
 import server/scenarios { read_file, write_file }

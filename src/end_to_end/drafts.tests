@@ -1,75 +1,44 @@
-// These tests run the real main on a simulated machine.
-import json
+// What `--draft` puts in, and how it writes its file.
 import server/scenarios { CommandResult, check_concurrent, read_file, run_command, write_file }
+import ./setup { Inputs, Sheet, with_inputs }
 
-const header = "period,table,row,column,value,precision\n"
+const carried = `{"id": "carried", "formula": "T[open, x] = T[close, x, -1]"}`
+const fee_check = `{"id": "fee", "formula": "B[fee, v] >= 0"}`
 
-fn rules_of(periods: Str, tables: [Text], checks: [Text]) -> Text {
-  "\{\"periods\": {periods}, \"tables\": [{tables.join(",")}], \"checks\": [{checks.join(",")}]}"
-}
-
-fn table_t(rows: Str, columns: Str, precision: Str) -> Text {
-  "\{\"name\": \"T\", \"rows\": {rows}, \"columns\": {columns}, \"precision\": \"{precision}\"}"
-}
-
-// A table and its figures in Q1. Each row has its name and then its figures, where "_" is a blank
-// and "0.8~0.01" has a precision of its own.
-data Sheet { name: Text, precision: Text, columns: Text, rows: List<Text> }
-
-fn Sheet.table(self) -> Text {
-  rows = json.encode(@rows.map(row => copy row.cut(' ').0))
-  columns = json.encode(@columns.words().map(name => copy name))
-  "\{\"name\": \"{@name}\", \"rows\": {rows}, \"columns\": {columns}, \"precision\": \"{@precision}\"}"
-}
-
-fn Sheet.figures(self) -> Text {
-  var lines = ""
-  for row in @rows {
-    words = row.words().list()
-    for at, column in @columns.words().list() {
-      (value, precision) = words[at + 1].cut('~')
-      lines.add("Q1,{@name},{words[0]},{column},{value.replace("_", "")},{precision else ""}\n")
-    }
-  }
-
-  lines
-}
-
-fn with_sheets(sheets: [Sheet], checks: [Text], scene: fn(Str)) {
-  figures = header + sheets.map(sheet => sheet.figures()).join("")
-  scenarios.run(main, autostart: false, () => {
-    write_file("rules", rules_of(`["Q1"]`, sheets.map(sheet => sheet.table()), checks))
-    write_file("figures", figures)
-    scene(figures)
-    expect read_file("figures") == figures
-  })
+fn fee_of(value: Str) -> Sheet {
+  Sheet { name: "B", precision: "1", columns: "v", rows: ["fee: {value}"] }
 }
 
 test "a draft has each clear-cut value, and can be judged again" with scenarios {
-  sheets: List<Sheet> = [
-    Sheet {
-      name: "Loans",
-      precision: "1000",
-      columns: "good bad all",
-      rows: ["homes 410000 72000 437000", "firms 320000 55000 375000", "total 730000 82000 812000"],
-    },
-    Sheet {
-      name: "Assets",
-      precision: "1000",
-      columns: "v",
-      rows: ["cash 120000", "bonds 830000", "total 990000"],
-    },
-    Sheet { name: "Funds", precision: "1000", columns: "v", rows: ["total 950000"] },
-    Sheet { name: "Key", precision: "1000", columns: "v", rows: ["size 950000"] },
-  ]
-
-  checks: List<Text> = [
-    `{"id": "down", "formula": "Loans[total, $column] = sum(Loans[homes..firms, $column])"}`,
-    `{"id": "across", "formula": "Loans[$row, all] = Loans[$row, good] + Loans[$row, bad]"}`,
-    `{"id": "adds", "formula": "Assets[total, v] = Assets[cash, v] + Assets[bonds, v]"}`,
-    `{"id": "balances", "formula": "Assets[total, v] = Funds[total, v]"}`,
-    `{"id": "size", "formula": "Key[size, v] = Assets[total, v]"}`,
-  ]
+  inputs = Inputs {
+    sheets: [
+      Sheet {
+        name: "Loans",
+        precision: "1000",
+        columns: "good bad all",
+        rows: [
+          "homes: 410000 72000 437000",
+          "firms: 320000 55000 375000",
+          "total: 730000 82000 812000",
+        ],
+      },
+      Sheet {
+        name: "Assets",
+        precision: "1000",
+        columns: "v",
+        rows: ["cash: 120000", "bonds: 830000", "total: 990000"],
+      },
+      Sheet { name: "Funds", precision: "1000", columns: "v", rows: ["total: 950000"] },
+      Sheet { name: "Key", precision: "1000", columns: "v", rows: ["size: 950000"] },
+    ],
+    checks: [
+      `{"id": "down", "formula": "Loans[total, $column] = sum(Loans[homes..firms, $column])"}`,
+      `{"id": "across", "formula": "Loans[$row, all] = Loans[$row, good] + Loans[$row, bad]"}`,
+      `{"id": "adds", "formula": "Assets[total, v] = Assets[cash, v] + Assets[bonds, v]"}`,
+      `{"id": "balances", "formula": "Assets[total, v] = Funds[total, v]"}`,
+      `{"id": "size", "formula": "Key[size, v] = Assets[total, v]"}`,
+    ],
+  }
 
   stdout = """
     failed          down in Q1, column bad: (81500 to 82500) should be = (126000 to 128000)
@@ -89,26 +58,26 @@ test "a draft has each clear-cut value, and can be judged again" with scenarios 
     Verdict: rejected (4 passed, 5 failed, 0 lacking data)
 
     """
-  with_sheets(sheets, checks, figures => {
+  with_inputs(inputs, () => {
     expect run_command("rules figures --brief --draft draft")
       == CommandResult { exit_code: 1, stdout }
     expect read_file("draft")
-      == figures.replace(",72000,", ",27000,").replace(",990000,", ",950000,")
+      == inputs.figures().replace(",72000,", ",27000,").replace(",990000,", ",950000,")
     expect run_command("rules draft --brief")
       == CommandResult { stdout: "Verdict: ready (9 passed, 0 failed, 0 lacking data)\n" }
   })
 }
 
-const fee_check = `{"id": "fee", "formula": "B[fee, v] >= 0"}`
-
-fn fee_of(value: Str) -> Sheet {
-  Sheet { name: "B", precision: "1", columns: "v", rows: ["fee {value}"] }
-}
-
 test "a draft leaves a cluster alone if more cells would do as well, or it only fails a bound"
     with scenarios {
-  parts = Sheet { name: "A", precision: "1", columns: "v", rows: ["x 31", "y 42", "total 90"] }
-  adds = `{"id": "adds", "formula": "A[total, v] = A[x, v] + A[y, v]"}`
+  inputs = Inputs {
+    sheets: [
+      Sheet { name: "A", precision: "1", columns: "v", rows: ["x: 31", "y: 42", "total: 90"] },
+      fee_of("-17"),
+    ],
+    checks: [`{"id": "adds", "formula": "A[total, v] = A[x, v] + A[y, v]"}`, fee_check],
+  }
+
   stdout = """
     failed          adds in Q1: (89.5 to 90.5) should be = (72 to 74)
     failed          fee in Q1: (-17.5 to -16.5) should be >= 0
@@ -125,23 +94,29 @@ test "a draft leaves a cluster alone if more cells would do as well, or it only 
     Verdict: rejected (0 passed, 2 failed, 0 lacking data)
 
     """
-  with_sheets([parts, fee_of("-17")], [adds, fee_check], figures => {
+  with_inputs(inputs, () => {
     expect run_command("rules figures --suspects 1 --draft draft")
       == CommandResult { exit_code: 1, stdout }
-    expect read_file("draft") == figures
+    expect read_file("draft") == inputs.figures()
   })
 }
 
 test "a draft doesn't hide a breach of a bound" with scenarios {
-  sheets: List<Sheet> = [
-    Sheet { name: "T", precision: "1000", columns: "x", rows: ["capital 60000", "risk 1000000"] },
-    Sheet { name: "U", precision: "1000", columns: "x", rows: ["risk 1000000"] },
-  ]
-
-  checks: List<Text> = [
-    `{"id": "ratio", "formula": "T[capital, x] / T[risk, x] >= 0.08"}`,
-    `{"id": "tie", "formula": "T[risk, x] = U[risk, x]"}`,
-  ]
+  inputs = Inputs {
+    sheets: [
+      Sheet {
+        name: "T",
+        precision: "1000",
+        columns: "x",
+        rows: ["capital: 60000", "risk: 1000000"],
+      },
+      Sheet { name: "U", precision: "1000", columns: "x", rows: ["risk: 1000000"] },
+    ],
+    checks: [
+      `{"id": "ratio", "formula": "T[capital, x] / T[risk, x] >= 0.08"}`,
+      `{"id": "tie", "formula": "T[risk, x] = U[risk, x]"}`,
+    ],
+  }
 
   stdout = """
     failed          ratio in Q1: (0.0594702648676 to 0.0605302651326) should be >= 0.08
@@ -155,20 +130,29 @@ test "a draft doesn't hide a breach of a bound" with scenarios {
     Verdict: rejected (1 passed, 1 failed, 0 lacking data)
 
     """
-  with_sheets(sheets, checks, figures => {
+  with_inputs(inputs, () => {
     expect run_command("rules figures --draft draft") == CommandResult { exit_code: 1, stdout }
-    expect read_file("draft") == figures
+    expect read_file("draft") == inputs.figures()
   })
 }
 
-const balances =
-  `{"name": "T", "rows": ["open", "move", "close"], "columns": ["x"], "precision": "1"}`
-
-const carried = `{"id": "carried", "formula": "T[open, x] = T[close, x, -1]"}`
-
 test "a draft doesn't change an earlier period to fit a later one" with scenarios {
-  rolls = `{"id": "rolls", "formula": "T[close, x] = T[open, x] + T[move, x]", "periods": ["Q2"]}`
-  figures = "{header}Q1,T,close,x,500,\nQ2,T,open,x,900,\nQ2,T,move,x,10,\nQ2,T,close,x,910,\n"
+  inputs = Inputs {
+    periods: ["Q1", "Q2"],
+    sheets: [
+      Sheet {
+        name: "T",
+        precision: "1",
+        columns: "x",
+        rows: ["open: . | 900", "move: . | 10", "close: 500 | 910"],
+      },
+    ],
+    checks: [
+      carried,
+      `{"id": "rolls", "formula": "T[close, x] = T[open, x] + T[move, x]", "periods": ["Q2"]}`,
+    ],
+  }
+
   stdout = """
     failed          carried in Q2: (899.5 to 900.5) should be = (499.5 to 500.5)
     passed          rolls in Q2
@@ -181,28 +165,39 @@ test "a draft doesn't change an earlier period to fit a later one" with scenario
     Verdict: rejected (1 passed, 1 failed, 0 lacking data)
 
     """
-  scenarios.run(main, autostart: false, () => {
-    write_file("rules", rules_of(`["Q1", "Q2"]`, [balances], [carried, rolls]))
-    write_file("figures", figures)
+  with_inputs(inputs, () => {
     expect run_command("rules figures --draft draft") == CommandResult { exit_code: 1, stdout }
-    expect read_file("draft") == figures
+    expect read_file("draft") == inputs.figures()
   })
 }
 
 test "a draft has the values that clear an equality of their own period" with scenarios {
-  fees = `{"name": "F", "rows": ["fee", "cost", "share"], "columns": ["x"], "precision": "1", "periods": ["Q2"]}`
-  checks: List<Text> = [
-    carried,
-    `{"id": "rolls", "formula": "T[close, x] = T[open, x] + T[move, x]"}`,
-    `{"id": "sign", "formula": "F[fee, x] >= 0"}`,
-    `{"id": "paid", "formula": "F[fee, x] = F[cost, x]"}`,
-    `{"id": "cap", "formula": "F[share, x] <= 25"}`,
-  ]
+  inputs = Inputs {
+    periods: ["Q1", "Q2"],
+    sheets: [
+      Sheet {
+        name: "T",
+        precision: "1",
+        columns: "x",
+        rows: ["open: 470 | 500", "move: 30 | 10", "close: 640 | 510"],
+      },
+      Sheet {
+        name: "F",
+        precision: "1",
+        columns: "x",
+        rows: ["fee: -17", "cost: 17", "share: 31"],
+        due: ["Q2"],
+      },
+    ],
+    checks: [
+      carried,
+      `{"id": "rolls", "formula": "T[close, x] = T[open, x] + T[move, x]"}`,
+      `{"id": "sign", "formula": "F[fee, x] >= 0"}`,
+      `{"id": "paid", "formula": "F[fee, x] = F[cost, x]"}`,
+      `{"id": "cap", "formula": "F[share, x] <= 25"}`,
+    ],
+  }
 
-  figures = header
-    + "Q1,T,open,x,470,\nQ1,T,move,x,30,\nQ1,T,close,x,640,\n"
-    + "Q2,T,open,x,500,\nQ2,T,move,x,10,\nQ2,T,close,x,510,\n"
-    + "Q2,F,fee,x,-17,\nQ2,F,cost,x,17,\nQ2,F,share,x,31,\n"
   stdout = """
     failed          carried in Q2: (499.5 to 500.5) should be = (639.5 to 640.5)
     failed          rolls in Q1: (639.5 to 640.5) should be = (499 to 501)
@@ -233,23 +228,24 @@ test "a draft has the values that clear an equality of their own period" with sc
     Verdict: rejected (5 passed, 1 failed, 0 lacking data)
 
     """
-  scenarios.run(main, autostart: false, () => {
-    write_file("rules", rules_of(`["Q1", "Q2"]`, [balances, fees], checks))
-    write_file("figures", figures)
+  with_inputs(inputs, () => {
     expect run_command("rules figures --brief --draft draft")
       == CommandResult { exit_code: 1, stdout }
-    expect read_file("draft") == figures.replace(",640,", ",500,").replace(",-17,", ",17,")
+    expect read_file("draft") == inputs.figures().replace(",640,", ",500,").replace(",-17,", ",17,")
     expect run_command("rules draft --brief")
       == CommandResult { exit_code: 1, stdout: judged_again }
   })
 }
 
 test "a draft leaves a correction alone, and is written with nothing put in" with scenarios {
-  sheet = Sheet { name: "T", precision: "1", columns: "x", rows: ["a 70", "b 30"] }
-  checks: List<Text> = [
-    `{"id": "first", "formula": "T[a, x] = 30"}`,
-    `{"id": "second", "formula": "T[b, x] = 70"}`,
-  ]
+  inputs = Inputs {
+    sheets: [Sheet { name: "T", precision: "1", columns: "x", rows: ["a: 70", "b: 30"] }],
+    checks: [
+      `{"id": "first", "formula": "T[a, x] = 30"}`,
+      `{"id": "second", "formula": "T[b, x] = 70"}`,
+    ],
+  }
+
   stdout = """
     failed          first in Q1: (69.5 to 70.5) should be = 30
     failed          second in Q1: (29.5 to 30.5) should be = 70
@@ -269,28 +265,29 @@ test "a draft leaves a correction alone, and is written with nothing put in" wit
     Verdict: rejected (0 passed, 2 failed, 0 lacking data)
 
     """
-  with_sheets([sheet], checks, figures => {
+  with_inputs(inputs, () => {
     expect run_command("rules figures --draft draft") == CommandResult { exit_code: 1, stdout }
-    expect read_file("draft") == figures
+    expect read_file("draft") == inputs.figures()
   })
 }
 
 test "a draft gives a blank its line, and the JSON lists it last" with scenarios {
-  checks: List<Text> = [
-    `{"id": "down", "formula": "T[total, $column] = sum(T[homes..\"firms, small\", $column])", "blanks": "zero"}`,
-    `{"id": "same", "formula": "T[$row, x] = T[$row, y]", "blanks": "zero"}`,
-  ]
+  inputs = Inputs {
+    sheets: [
+      Sheet {
+        name: "T",
+        precision: "0.5",
+        columns: "x y",
+        rows: ["homes: 10.0 10.0", "firms, small: 7.5 .", "total: 17.5 17.5"],
+      },
+    ],
+    checks: [
+      `{"id": "down", "formula": "T[total, $column] = sum(T[homes..\"firms, small\", $column])", "blanks": "zero"}`,
+      `{"id": "same", "formula": "T[$row, x] = T[$row, y]", "blanks": "zero"}`,
+    ],
+    header: "value,period,table,row,column",
+  }
 
-  table = table_t(`["homes", "firms, small", "total"]`, `["x", "y"]`, "0.5")
-  figures = """
-    value,period,table,row,column
-    10.0,Q1,T,homes,x
-    10.0,Q1,T,homes,y
-    7.5,Q1,T,"firms, small",x
-    17.5,Q1,T,total,x
-    17.5,Q1,T,total,y
-
-    """
   stdout = `{"verdict":"rejected","counts":{"passed":3,"failed":2,"lacking_data":0},`
     + `"results":[{"at":{"check":"down","period":"Q1","column":"y"},"outcome":"failed",`
     + `"mismatch":{"left":{"low":"17.25","high":"17.75"},"comparison":"=","right":{"low":"9.75","high":"10.25"}}},`
@@ -314,49 +311,50 @@ test "a draft gives a blank its line, and the JSON lists it last" with scenarios
     Verdict: ready (5 passed, 0 failed, 0 lacking data)
 
     """
-  scenarios.run(main, autostart: false, () => {
-    write_file("rules", rules_of(`["Q1"]`, [table], checks))
-    write_file("figures", figures)
+  with_inputs(inputs, () => {
     expect run_command("rules figures --json --brief --draft draft")
       == CommandResult { exit_code: 1, stdout }
-    expect read_file("draft") == "{figures}7.5,Q1,T,\"firms, small\",y\n"
+    expect read_file("draft") == "{inputs.figures()}7.5,Q1,T,\"firms, small\",y\n"
     expect run_command("rules draft") == CommandResult { stdout: judged_again }
   })
 }
 
 test "a draft is written whatever the verdict" with scenarios {
   (value, exit_code) = each(("17", u8(0)), ("_", u8(3)))
-  with_sheets([fee_of(value)], [fee_check], figures => {
+  inputs = Inputs { sheets: [fee_of(value)], checks: [fee_check] }
+  with_inputs(inputs, () => {
     run = run_command("rules figures --json --draft draft")
     expect run.exit_code == exit_code and run.stdout.ends_with(`,"draft":[]}` + "\n")
-    expect read_file("draft") == figures
+    expect read_file("draft") == inputs.figures()
   })
 }
 
 test "the report names five of the cells that were put in, and counts the rest" with scenarios {
-  sheet = Sheet {
-    name: "T",
-    precision: "1",
-    columns: "a b c d e f g",
-    rows: ["r -1 -2 -3 -4 -5 -6 -7"],
+  inputs = Inputs {
+    sheets: [
+      Sheet {
+        name: "T",
+        precision: "1",
+        columns: "a b c d e f g",
+        rows: ["r: -1 -2 -3 -4 -5 -6 -7"],
+      },
+    ],
+    checks: [`{"id": "sign", "formula": "T[r, $column] = abs(T[r, $column])"}`],
   }
 
-  with_sheets(
-    [sheet],
-    [`{"id": "sign", "formula": "T[r, $column] = abs(T[r, $column])"}`],
-    figures => {
-      expect run_command("rules figures --draft draft").stdout.contains(
-        "\n\nDraft: put in T[r, a] in Q1; T[r, b] in Q1; T[r, c] in Q1; T[r, d] in Q1; T[r, e] in Q1; and 2 more\n\nVerdict: "
-      )
+  with_inputs(inputs, () => {
+    expect run_command("rules figures --draft draft").stdout.contains(
+      "\n\nDraft: put in T[r, a] in Q1; T[r, b] in Q1; T[r, c] in Q1; T[r, d] in Q1; T[r, e] in Q1; and 2 more\n\nVerdict: "
+    )
 
-      expect read_file("draft") == figures.replace("-", "")
-    },
-  )
+    expect read_file("draft") == inputs.figures().replace("-", "")
+  })
 }
 
 test "a draft never replaces a file" with scenarios {
   name = each("old.csv", "figures", "rules")
-  with_sheets([fee_of("-17")], [fee_check], _ => {
+  inputs = Inputs { sheets: [fee_of("-17")], checks: [fee_check] }
+  with_inputs(inputs, () => {
     write_file("old.csv", "keep me\n")
     before = read_file(name)
     expect run_command("rules figures --draft {name}")
@@ -366,21 +364,24 @@ test "a draft never replaces a file" with scenarios {
 }
 
 test "of two runs that draft to one file, just one does" with scenarios {
-  with_sheets([fee_of("-17")], [fee_check], figures => {
-    write_file("other", figures.replace("-17", "-25"))
+  inputs = Inputs { sheets: [fee_of("-17")], checks: [fee_check] }
+  with_inputs(inputs, () => {
+    write_file("other", inputs.figures().replace("-17", "-25"))
     check_concurrent("rules figures --draft draft", "rules other --draft draft")
   })
 }
 
 test "bad input gives no draft" with scenarios {
-  with_sheets([fee_of("n/a")], [fee_check], _ => {
+  inputs = Inputs { sheets: [fee_of("n/a")], checks: [fee_check] }
+  with_inputs(inputs, () => {
     run = run_command("rules figures --draft draft")
     expect run.exit_code == 2 and run.stdout == "" and read_file("draft") is none
   })
 }
 
 test "a draft that can't be written gives no report" with scenarios {
-  with_sheets([fee_of("-17")], [fee_check], _ => {
+  inputs = Inputs { sheets: [fee_of("-17")], checks: [fee_check] }
+  with_inputs(inputs, () => {
     expect run_command("rules figures --draft missing/draft.csv") == CommandResult {
       exit_code: 4,
       stderr: "crosscheck: missing/draft.csv: no such file or folder\n",
@@ -389,17 +390,19 @@ test "a draft that can't be written gives no report" with scenarios {
 }
 
 test "a draft breaks no passing check, and the rest of the report stays as it was" with scenarios {
-  sheet = Sheet { name: "T", precision: "1", columns: "x", rows: ["a 30", "b 30"] }
-  checks: List<Text> = [
-    `{"id": "each", "formula": "T[$row, x] = 60"}`,
-    `{"id": "cap", "formula": "T[a, x] + T[b, x] <= 100"}`,
-  ]
+  inputs = Inputs {
+    sheets: [Sheet { name: "T", precision: "1", columns: "x", rows: ["a: 30", "b: 30"] }],
+    checks: [
+      `{"id": "each", "formula": "T[$row, x] = 60"}`,
+      `{"id": "cap", "formula": "T[a, x] + T[b, x] <= 100"}`,
+    ],
+  }
 
-  with_sheets([sheet], checks, figures => {
+  with_inputs(inputs, () => {
     plain = run_command("rules figures")
     stdout = plain.stdout.replace("Verdict: ", "Draft: put in T[a, x] in Q1\n\nVerdict: ")
     expect run_command("rules figures --draft draft") == CommandResult { ..plain, stdout }
-    expect read_file("draft") == figures.replace("a,x,30", "a,x,60")
+    expect read_file("draft") == inputs.figures().replace("a,x,30", "a,x,60")
     expect run_command("rules draft").stdout.contains("passed          cap in Q1\n")
   })
 }
