@@ -1,6 +1,6 @@
 // The form of the command's output, and what it does with bad input or a closed pipe.
-import server/scenarios { CommandResult, run_command, start_command }
-import ./setup { parts_and_total, with_inputs }
+import server/scenarios { CommandResult, run_command, start_command, write_file }
+import ./setup { Inputs, Sheet, parts_and_total, with_inputs }
 
 test "the report can be JSON" with scenarios {
   with_inputs(parts_and_total("100", "200", "320"), () => {
@@ -55,5 +55,18 @@ test "a reader that goes away ends the tool with 141" with scenarios {
     process = start_command("rules figures")
     process.close_output()
     expect process.wait_for_exit(1m) == 141
+  })
+}
+
+test "a cell that's given twice is bad input, even with the same value" with scenarios {
+  inputs = Inputs {
+    sheets: [Sheet { name: "T", precision: "1", columns: "x", rows: ["a: 5"] }],
+    checks: [`{"id": "sign", "formula": "T[a, x] >= 0"}`],
+  }
+
+  with_inputs(inputs, () => {
+    write_file("other", inputs.figures() + "Q1,T,a,x,5,\n")
+    stderr = "crosscheck: other: line 3: T[a, x] in Q1 is given twice\n"
+    expect run_command("rules other") == CommandResult { exit_code: 2, stderr }
   })
 }

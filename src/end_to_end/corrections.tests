@@ -369,3 +369,98 @@ test "the JSON has each correction in full, and leaves out the value of a blank"
     expect run_command("rules figures --json --brief") == CommandResult { exit_code: 1, stdout }
   })
 }
+
+test "if two tables differ in their units, either may be corrected" with scenarios {
+  inputs = Inputs {
+    sheets: [
+      Sheet {
+        name: "Loans",
+        precision: "1000",
+        columns: "v",
+        rows: ["homes: 410000000", "firms: 325000000", "total: 735000000"],
+      },
+      Sheet {
+        name: "Key",
+        precision: "1000",
+        columns: "v",
+        rows: ["homes: 410000", "firms: 325000"],
+      },
+    ],
+    checks: [
+      `{"id": "adds", "formula": "Loans[total, v] = sum(Loans[homes..firms, v])"}`,
+      `{"id": "tie", "formula": "Key[$row, v] = Loans[$row, v]"}`,
+    ],
+  }
+
+  stdout = """
+    failed          tie in Q1, row homes: (409500 to 410500) should be = (409999500 to 410000500)
+    failed          tie in Q1, row firms: (324500 to 325500) should be = (324999500 to 325000500)
+
+    1 failure: tie in Q1, row homes
+      Key[homes, v] in Q1 is 410000 (it may be in the wrong units), and 410000000 would clear it
+
+    1 failure: tie in Q1, row firms
+      Key[firms, v] in Q1 is 325000 (it may be in the wrong units), and 325000000 would clear it
+
+    Correction: multiply Key by 1000, which would clear tie in Q1, row homes; tie in Q1, row firms
+      Key[homes, v] in Q1 is 410000, and would be 410000000
+      Key[firms, v] in Q1 is 325000, and would be 325000000
+
+    Correction: divide Loans by 1000, which would clear tie in Q1, row homes; tie in Q1, row firms
+      Loans[homes, v] in Q1 is 410000000, and would be 410000
+      Loans[firms, v] in Q1 is 325000000, and would be 325000
+      Loans[total, v] in Q1 is 735000000, and would be 735000
+
+    Verdict: rejected (1 passed, 2 failed, 0 lacking data)
+
+    """
+  with_inputs(inputs, () => {
+    expect run_command("rules figures --brief") == CommandResult { exit_code: 1, stdout }
+  })
+}
+
+test "two whole columns are swapped back" with scenarios {
+  inputs = Inputs {
+    sheets: [
+      Sheet {
+        name: "Loans",
+        precision: "exact",
+        columns: "gross impaired net",
+        rows: ["homes: 30 410 380", "firms: 55 320 265", "total: 85 730 645"],
+      },
+    ],
+    checks: [
+      `{"id": "net", "formula": "Loans[$row, net] = Loans[$row, gross] - Loans[$row, impaired]"}`,
+      `{"id": "adds", "formula": "Loans[total, $column] = sum(Loans[homes..firms, $column])"}`,
+    ],
+  }
+
+  stdout = """
+    failed          net in Q1, row homes: 380 should be = -380
+    failed          net in Q1, row firms: 265 should be = -265
+    failed          net in Q1, row total: 645 should be = -645
+
+    1 failure: net in Q1, row homes
+      no change to one cell was found that helps and does no harm
+
+    1 failure: net in Q1, row firms
+      no change to one cell was found that helps and does no harm
+
+    1 failure: net in Q1, row total
+      no change to one cell was found that helps and does no harm
+
+    Correction: swap columns gross and impaired, which would clear net in Q1, row homes; net in Q1, row firms; net in Q1, row total
+      Loans[homes, gross] in Q1 is 30, and would be 410
+      Loans[homes, impaired] in Q1 is 410, and would be 30
+      Loans[firms, gross] in Q1 is 55, and would be 320
+      Loans[firms, impaired] in Q1 is 320, and would be 55
+      Loans[total, gross] in Q1 is 85, and would be 730
+      and 1 more
+
+    Verdict: rejected (3 passed, 3 failed, 0 lacking data)
+
+    """
+  with_inputs(inputs, () => {
+    expect run_command("rules figures --brief") == CommandResult { exit_code: 1, stdout }
+  })
+}

@@ -406,3 +406,53 @@ test "a draft breaks no passing check, and the rest of the report stays as it wa
     expect run_command("rules draft").stdout.contains("passed          cap in Q1\n")
   })
 }
+
+test "a draft skips a value that would break a cap, and goes on to the next" with scenarios {
+  inputs = Inputs {
+    sheets: [Sheet { name: "T", precision: "1", columns: "x", rows: ["a: 30", "b: 20", "c: 1"] }],
+    checks: [
+      `{"id": "a", "formula": "T[a, x] = 60"}`,
+      `{"id": "b", "formula": "T[b, x] = 61"}`,
+      `{"id": "c", "formula": "T[c, x] = 5"}`,
+      `{"id": "cap", "formula": "sum(T[*, x]) <= 100"}`,
+    ],
+  }
+
+  stdout = """
+    failed          a in Q1: (29.5 to 30.5) should be = 60
+    failed          b in Q1: (19.5 to 20.5) should be = 61
+    failed          c in Q1: (0.5 to 1.5) should be = 5
+
+    1 failure: a in Q1
+      T[a, x] in Q1 is 30, and 60 would clear it
+
+    1 failure: b in Q1
+      T[b, x] in Q1 is 20, and 61 would clear it
+
+    1 failure: c in Q1
+      T[c, x] in Q1 is 1, and 5 would clear it
+
+    Draft: put in T[a, x] in Q1; T[c, x] in Q1
+
+    Verdict: rejected (1 passed, 3 failed, 0 lacking data)
+
+    """
+  judged_again = """
+    passed          a in Q1
+    failed          b in Q1: (19.5 to 20.5) should be = 61
+    passed          c in Q1
+    passed          cap in Q1
+
+    1 failure: b in Q1
+      no change to one cell was found that helps and does no harm
+
+    Verdict: rejected (3 passed, 1 failed, 0 lacking data)
+
+    """
+  with_inputs(inputs, () => {
+    expect run_command("rules figures --brief --draft draft")
+      == CommandResult { exit_code: 1, stdout }
+    expect read_file("draft") == "{inputs.header}\nQ1,T,a,x,60,\nQ1,T,b,x,20,\nQ1,T,c,x,5,\n"
+    expect run_command("rules draft") == CommandResult { exit_code: 1, stdout: judged_again }
+  })
+}

@@ -1,6 +1,6 @@
 // The clusters of failures, and the values that are suggested for one cell.
 import server/scenarios { CommandResult, run_command }
-import ./setup { Inputs, parts_and_total, with_inputs }
+import ./setup { Inputs, Sheet, parts_and_total, with_inputs }
 
 // Returns the report's paragraph on the first cluster.
 fn first_cluster(inputs: Inputs) -> Text {
@@ -65,4 +65,38 @@ test "a cluster says which failures each suspect clears, and which are left" wit
       no change to one cell was found that helps and does no harm
       the unexplained failures most often read T[b, x] in Q1
     """
+}
+
+test "a rate in the wrong units is a suspect, though it leaves a failure" with scenarios {
+  inputs = Inputs {
+    sheets: [
+      Sheet { name: "T", precision: "exact", columns: "x", rows: ["rate: 4.25"] },
+      Sheet {
+        name: "L",
+        precision: "100",
+        columns: "base fee",
+        rows: ["homes: 1000000 42500", "firms: 2000000 85000"],
+      },
+    ],
+    checks: [
+      `{"id": "fee", "formula": "L[$row, fee] = L[$row, base] * T[rate, x]"}`,
+      `{"id": "floor", "formula": "T[rate, x] >= 9"}`,
+    ],
+  }
+
+  stdout = """
+    failed          fee in Q1, row homes: (42450 to 42550) should be = (4249787.5 to 4250212.5)
+    failed          fee in Q1, row firms: (84950 to 85050) should be = (8499787.5 to 8500212.5)
+    failed          floor in Q1: 4.25 should be >= 9
+
+    3 linked failures: fee in Q1, row homes; fee in Q1, row firms; floor in Q1
+      T[rate, x] in Q1 is 4.25 (it may be in the wrong units), and 0.0425 would clear fee in Q1, row homes; fee in Q1, row firms
+      no suspect clears floor in Q1
+
+    Verdict: rejected (0 passed, 3 failed, 0 lacking data)
+
+    """
+  with_inputs(inputs, () => {
+    expect run_command("rules figures --brief") == CommandResult { exit_code: 1, stdout }
+  })
 }

@@ -134,3 +134,60 @@ test "a failure rejects a return that has an empty table, and both are reported"
     expect run_command("rules figures --brief") == CommandResult { exit_code: 1, stdout }
   })
 }
+
+test "a quoted name, a repeated total, min and max are all judged" with scenarios {
+  inputs = Inputs {
+    sheets: [
+      Sheet {
+        name: "F 01",
+        precision: "10",
+        columns: "x",
+        rows: ["a: 100", "b: 200", "total: 320"],
+      },
+      Sheet { name: "G", precision: "10", columns: "x", rows: ["low: 100", "high: _"] },
+    ],
+    checks: [
+      `{"id": "twice", "formula": "2 * 'F 01'[total, x] = sum('F 01'[*, x])"}`,
+      `{"id": "least", "formula": "G[low, x] = min('F 01'[a..b, x])"}`,
+      `{"id": "most", "formula": "G[high, x] = max('F 01'[a..b, x])"}`,
+    ],
+  }
+
+  stdout = """
+    failed          twice in Q1: (630 to 650) should be = (605 to 635), but they share a figure and differ by (5 to 35)
+    passed          least in Q1
+    lacking data    most in Q1: no figure for G[high, x] in Q1
+
+    1 failure: twice in Q1
+      F 01[total, x] in Q1 is 320, and 300 would clear it
+      F 01[a, x] in Q1 is 100, and 110 would clear it
+      F 01[b, x] in Q1 is 200, and 220 would clear it
+
+    Verdict: rejected (1 passed, 1 failed, 1 lacking data)
+
+    """
+  with_inputs(inputs, () => {
+    expect run_command("rules figures") == CommandResult { exit_code: 1, stdout }
+  })
+}
+
+test "the first table to use $row supplies the rows, even in a division" with scenarios {
+  inputs = Inputs {
+    sheets: [
+      Sheet { name: "T", precision: "exact", columns: "x", rows: ["a: 40", "b: 20", "c: 900"] },
+      Sheet { name: "U", precision: "exact", columns: "x", rows: ["b: 4", "a: 2"] },
+    ],
+    checks: [`{"id": "scaled", "formula": "U[$row, x] * T[$row, x] / U[a, x] <= 50"}`],
+  }
+
+  stdout = """
+    passed          scaled in Q1, row b
+    passed          scaled in Q1, row a
+
+    Verdict: ready (2 passed, 0 failed, 0 lacking data)
+
+    """
+  with_inputs(inputs, () => {
+    expect run_command("rules figures") == CommandResult { stdout }
+  })
+}
