@@ -1,11 +1,6 @@
 import ./budget { usual_steps }
 import ./change { outcome_with }
-import ./helpers { Entry, Letter, Recipe, Small, cell_a, checks_of, column_of }
-import ./report { judge }
-
-fn equation_of(figures: [Text], formula: Text, blanks: Blanks = :lacking) -> Equation {
-  judge(column_of(figures), checks_of([formula], blanks)).findings[0].equation
-}
+import ./helpers { Entry, Letter, Recipe, Small, cell_a, equation_of }
 
 fn gap_of(formula: Text) -> Text? { Balance.of(equation_of(["7", "3"], formula))?.gap.text() }
 

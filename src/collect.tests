@@ -1,6 +1,6 @@
 import ./equation { Outcome }
 import ./expression { Blanks }
-import ./helpers { Entry, Recipe, checks_of, column_of }
+import ./helpers { Entry, Recipe, checks_of, column_of, equation_of }
 import ./report { judge }
 
 fn outcome_of(figures: [Text], formula: Text) -> Outcome {
@@ -40,8 +40,7 @@ test "collecting never widens a range, and leaves it alone if no cell is read tw
   recipe: Recipe,
   blanks: Blanks,
 ) {
-  filing = column_of(entries.map(entry => entry.text()))
-  equation = judge(filing, checks_of([recipe.text()], blanks)).findings[0].equation
+  equation = equation_of(entries.map(entry => entry.text()), recipe.text(), blanks)
   difference = equation.difference().range(blanks)
   if (equation.left.range(blanks), equation.right.range(blanks)) is (some(left), some(right)) {
     range = difference else panic("collecting lost the range")

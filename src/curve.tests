@@ -1,10 +1,5 @@
 import ./fraction { Fraction }
-import ./helpers { Division, Entry, Recipe, Small, cell_a, checks_of, column_of, number }
-import ./report { judge }
-
-fn equation_of(figures: [Text], formula: Text, blanks: Blanks = :lacking) -> Equation {
-  judge(column_of(figures), checks_of([formula], blanks)).findings[0].equation
-}
+import ./helpers { Division, Entry, Recipe, Small, cell_a, equation_of, number }
 
 fn curve_of(figures: [Text], formula: Text) -> Curve? {
   gap_curves(equation_of(figures, formula), Set.of([cell_a])).swap_remove(cell_a)

@@ -1,7 +1,7 @@
 // Short ways to build the values that several modules' tests need.
 import ./check { Check }
 import ./correction { Correction }
-import ./equation { Comparison }
+import ./equation { Comparison, Equation }
 import ./expression { Blanks }
 import ./figure { Cell, Precision }
 import ./filing { Address, Filing, Table }
@@ -23,7 +23,7 @@ const letters = "abcdefgh"
 // Returns a filing with one column, whose rows are a, b, c and so on. A figure is written as "12",
 // "1200~100" if it's rounded to 100, or "" if it's blank.
 pub fn column_of(figures: [Text]) -> Filing {
-  rows = letters[..figures.size].char_list().map(letter => "{letter}")
+  rows = names_of(letters[..figures.size])
   table = Table { name: "T", rows, columns: ["x"], precision: :rounded(number("1")) }
   var filing = Filing(["Q1"], [table])
   for at, figure in figures {
@@ -45,6 +45,11 @@ pub fn checks_of(formulas: [Text], blanks: Blanks = :lacking) -> List<Check> {
   }
 
   checks
+}
+
+// Returns one check on such a column, with its figures filled in.
+pub fn equation_of(figures: [Text], formula: Text, blanks: Blanks = :lacking) -> Equation {
+  judge(column_of(figures), checks_of([formula], blanks)).findings[0].equation
 }
 
 // Writes a correction to that column as "a=1 b=", where b would be blank.
@@ -137,3 +142,15 @@ pub fn Division.text(self) -> Text {
 fn sum_text(weights: [Small; 4]) -> Text {
   "({weights[0]} * #a + #b * {weights[1]} - {-weights[2]} * #c + {weights[3]})"
 }
+
+// Two tables that have the same rows in different orders, so a span means other rows in each. A
+// test gives them either three rows or six.
+pub table Twin | three: Str | six: Str {
+  t            | "abc"      | "abcdef"
+  u            | "cab"      | "ebfadc"
+}
+
+pub fn Twin.three_rows(self) -> List<Text> { names_of(@three) }
+pub fn Twin.six_rows(self) -> List<Text> { names_of(@six) }
+
+fn names_of(rows: Str) -> List<Text> { rows.char_list().map(letter => "{letter}") }

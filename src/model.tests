@@ -3,20 +3,13 @@
 import random { Rng }
 import ./equation { Comparison, Outcome }
 import ./filing { Address }
+import ./helpers { Twin }
 import ./input { read_figures, read_rules }
 import ./report { judge }
 import ./summary { EmptyTable, Label, Summary, summarize }
 
 const periods: List<Text> = ["Q1", "Q2", "Q3", "Q4", "Q5"]
 const columns: List<Text> = ["x", "y", "z"]
-
-// The tables have the same rows, in different orders.
-table Sheet | rows: Str {
-  t         | "abcdef"
-  u         | "ebfadc"
-}
-
-fn Sheet.row_names(self) -> List<Text> { @rows.char_list().map(letter => "{letter}") }
 
 // A `step` of 0 is exact.
 data Entry { amount: Int?, step: Int }
@@ -25,7 +18,7 @@ data Entry { amount: Int?, step: Int }
 data Span { first: Text, last: Text }
 
 // `factor` times the sum of some cells. No span stands for $row or $column.
-data Part { factor: Int, sheet: Sheet, rows: Span?, columns: Span?, periods_back: Int }
+data Part { factor: Int, twin: Twin, rows: Span?, columns: Span?, periods_back: Int }
 
 data Rule {
   left: List<Part>,
@@ -37,24 +30,24 @@ data Rule {
   columns: List<Span>?,
 }
 
-pub type Return { due: Map<Sheet, List<Text>>, entries: Map<Address, Entry>, rules: List<Rule> }
+pub type Return { due: Map<Twin, List<Text>>, entries: Map<Address, Entry>, rules: List<Rule> }
 
 pub fn Return.draw(seed: u64) -> Return {
-  var rng = random.new(seed), due = Map<Sheet, List<Text>>(), entries = Map<Address, Entry>()
-  for sheet in Sheet.all {
+  var rng = random.new(seed), due = Map<Twin, List<Text>>(), entries = Map<Address, Entry>()
+  for twin in Twin.all {
     due_periods = periods.filter(_ => rng.below(4) > 0)
     for period in due_periods {
       is_left_empty = rng.below(8) == 0
-      for row in sheet.row_names() {
+      for row in twin.six_rows() {
         for column in columns {
           amount: Int? = if is_left_empty or rng.below(12) == 0 { none } else { rng.below(13) - 6 }
-          address = Address { period, table: sheet.name, row, column }
+          address = Address { period, table: twin.name, row, column }
           entries[address] = Entry { amount, step: rng.below(4) }
         }
       }
     }
 
-    due[sheet] = due_periods
+    due[twin] = due_periods
   }
 
   Return { due, entries, rules: List.filled_by(3, _ => draw_rule(edit rng)) }
@@ -76,11 +69,11 @@ fn draw_rule(edit rng: Rng) -> Rule {
 }
 
 fn draw_part(edit rng: Rng) -> Part {
-  sheet = Sheet.all[rng.below(2)]
+  twin = Twin.all[rng.below(2)]
   Part {
     factor: rng.below(6) - 2,
-    sheet,
-    rows: if rng.below(2) == 0 { none } else { draw_span(edit rng, sheet.row_names()) },
+    twin,
+    rows: if rng.below(2) == 0 { none } else { draw_span(edit rng, twin.six_rows()) },
     columns: if rng.below(2) == 0 { none } else { draw_span(edit rng, columns) },
     periods_back: max(rng.below(6) - 3, 0),
   }
@@ -99,7 +92,7 @@ fn draw_span(edit rng: Rng, names: [Text]) -> Span {
 
 // What $row could stand for, which is nothing if no part uses it.
 fn stepped_rows(parts: [Part]) -> List<Text> {
-  parts.first_where(part => part.rows is none)?.sheet.row_names() else []
+  parts.first_where(part => part.rows is none)?.twin.six_rows() else []
 }
 
 fn stepped_columns(parts: [Part]) -> List<Text> {
@@ -109,9 +102,9 @@ fn stepped_columns(parts: [Part]) -> List<Text> {
 // Writing a return as the command's two files.
 
 pub fn Return.rules_file(self) -> Text {
-  tables = Sheet.all.map(sheet => {
-    axes = "\"rows\": {quoted(sheet.row_names())}, \"columns\": {quoted(columns)}"
-    "\{\"name\": \"{sheet.name}\", {axes}, \"precision\": \"1\", \"periods\": {quoted(@due[sheet])}}"
+  tables = Twin.all.map(twin => {
+    axes = "\"rows\": {quoted(twin.six_rows())}, \"columns\": {quoted(columns)}"
+    "\{\"name\": \"{twin.name}\", {axes}, \"precision\": \"1\", \"periods\": {quoted(@due[twin])}}"
   })
 
   checks = List.filled_by(@rules.size, at => @rules[at].text("v{at}"))
@@ -148,7 +141,7 @@ fn side_text(parts: [Part]) -> Text {
     .map(part => {
       rows = part.rows?.text() else "$row"
       column = part.columns?.text() else "$column"
-      "{part.factor} * sum({part.sheet.name}[{rows}, {column}, -{part.periods_back}])"
+      "{part.factor} * sum({part.twin.name}[{rows}, {column}, -{part.periods_back}])"
     })
     .join(" + ")
 }
@@ -172,7 +165,7 @@ fn Return.expected(self) -> List<(Label, Outcome)> {
     parts = rule.left + rule.right
     for period in chosen(periods, rule.periods) {
       is_due = parts.all(
-        part => earlier(period, part.periods_back) is some(source) and @due[part.sheet].has(source)
+        part => earlier(period, part.periods_back) is some(source) and @due[part.twin].has(source)
       )
 
       if not is_due { continue }
@@ -207,14 +200,9 @@ fn earlier(period: Text, count: Int) -> Text? { periods.get((try periods.find(pe
 
 fn Part.cells(self, at: Label) -> List<Address> {
   period = earlier(at.period, @periods_back) else panic("the table is due")
-  rows = @rows?.names(@sheet.row_names()) else [at.row else panic("it has a row")]
+  rows = @rows?.names(@twin.six_rows()) else [at.row else panic("it has a row")]
   in_columns = @columns?.names(columns) else [at.column else panic("it has a column")]
-  rows.flat_map(row => in_columns.map(column => Address {
-    period,
-    table: @sheet.name,
-    row,
-    column,
-  }))
+  rows.flat_map(row => in_columns.map(column => Address { period, table: @twin.name, row, column }))
 }
 
 // Compares the left side minus the right with what rounding allows. It counts in halves.
@@ -249,13 +237,13 @@ fn Return.outcome(self, rule: Rule, at: Label) -> Outcome {
 }
 
 fn Return.empty_tables(self) -> List<EmptyTable> {
-  periods.flat_map(period => Sheet.all.filter_map(sheet => {
+  periods.flat_map(period => Twin.all.filter_map(twin => {
     has_figure = @entries.any(
-      (at, entry) => at.period == period and at.table == sheet.name and entry.amount is not none
+      (at, entry) => at.period == period and at.table == twin.name and entry.amount is not none
     )
 
-    if @due[sheet].has(period) and not has_figure {
-      EmptyTable { period, table: sheet.name }
+    if @due[twin].has(period) and not has_figure {
+      EmptyTable { period, table: twin.name }
     } else {
       none
     }

@@ -1,12 +1,14 @@
 import ./curve { gap_curves }
 import ./expression { Blanks }
 import ./figure { Precision, Step }
-import ./helpers { Division, Entry, Recipe, Small, cell_a, checks_of, column_of, number }
+import ./helpers {
+  Division, Entry, Recipe, Small, cell_a, checks_of, column_of, equation_of, number,
+}
 import ./report { judge }
 
 // The profile of #a, as a figure that's rounded to whole numbers.
 fn profile_of(figures: [Text], formula: Text, blanks: Blanks = :lacking) -> Profile? {
-  equation = judge(column_of(figures), checks_of([formula], blanks)).findings[0].equation
+  equation = equation_of(figures, formula, blanks)
   gap = try gap_curves(equation, Set.of([cell_a])).swap_remove(cell_a)
   step = Step.of(number("1")) else panic("that's positive")
   Profile(gap, equation.comparison, Grid { step, precision: :rounded(step) })

@@ -8,34 +8,27 @@ import ./figure { Precision }
 import ./filing { Address, Filing, Table }
 import ./formula { Formula }
 import ./fraction { Fraction }
+import ./helpers { Twin }
 import ./report { judge }
 import ./summary { summarize }
 
 const periods: List<Text> = ["Q1", "Q2"]
 const columns: List<Text> = ["x", "y"]
 
-// The tables have the same rows in different orders, so a span means other rows in each.
-table Sheet | rows: Str {
-  t         | "abc"
-  u         | "cab"
-}
-
-fn Sheet.row_names(self) -> List<Text> { @rows.char_list().map(letter => "{letter}") }
-
 fn draw_filing(edit rng: Rng) -> Filing {
-  var filing = Filing(periods, Sheet.all.map(sheet => Table {
-    name: sheet.name,
-    rows: sheet.row_names(),
+  var filing = Filing(periods, Twin.all.map(twin => Table {
+    name: twin.name,
+    rows: twin.three_rows(),
     columns,
     precision: :exact,
   }))
 
   for period in periods {
-    for sheet in Sheet.all {
-      for row in sheet.row_names() {
+    for twin in Twin.all {
+      for row in twin.three_rows() {
         for column in columns {
           if rng.below(30) == 0 { continue }
-          address = Address { period, table: sheet.name, row, column }
+          address = Address { period, table: twin.name, row, column }
           precision = Precision.parse(["1", "2", "3", "exact"][rng.below(4)])
           filing.add(address, Fraction.from_int(rng.below(40) - 4), precision)
         }
@@ -71,12 +64,12 @@ fn draw_index(edit rng: Rng, noun: Str, names: [Text], may_be_many: Bool) -> (Te
 }
 
 fn draw_cells(edit rng: Rng, may_be_many: Bool) -> Wording {
-  sheet: Sheet = if rng.below(8) == 0 { :u } else { :t }
+  twin: Twin = if rng.below(8) == 0 { :u } else { :t }
   period = if rng.below(8) == 0 { ", -1" } else { "" }
-  (row_index, rows) = draw_index(edit rng, "row", sheet.row_names(), may_be_many)
+  (row_index, rows) = draw_index(edit rng, "row", twin.three_rows(), may_be_many)
   (column_index, in_columns) = draw_index(edit rng, "column", columns, may_be_many)
-  cells = rows.flat_map(row => in_columns.map(column => "{sheet.name}[{row}, {column}{period}]"))
-  Wording { named: "{sheet.name}[{row_index}, {column_index}{period}]", spelled: cells.join(", ") }
+  cells = rows.flat_map(row => in_columns.map(column => "{twin.name}[{row}, {column}{period}]"))
+  Wording { named: "{twin.name}[{row_index}, {column_index}{period}]", spelled: cells.join(", ") }
 }
 
 fn draw_factor(edit rng: Rng, depth: Int) -> Wording {

@@ -1,6 +1,5 @@
 import ./change { Amounts, outcome_with }
-import ./helpers { Entry, Letter, Recipe, Small, cell_a, checks_of, column_of }
-import ./report { judge }
+import ./helpers { Entry, Letter, Recipe, Small, cell_a, equation_of }
 import ./fraction { Fraction }
 
 test "a tally comes out as its check would if it were judged again" (
@@ -11,9 +10,8 @@ test "a tally comes out as its check would if it were judged again" (
   changes: List<(Letter, Small?)>,
 ) {
   padding = if is_long { " + min(0{", 0 * #e".repeat(most_short_cells)})" } else { "" }
-  filing = column_of(entries.map(each => each.text()) + ["1"])
   formula = recipe.text().replace("#b", "(#b{padding})")
-  equation = judge(filing, checks_of([formula], blanks)).findings[0].equation
+  equation = equation_of(entries.map(each => each.text()) + ["1"], formula, blanks)
 
   var tally = Tally(equation), amounts = Amounts(), refiled = entries
   expect tally.outcome() == equation.outcome()
@@ -25,7 +23,7 @@ test "a tally comes out as its check would if it were judged again" (
 
     // Those two share `substitute`, which filing the figures again doesn't use.
     refiled[Int(letter)].amount = small
-    again = column_of(refiled.map(each => each.text()) + ["1"])
-    expect tally.outcome() == judge(again, checks_of([formula], blanks)).findings[0].outcome
+    again = equation_of(refiled.map(each => each.text()) + ["1"], formula, blanks)
+    expect tally.outcome() == again.outcome()
   }
 }
