@@ -13,7 +13,8 @@ const one = 1_000_000
 // Each of two periods has a table t of three rows and a table u of two, with two columns each. A
 // cell is given by its position in that order.
 const cells_per_period = 10
-const sheets = [(0, 3), (6, 2), (10, 3), (16, 2)]  // the first cell, and the number of rows
+const cell_count = 2 * cells_per_period
+const tables = [(0, 3), (6, 2), (10, 3), (16, 2)]  // the first cell, and the number of rows
 
 fn period_of(cell: Int) -> Int { cell / cells_per_period }
 
@@ -40,9 +41,10 @@ data Return { amounts: List<Int?>, steps: List<Int>, table_step: Int, rules: Lis
 fn Return.draw(seed: u64) -> Return {
   var rng = random.new(seed)
   table_step = rng.below(3) * one
-  steps = List.filled_by(20, _ => if rng.below(6) == 0 { rng.below(5) * one } else { table_step })
+  steps =
+    List.filled_by(cell_count, _ => if rng.below(6) == 0 { rng.below(5) * one } else { table_step })
   scale = if rng.below(4) == 0 { 1000 * one } else { 3 * one }
-  var amounts = List.filled_by(20, _ => if rng.below(10) == 0 {
+  var amounts = List.filled_by(cell_count, _ => if rng.below(10) == 0 {
     none
   } else {
     some(scale * (rng.below(9) - 1))
@@ -87,16 +89,30 @@ fn draw_rule(edit rng: Rng, drawn_terms: [(Int, Int)], amounts: [Int?]) -> Rule 
   }
 }
 
+type Mistake = wrong_units | swapped_rows | swapped_columns | wrong_amounts
+
+const mistakes: List<Mistake> = [
+  :wrong_units,
+  :swapped_rows,
+  :swapped_columns,
+  :wrong_amounts,
+  :wrong_amounts,
+]
+
 fn make_a_mistake(edit rng: Rng, edit amounts: List<Int?>, scale: Int) {
-  (first, rows) = sheets[if rng.below(5) == 0 { rng.below(2) } else { 2 + rng.below(2) }]
-  match rng.below(5) {
-    0 => for edit amount in amounts[first..first + 2 * rows] {
+  (first, rows) = tables[if rng.below(5) == 0 { rng.below(2) } else { 2 + rng.below(2) }]
+  match mistakes[rng.below(mistakes.size)] {
+    :wrong_units => for edit amount in amounts[first..first + 2 * rows] {
       amount = amount.map(each => if each.abs() >= 1000 * one { each / 1000 } else { each * 1000 })
     }
-    1 => for column in 0..1 + rng.below(2) { amounts.swap(first + column, first + 2 + column) }
-    2 => for row in 0..1 + rng.below(rows) { amounts.swap(first + 2 * row, first + 2 * row + 1) }
-    else => for _ in 0..2 + rng.below(3) {
-      edit amount = amounts[period_of(first) * cells_per_period + rng.below(10)]
+    :swapped_rows => for column in 0..1 + rng.below(2) {
+      amounts.swap(first + column, first + 2 + column)
+    }
+    :swapped_columns => for row in 0..1 + rng.below(rows) {
+      amounts.swap(first + 2 * row, first + 2 * row + 1)
+    }
+    :wrong_amounts => for _ in 0..2 + rng.below(3) {
+      edit amount = amounts[period_of(first) * cells_per_period + rng.below(cells_per_period)]
       amount = amount.map(each => each + 4 * scale)
     }
   }
@@ -139,7 +155,7 @@ fn Return.summary(self, quota: Int) -> Summary {
     + `{"name": "u", "rows": ["r0", "r1"], "columns": ["c0", "c1"], "precision": "STEP"}],`
     + "\"checks\": [{checks.join(",")}]}"
   lines = List.filled_by(
-    20,
+    cell_count,
     cell => "{address_of(cell)},{shown(@amounts[cell])},{precision_text(@steps[cell])}\n",
   )
 
@@ -179,10 +195,13 @@ fn Return.outcome(self, rule: Rule, amounts: [Int?]) -> Outcome {
   if passes { :passed } else { :failed }
 }
 
+// In a tie, the earlier kind comes first.
+type FixKind = units | swap | same_amount
+
 // `after` has every cell's amount, and `tie` decides between two forms that are otherwise as good.
 data Fix {
   action: Text,
-  kind: Int,
+  kind: FixKind,
   tie: Int,
   after: List<Int?>,
   cells: List<Int>,
@@ -192,7 +211,7 @@ data Fix {
 data Model { drawn: Return, before: List<Outcome> }
 
 // Returns none unless it changes several cells, clears a failure and does no harm.
-fn Model.fix(self, action: Str, kind: Int, tie: Int, after: [Int?]) -> Fix? {
+fn Model.fix(self, action: Str, kind: FixKind, tie: Int, after: [Int?]) -> Fix? {
   var clears = List<Int>()
   for at, rule in @drawn.rules {
     outcome = @drawn.outcome(rule, after)
@@ -200,10 +219,11 @@ fn Model.fix(self, action: Str, kind: Int, tie: Int, after: [Int?]) -> Fix? {
     if @before[at] is :failed and outcome is :passed { clears.push(at) }
   }
 
-  cells = List.filled_by(20, cell => cell).filter(cell => after[cell] != @drawn.amounts[cell])
+  cells =
+    List.filled_by(cell_count, cell => cell).filter(cell => after[cell] != @drawn.amounts[cell])
   if cells.size < 2 or clears.is_empty() { return none }
   Fix {
-    action: if kind == 1 and cells.size == 2 { "swap two figures" } else { action },
+    action: if kind is :swap and cells.size == 2 { "swap two figures" } else { action },
     kind,
     tie,
     after,
@@ -223,7 +243,12 @@ fn Model.units(self, first: Int, rows: Int) -> List<Fix> {
       after[cell] = if is_up { amount * factor } else { amount / factor }
     }
 
-    @fix("{if is_up { "multiply" } else { "divide" }} {table_of(first)} by {factor}", 0, 0, after)
+    @fix(
+      "{if is_up { "multiply" } else { "divide" }} {table_of(first)} by {factor}",
+      :units,
+      0,
+      after,
+    )
   })
 }
 
@@ -242,7 +267,7 @@ fn Model.swaps(self, first: Int, rows: Int) -> List<Fix> {
   fixes = swaps.filter_map(((action, tie, pairs)) => {
     var after = copy @drawn.amounts
     for (a, b) in pairs { after.swap(a, b) }
-    @fix(action, 1, tie, after)
+    @fix(action, :swap, tie, after)
   })
 
   fixes.filter(fix => fix.clears.any(at => @drawn.rules[at].comparison is :equal))
@@ -253,7 +278,7 @@ fn Model.moves(self, failure: Int, edit after: List<Int?>, cell: Int, left: Int)
   amount = @drawn.rules[failure].gap(@drawn.amounts).abs()
   var fixes = List<Fix>()
   if @drawn.outcome(@drawn.rules[failure], after) is :passed
-      and @fix("move each by {decimal(amount)}", 2, amount, after) is some(fix)
+      and @fix("move each by {decimal(amount)}", :same_amount, amount, after) is some(fix)
       and @belong_together(fix) {
     fixes.push(fix)
   }
@@ -296,7 +321,7 @@ fn Model.belong_together(self, fix: Fix) -> Bool {
 
 // Returns the first form of each set of cells, in order.
 fn Model.fixes(self) -> List<Fix> {
-  var fixes = sheets.flat_map(((first, rows)) => @units(first, rows) + @swaps(first, rows))
+  var fixes = tables.flat_map(((first, rows)) => @units(first, rows) + @swaps(first, rows))
   for at, rule in @drawn.rules {
     if @before[at] is not :failed or rule.comparison is not :equal or not rule.is_sum { continue }
     var after = copy @drawn.amounts
@@ -306,7 +331,7 @@ fn Model.fixes(self) -> List<Fix> {
   fixes.sort_by(fix => {
     values = fix.cells.map(cell => fix.after[cell] else 0)
     change = fix.cells.sum(cell => ((fix.after[cell] else 0) - (@drawn.amounts[cell] else 0)).abs())
-    rank = (-fix.clears.size, fix.kind, fix.cells.size, -period_of(fix.cells[0]))
+    rank = (-fix.clears.size, Int(fix.kind), fix.cells.size, -period_of(fix.cells[0]))
     (rank, copy fix.cells, change, fix.tie, values)
   })
 
@@ -330,7 +355,7 @@ fn Model.listed(self, summary: Summary, quota: Int) -> (List<Fix>, Int) {
       at => suspects.all(clears => not clears.has("{at}") or clears.size < fix.clears.size)
         and fixes.all(
           other => not other.clears.has(at)
-            or (-other.clears.size, other.kind) >= (-fix.clears.size, fix.kind)
+            or (-other.clears.size, Int(other.kind)) >= (-fix.clears.size, Int(fix.kind))
         )
     )
     if best_for.any(at => listed.count(each => each.clears.has(at)) < quota) {
