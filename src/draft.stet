@@ -1,10 +1,10 @@
 // Puts the values that leave no doubt into a copy of the figures, for a person to look over.
 import ./change { Amounts, Change, amounts_of, changed_equation, changes_add_up, outcome_with }
 import ./cluster { Cluster }
+import ./draft_csv { with_values }
 import ./figure { Cell }
 import ./filing { Filing }
 import ./finding { Finding }
-import ./input { with_values }
 import ./readers { Readers, depends_on }
 import ./report { Report }
 import ./suggestion { Suggestion }
