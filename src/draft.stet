@@ -1,13 +1,12 @@
 // Puts the values that leave no doubt into a copy of the figures, for a person to look over.
 import ./change { Amounts, Change, amounts_of, changed_equation, changes_add_up, outcome_with }
-import ./cluster { Cluster }
+import ./clear_cut { clear_cut_changes, is_clear_cut_change }
 import ./draft_csv { with_values }
 import ./figure { Cell }
 import ./filing { Filing }
 import ./finding { Finding }
 import ./readers { Readers, depends_on }
 import ./report { Report }
-import ./suggestion { Suggestion }
 import ./summary { NamedChange, name_change }
 import ./tally { Tally }
 
@@ -56,54 +55,6 @@ spec fn clear_their_own_equalities(changes: [Change], findings: [Finding]) -> Bo
         and changed_equation(finding.equation, changes).judgment() is :passed
     }
   }
-}
-
-spec fn is_clear_cut_change(change: Change, report: Report) -> Bool {
-  any cluster in report.clusters {
-    cluster.suspects.size == 1
-      and cluster.unlisted == 0
-      and cluster.suspects[0].clears == cluster.failures
-      and any at in cluster.failures {
-        report.findings.get(at) is some(finding)
-          and finding.equation.comparison is :equal
-          and finding.place.period == change.cell.period
-      }
-      and every correction in report.corrections, at in cluster.failures {
-        not correction.clears.has(at)
-      }
-      and change.cell == cluster.suspects[0].cell
-      and change.amount == cluster.suspects[0].amount
-      and change.text == cluster.suspects[0].text
-  }
-}
-
-fn clear_cut_changes(report: Report) -> List<Change> {
-  claim every change in result { is_clear_cut_change(change, report) }
-
-  var corrected = Set<Size>()
-  for correction in report.corrections { corrected.extend(correction.clears) }
-  report.clusters
-    .filter(cluster => is_clear_cut(cluster, report.findings, corrected))
-    .map(cluster => change_for(cluster.suspects[0]))
-}
-
-// `corrected` has the failures that a listed correction clears.
-fn is_clear_cut(cluster: Cluster, findings: [Finding], corrected: Set<Size>) -> Bool {
-  [suspect] = cluster.suspects else return false
-  cluster.unlisted == 0
-    and suspect.clears == cluster.failures
-    and suspect.clears.any(at => can_settle(findings[at], suspect.cell))
-    and not cluster.failures.any(at => corrected.has(at))
-}
-
-// A bound doesn't say what the true figure is, and a later period's check is no reason to change
-// one that was probably filed already.
-fn can_settle(finding: Finding, cell: Cell) -> Bool {
-  finding.equation.comparison is :equal and finding.place.period == cell.period
-}
-
-fn change_for(suspect: Suggestion) -> Change {
-  Change { cell: suspect.cell, amount: suspect.amount, text: suspect.text }
 }
 
 // With all of the changes made, what passed still passes, and so does each failure that reads one.
