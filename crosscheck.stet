@@ -18,6 +18,7 @@ import ./src/fraction
 import ./src/input
 import ./src/problem
 import ./src/prose
+import ./src/quota
 import ./src/report as reports
 import ./src/slip
 import ./src/suggestion
@@ -35,7 +36,7 @@ pub type Fraction = fraction.Fraction
 pub type Check = check.Check
 pub type Formula = formula.Formula
 pub type Blanks = expression.Blanks
-pub type Quota = cluster.Quota
+pub type Quota = quota.Quota
 pub type Problem = problem.Problem
 
 // What `judge` returns.
@@ -70,7 +71,7 @@ pub type NamedChange = summaries.NamedChange
 // What `write_draft` returns.
 pub type Draft = draft.Draft
 
-pub const usual_quota: Quota = cluster.usual_quota
+pub const usual_quota: Quota = quota.usual_quota
 
 // Reads the rules' JSON, and returns a filing with no figures yet, and its checks.
 pub fn read_rules(text: Str) -> (Filing, List<Check>) fails Problem { input.read_rules(text) }

@@ -2,6 +2,7 @@
 import ./figure { Cell }
 import ./finding { Finding }
 import ./proposal { Proposal, propose }
+import ./quota { Merit, Quota, Roster }
 import ./readers { Readers }
 import ./suggestion { Gate, Suggestion }
 
@@ -13,10 +14,6 @@ pub data Cluster {
   unexplained: List<Size>,     // the failures that no suspect clears
   common_cells: List<Cell>,    // the cells that most of those read, if any two read the same one
 }
-
-pub type Quota = Int where it >= 1
-
-pub const usual_quota: Quota = 5
 
 // A cell is a suspect for a failure if no other cell that clears it clears more. Of those that tie,
 // each failure can bring in `suspects_per_failure`. The largest cluster comes first.
@@ -78,9 +75,6 @@ fn rank(proposal: Proposal, readers: Readers) -> (Int, Bool, Int, Int, Cell) {
   (-proposal.clears.size, not proposal.undoes_slip, vouchers, -proposal.cell.period, proposal.cell)
 }
 
-// For one failure: how many failures its best suspects clear, and how many of those are listed.
-data Standing { clears: Int, listed: Int = 0 }
-
 // `candidates` are in order of rank.
 fn explain_group(
   failures: [Size],
@@ -91,36 +85,19 @@ fn explain_group(
   claim gate.readers.findings == old gate.readers.findings
   claim every suspect in result.suspects { suspect.is_sound(gate.readers.findings) }
 
-  var suspects = List<Suggestion>(), unlisted = 0, standings = Map<Size, Standing>()
+  var suspects = List<Suggestion>(), roster = Roster(suspects_per_failure)
   for candidate in candidates {
-    fewest_rivals = listed_rivals(candidate, standings).min() else continue
-    if fewest_rivals >= suspects_per_failure {
-      unlisted += 1
-      continue
-    }
-
+    if not roster.offer(Merit { clears: candidate.clears.size }, candidate.clears) { continue }
     suspect = gate.confirm(candidate.cell, candidate.amount) else continue
-    record(suspect, edit standings)
+
+    // As it's written, the value may clear other failures than the search expected.
+    roster.record(Merit { clears: suspect.clears.size }, suspect.clears)
     suspects.push(suspect)
   }
 
-  unexplained = failures.filter(at => not standings.has(at))
+  unexplained = failures.filter(at => not roster.has_cure_for(at))
   common_cells = most_read_cells(unexplained, gate.readers.findings)
-  Cluster { failures, suspects, unlisted, unexplained, common_cells }
-}
-
-// For each failure that the candidate explains as well as any cell, counts the suspects so far.
-fn listed_rivals(candidate: Proposal, standings: Map<Size, Standing>) -> List<Int> {
-  candidate.clears.filter_map(at => {
-    standing = standings.get(at) else return 0
-    if candidate.clears.size >= standing.clears { standing.listed } else { none }
-  })
-}
-
-fn record(suspect: Suggestion, edit standings: Map<Size, Standing>) {
-  for at in suspect.clears {
-    standings.get_or_insert(at, Standing { clears: suspect.clears.size }).listed += 1
-  }
+  Cluster { failures, suspects, unlisted: roster.unlisted, unexplained, common_cells }
 }
 
 fn most_read_cells(failures: [Size], findings: [Finding]) -> List<Cell> {

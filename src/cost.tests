@@ -1,9 +1,10 @@
 // How the work grows with a table's rows, when every row is wrong. It's measured by the bytes that
 // are allocated, since all arithmetic allocates, and that count doesn't depend on the machine.
 import sim
-import ./cluster { explain, usual_quota }
+import ./cluster { explain }
 import ./draft
 import ./input { read_figures, read_rules }
+import ./quota { usual_quota }
 import ./readers { Readers }
 import ./report { judge }
 

@@ -1,8 +1,8 @@
 import random
 import ./check { Check }
-import ./cluster { Quota, usual_quota }
 import ./expression { Blanks }
 import ./helpers { checks_of, column_of }
+import ./quota { Quota, usual_quota }
 import ./report { judge }
 import ./summary { Label, Summary, summarize }
 

@@ -1,11 +1,12 @@
 // The heart of the library: `judge` takes a filing and its checks, and returns a Report.
 import ./check { Check }
-import ./cluster { Cluster, Quota, explain, usual_quota }
+import ./cluster { Cluster, explain }
 import ./correction { Correction }
 import ./coverage { Coverage, Place, list_places }
 import ./filing { Filing, TableInPeriod }
 import ./finding { Finding }
 import ./problem { Problem }
+import ./quota { Quota, usual_quota }
 import ./readers { Readers }
 import ./shortlist { find_corrections }
 

@@ -1,11 +1,12 @@
 // Runs the searches for mistakes that touch several cells, and picks the corrections to list.
 import ./amount { try_amounts }
 import ./budget { Budget, OutOfSteps, usual_steps }
-import ./candidate { Candidate, Candidates, Kind }
+import ./candidate { Candidate, Candidates }
 import ./change { Amounts }
-import ./cluster { Cluster, Quota }
+import ./cluster { Cluster }
 import ./correction { Correction, confirm }
 import ./filing { Filing }
+import ./quota { Merit, Quota, Roster }
 import ./readers { Readers }
 import ./swap { try_swaps }
 import ./trial { Trial }
@@ -36,26 +37,23 @@ pub fn find_corrections(
   var candidates = replace(edit trial.candidates, Candidates())
   candidates.put_in_order(filing)
 
-  var corrections = List<Correction>(), unlisted = 0, standings = Map<Size, Standing>()
+  var corrections = List<Correction>(), roster = Roster(quota)
   for at in 0..candidates.count() {
     candidate = candidates.get(at)
-    fewest_rivals = listed_rivals(candidate, standings, trial).min() else continue
-    if fewest_rivals >= quota {
-      unlisted += 1
-      continue
-    }
+    merit = merit_of(candidate)
+    if not roster.offer(merit, failures_won(candidate, trial)) { continue }
 
     amounts = candidate.amounts()
     pay_to_confirm(edit trial, amounts) catch OutOfSteps(_) {
-      return Shortlist { corrections, unlisted, is_cut_short: true }
+      return Shortlist { corrections, unlisted: roster.unlisted, is_cut_short: true }
     }
 
     correction = confirm(readers, candidate.action, amounts) else continue
-    record(candidate, edit standings)
+    roster.record(merit, candidate.clears.map(failure => Size(failure)))
     corrections.push(correction)
   }
 
-  Shortlist { corrections, unlisted, is_cut_short }
+  Shortlist { corrections, unlisted: roster.unlisted, is_cut_short }
 }
 
 // The cheapest searches come first, so that they're done even if the steps run out.
@@ -72,21 +70,13 @@ fn pay_to_confirm(edit trial: Trial, amounts: Amounts) {
   trial.budget.spend(:judge, cells)
 }
 
-// For one failure: how many failures its best corrections clear, their kind, and how many of them
-// are listed.
-data Standing { clears: Int, kind: Kind, listed: Int = 0 }
-
-// For each failure that the candidate is among the best for, counts the corrections so far.
-fn listed_rivals(candidate: Candidate, standings: Map<Size, Standing>, trial: Trial) -> List<Int> {
-  count = candidate.clears.size
-  candidate.clears.filter_map(at => {
-    if not trial.beats_suspects(at, count) { return none }
-    best = standings.get(at) else return 0
-    if count == best.clears and candidate.kind() == best.kind { best.listed } else { none }
-  })
+// Of two that clear as many failures, the one of the earlier kind is the better.
+fn merit_of(candidate: Candidate) -> Merit {
+  Merit { clears: candidate.clears.size, tie_break: -Int(candidate.kind()) }
 }
 
-fn record(candidate: Candidate, edit standings: Map<Size, Standing>) {
-  first = Standing { clears: candidate.clears.size, kind: candidate.kind() }
-  for at in candidate.clears { standings.get_or_insert(at, first).listed += 1 }
+// Returns the failures for which it does better than every suspect. No others can bring it in.
+fn failures_won(candidate: Candidate, trial: Trial) -> List<Size> {
+  count = candidate.clears.size
+  candidate.clears.filter_map(at => if trial.beats_suspects(at, count) { Size(at) } else { none })
 }
