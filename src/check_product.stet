@@ -72,8 +72,7 @@ fn Product.divide_by(edit self, take divisor: Expression) {
 }
 
 fn last_to_share_a_cell(factors: [Expression], divisor: Expression) -> Size? {
-  var cells = Set<Cell>()
-  divisor.each_cell((cell, _) => cells.add(cell))
+  cells = divisor.cells()
   factors.find_last_where(factor => {
     var is_shared = false
     factor.each_cell((cell, _) => if cells.has(cell) { is_shared = true })

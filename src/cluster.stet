@@ -103,9 +103,7 @@ fn explain_group(
 fn most_read_cells(failures: [Size], findings: [Finding]) -> List<Cell> {
   var counts = Map<Cell, Int>()
   for at in failures {
-    var cells = Set<Cell>()
-    findings[at].equation.each_cell((cell, _) => cells.add(cell))
-    for cell in cells { counts.increment(cell) }
+    for cell in findings[at].equation.cells() { counts.increment(cell) }
   }
 
   most = counts.values().max() else return []

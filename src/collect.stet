@@ -49,27 +49,10 @@ pub fn is_new_outside_quotients(side: Expression, edit seen: Set<Cell>) -> Bool 
     :binary(_, left, right) if not divides_sums(side) =>
       is_new_outside_quotients(left, edit seen) and is_new_outside_quotients(right, edit seen)
     else => {
-      var cells = Set<Cell>()
-      add_cells(side, edit cells)
+      cells = side.cells()
       if seen.has_any(cells) { return false }
       seen.add_all(cells)
       true
-    }
-  }
-}
-
-fn add_cells(side: Expression, edit cells: Set<Cell>) {
-  claim every cell: Cell {
-    cells.has(cell) == ((old cells).has(cell) or side.reads(cell))
-  }
-
-  match side {
-    :number(_) => {}
-    :cell(cell, _) => cells.add(cell)
-    :unary(_, operand) => add_cells(operand, edit cells)
-    :binary(_, left, right) => {
-      add_cells(left, edit cells)
-      add_cells(right, edit cells)
     }
   }
 }

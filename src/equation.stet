@@ -2,7 +2,7 @@
 part equation_proofs
 
 import ./collect { collected, has_only_new_cells, is_new_outside_quotients }
-import ./expression { Blanks, Books, Expression }
+import ./expression { Blanks, Books, Expression, add_cells }
 import ./figure { Cell, Figure }
 import ./fraction { Fraction }
 import ./range { Range }
@@ -183,6 +183,16 @@ pub fn Equation.each_cell(self, visit: fn(Cell, Figure)) {
   @left.each_cell(visit)
   @right.each_cell(visit)
 }
+
+// Returns the cells that it reads, from left to right.
+pub fn Equation.cells(self) -> Set<Cell> {
+  var cells = @left.cells()
+  add_cells(@right, edit cells)
+  cells
+}
+
+// How many times it reads a cell.
+pub fn Equation.breadth(self) -> Int { @left.breadth() + @right.breadth() }
 
 pub fn Equation.blank_cells(self) -> Set<Cell> {
   var cells = Set<Cell>()

@@ -338,3 +338,35 @@ pub fn Expression.each_cell(self, visit: fn(Cell, Figure)) {
     }
   }
 }
+
+// Returns the cells that it reads, from left to right.
+pub fn Expression.cells(self) -> Set<Cell> {
+  claim every cell: Cell { result.has(cell) == @reads(cell) }
+
+  var cells = Set<Cell>()
+  add_cells(self, edit cells)
+  cells
+}
+
+pub fn add_cells(side: Expression, edit cells: Set<Cell>) {
+  claim every cell: Cell {
+    cells.has(cell) == ((old cells).has(cell) or side.reads(cell))
+  }
+
+  match side {
+    :number(_) => {}
+    :cell(cell, _) => cells.add(cell)
+    :unary(_, operand) => add_cells(operand, edit cells)
+    :binary(_, left, right) => {
+      add_cells(left, edit cells)
+      add_cells(right, edit cells)
+    }
+  }
+}
+
+// How many times it reads a cell.
+pub fn Expression.breadth(self) -> Int {
+  var count = 0
+  @each_cell((_, _) => { count += 1 })
+  count
+}

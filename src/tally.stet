@@ -97,9 +97,7 @@ pub fn Tally.outcome(self) -> Outcome {
 fn node_of(side: Expression, blanks: Blanks) -> Frozen<Node> {
   claim result.side() == side and result.is_right(blanks)
 
-  var cells = 0
-  side.each_cell((_, _) => { cells += 1 })
-  is_long = cells > most_short_cells
+  is_long = side.breadth() > most_short_cells
   shape: Shape = match side {
     :unary(operator, operand) if is_long => :unary(operator, node_of(operand, blanks))
     :binary(operator, left, right) if is_long =>

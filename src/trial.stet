@@ -26,8 +26,7 @@ pub type Trial {
 data Gauge { breadth: Int, balance: Balance? }
 
 fn Gauge.new(equation: Equation, edit budget: Budget) -> Gauge {
-  var breadth = 0
-  equation.each_cell((_, _) => { breadth += 1 })
+  breadth = equation.breadth()
   budget.allow_for_side(equation.left)
   budget.allow_for_side(equation.right)
   budget.spend(:store, breadth)
@@ -152,8 +151,7 @@ pub fn Trial.pushes(edit self, at: Size, amounts: Amounts) -> List<Push> {
   @budget.spend(:look_up, breadth)
   if @gauges[at].balance is some(balance) { return balance.pushes(amounts) }
 
-  var cells = Set<Cell>()
-  @equation(at).each_cell((cell, _) => cells.add(cell))
+  cells = @equation(at).cells()
   cells.keys().flat_map(cell => [true, false].map(is_upward => Push { cell, is_upward }))
 }
 
