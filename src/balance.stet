@@ -2,7 +2,7 @@
 // long sum than in a short one. change.stet compares it with the other ways to judge a check again.
 import ./budget { Budget }
 import ./change { Amounts }
-import ./collect { is_linear, parts_of }
+import ./collect { is_sum, parts_of }
 import ./equation { Comparison, Equation, Outcome }
 import ./expression { Blanks }
 import ./figure { Cell, Figure }
@@ -13,29 +13,30 @@ pub type Balance {
   pub readonly gap: Fraction,  // the left side minus the right, on the figures as reported
   allowance: Fraction,         // how far rounding could move the gap
   blank_cells: Int,
-  terms: Map<Cell, Term>,
+  addends: Map<Cell, Addend>,
   comparison: Comparison,
   blanks: Blanks,
 }
 
-data Term { weight: Fraction, figure: Frozen<Figure> }
+// A cell's figure, and what the check multiplies it by once all of it is on the left side.
+data Addend { weight: Fraction, figure: Frozen<Figure> }
 
 // A cell, and which way to move it.
 pub data Push { cell: Cell, is_upward: Bool }
 
 // Returns none unless both sides are sums.
 pub fn Balance.of(equation: Equation) -> Balance? {
-  if not (is_linear(equation.left) and is_linear(equation.right)) { return none }
+  if not (is_sum(equation.left) and is_sum(equation.right)) { return none }
 
   zero = Fraction.from_int(0)
-  var gap = copy zero, terms = Map<Cell, Term>()
+  var gap = copy zero, addends = Map<Cell, Addend>()
   for (side, sign) in [(equation.left, 1), (equation.right, -1)] {
     for part in parts_of(side, Fraction.from_int(sign)) {
       match part.item {
         :number(number) => gap = gap.plus(part.weight.times(number))
         :cell(cell, figure) => {
-          edit term = terms.get_or_insert(cell, Term { weight: zero, figure })
-          term.weight = term.weight.plus(part.weight)
+          edit addend = addends.get_or_insert(cell, Addend { weight: zero, figure })
+          addend.weight = addend.weight.plus(part.weight)
         }
         else => panic("a sum has only numbers and cells")
       }
@@ -43,10 +44,10 @@ pub fn Balance.of(equation: Equation) -> Balance? {
   }
 
   var allowance = copy zero, blank_cells = 0
-  for _, term in terms {
-    if term.figure.amount is some(amount) {
-      gap = gap.plus(term.weight.times(amount))
-      allowance = allowance.plus(term.allowance())
+  for _, addend in addends {
+    if addend.figure.amount is some(amount) {
+      gap = gap.plus(addend.weight.times(amount))
+      allowance = allowance.plus(addend.allowance())
     } else {
       blank_cells += 1
     }
@@ -56,20 +57,20 @@ pub fn Balance.of(equation: Equation) -> Balance? {
     gap,
     allowance,
     blank_cells,
-    terms,
+    addends,
     comparison: equation.comparison,
     blanks: equation.blanks,
   }
 }
 
 // What the cell adds to the allowance, if it has a figure.
-fn Term.allowance(self) -> Fraction {
+fn Addend.allowance(self) -> Fraction {
   :rounded(step) = @figure.precision else return Fraction.from_int(0)
   @weight.absolute().times(step.halved())
 }
 
 pub fn Balance.outcome(self, amounts: Amounts, edit budget: Budget) -> Outcome {
-  cells = 1 + min(amounts.size, @terms.size)
+  cells = 1 + min(amounts.size, @addends.size)
   budget.spend(:look_up, cells)
   if @obvious_outcome(amounts) is some(outcome) { return outcome }
 
@@ -77,8 +78,8 @@ pub fn Balance.outcome(self, amounts: Amounts, edit budget: Budget) -> Outcome {
   @exact_outcome(amounts)
 }
 
-// Floats are far quicker than fractions. Each term that's added in floats is off by well under this
-// share of all the numbers that went into the sum.
+// Floats are far quicker than fractions. Each addend that's added in floats is off by well under
+// this share of all the numbers that went into the sum.
 const float_error = 1e-14
 
 // Returns none if floats leave the outcome in doubt, or a blank is involved.
@@ -88,8 +89,8 @@ fn Balance.obvious_outcome(self, amounts: Amounts) -> Outcome? {
   allowance = try @allowance.estimate()
   var gap = try @gap.estimate(), is_estimated = true
   var magnitude = gap.abs() + allowance
-  @each_change(amounts, (term, amount) => {
-    estimates = (term.weight.estimate(), term.figure.amount?.estimate(), amount?.estimate())
+  @each_change(amounts, (addend, amount) => {
+    estimates = (addend.weight.estimate(), addend.figure.amount?.estimate(), amount?.estimate())
     if estimates is (some(weight), some(before), some(after)) {
       gap += weight * (after - before)
       magnitude += weight.abs() * (after.abs() + before.abs())
@@ -111,12 +112,12 @@ fn Balance.obvious_outcome(self, amounts: Amounts) -> Outcome? {
 
 fn Balance.exact_outcome(self, amounts: Amounts) -> Outcome {
   var allowance = copy @allowance, blank_cells = @blank_cells
-  @each_change(amounts, (term, amount) => {
-    if term.figure.amount is none and amount is not none {
-      allowance = allowance.plus(term.allowance())
+  @each_change(amounts, (addend, amount) => {
+    if addend.figure.amount is none and amount is not none {
+      allowance = allowance.plus(addend.allowance())
       blank_cells -= 1
-    } else if term.figure.amount is not none and amount is none {
-      allowance = allowance.minus(term.allowance())
+    } else if addend.figure.amount is not none and amount is none {
+      allowance = allowance.minus(addend.allowance())
       blank_cells += 1
     }
   })
@@ -138,31 +139,31 @@ pub fn Balance.pushes(self, amounts: Amounts) -> List<Push> {
     :equal => @gap_with(amounts).sign() < 0
   }
 
-  @terms.filter_map((cell, term) => {
-    if term.weight.sign() == 0 { return none }
-    Push { cell, is_upward: must_rise == (term.weight.sign() > 0) }
+  @addends.filter_map((cell, addend) => {
+    if addend.weight.sign() == 0 { return none }
+    Push { cell, is_upward: must_rise == (addend.weight.sign() > 0) }
   })
 }
 
 fn Balance.gap_with(self, amounts: Amounts) -> Fraction {
   var gap = copy @gap
-  @each_change(amounts, (term, amount) => {
-    if term.figure.amount is some(reported) { gap = gap.minus(term.weight.times(reported)) }
-    if amount is some(figure) { gap = gap.plus(term.weight.times(figure)) }
+  @each_change(amounts, (addend, amount) => {
+    if addend.figure.amount is some(reported) { gap = gap.minus(addend.weight.times(reported)) }
+    if amount is some(figure) { gap = gap.plus(addend.weight.times(figure)) }
   })
 
   gap
 }
 
-// Visits the terms that have new amounts. Either map may be far larger than the other.
-fn Balance.each_change(self, amounts: Amounts, visit: fn(Term, Fraction?)) {
-  if amounts.size <= @terms.size {
+// Visits the addends that have new amounts. Either map may be far larger than the other.
+fn Balance.each_change(self, amounts: Amounts, visit: fn(Addend, Fraction?)) {
+  if amounts.size <= @addends.size {
     for cell, amount in amounts {
-      if @terms.get(cell) is some(term) { visit(term, amount) }
+      if @addends.get(cell) is some(addend) { visit(addend, amount) }
     }
   } else {
-    for cell, term in @terms {
-      if amounts.get(cell) is some(amount) { visit(term, amount) }
+    for cell, addend in @addends {
+      if amounts.get(cell) is some(amount) { visit(addend, amount) }
     }
   }
 }

@@ -20,7 +20,7 @@ pub data Cluster {
 pub fn explain(readers: Readers, suspects_per_failure: Quota) -> List<Cluster> {
   claim every cluster in result, suspect in cluster.suspects { suspect.is_sound(readers.findings) }
 
-  proposals = Map.of(propose(readers.findings), proposal => (proposal.cell, copy proposal))
+  by_cell = Map.of(propose(readers.findings), proposal => (proposal.cell, copy proposal))
   var groups = group_failures(readers)
   groups.sort_by(group => -group.failures.size)
   var gate = Gate(readers), clusters = List<Cluster>()
@@ -30,9 +30,9 @@ pub fn explain(readers: Readers, suspects_per_failure: Quota) -> List<Cluster> {
       suspect.is_sound(readers.findings)
     }
 
-    var candidates = group.cells.filter_map(cell => proposals.get(cell).map(found => copy found))
-    candidates.sort_by(proposal => rank(proposal, readers))
-    clusters.push(explain_group(group.failures, candidates, edit gate, suspects_per_failure))
+    var proposals = group.cells.filter_map(cell => by_cell.get(cell).map(found => copy found))
+    proposals.sort_by(proposal => rank(proposal, readers))
+    clusters.push(explain_group(group.failures, proposals, edit gate, suspects_per_failure))
   }
 
   clusters
@@ -75,10 +75,10 @@ fn rank(proposal: Proposal, readers: Readers) -> (Int, Bool, Int, Int, Cell) {
   (-proposal.clears.size, not proposal.undoes_slip, vouchers, -proposal.cell.period, proposal.cell)
 }
 
-// `candidates` are in order of rank.
+// `proposals` are in order of rank.
 fn explain_group(
   failures: [Size],
-  candidates: [Proposal],
+  proposals: [Proposal],
   edit gate: Gate,
   suspects_per_failure: Quota,
 ) -> Cluster {
@@ -86,9 +86,9 @@ fn explain_group(
   claim every suspect in result.suspects { suspect.is_sound(gate.readers.findings) }
 
   var suspects = List<Suggestion>(), roster = Roster(suspects_per_failure)
-  for candidate in candidates {
-    if not roster.offer(Merit { clears: candidate.clears.size }, candidate.clears) { continue }
-    suspect = gate.confirm(candidate.cell, candidate.amount) else continue
+  for proposal in proposals {
+    if not roster.offer(Merit { clears: proposal.clears.size }, proposal.clears) { continue }
+    suspect = gate.confirm(proposal.cell, proposal.amount) else continue
 
     // As it's written, the value may clear other failures than the search expected.
     roster.record(Merit { clears: suspect.clears.size }, suspect.clears)

@@ -69,18 +69,17 @@ pub fn is_tied_quotient(side: Expression) -> Bool {
 fn divides_sums(side: Expression) -> Bool {
   claim result == side.is_quotient()
 
-  side is :binary(:divide, top, bottom) and is_linear(top) and is_linear(bottom)
+  side is :binary(:divide, top, bottom) and is_sum(top) and is_sum(bottom)
 }
 
-pub fn is_linear(side: Expression) -> Bool {
+pub fn is_sum(side: Expression) -> Bool {
   claim result == side.is_sum()
 
   match side {
     :number(_) | :cell(_, _) => true
-    :unary(:negate, operand) => is_linear(operand)
-    :binary(:add, left, right) => is_linear(left) and is_linear(right)
-    :binary(_, left, right) =>
-      as_multiple(side) is not none and is_linear(left) and is_linear(right)
+    :unary(:negate, operand) => is_sum(operand)
+    :binary(:add, left, right) => is_sum(left) and is_sum(right)
+    :binary(_, left, right) => as_multiple(side) is not none and is_sum(left) and is_sum(right)
     else => false
   }
 }

@@ -1,5 +1,4 @@
 // Runs the searches for mistakes that touch several cells, and picks the corrections to list.
-import ./amount { try_amounts }
 import ./budget { Budget, OutOfSteps, usual_steps }
 import ./candidate { Candidate, Candidates }
 import ./change { Amounts }
@@ -8,6 +7,7 @@ import ./correction { Correction, confirm }
 import ./filing { Filing }
 import ./quota { Merit, Quota, Roster }
 import ./readers { Readers }
+import ./same_amount { try_same_amount }
 import ./swap { try_swaps }
 import ./trial { Trial }
 import ./units { try_units }
@@ -59,10 +59,10 @@ pub fn find_corrections(
 // The cheapest searches come first, so that they're done even if the steps run out.
 fn search(edit trial: Trial) {
   try_units(edit trial)
-  try_amounts(edit trial, 2)
+  try_same_amount(edit trial, 2)
   try_swaps(edit trial)
-  try_amounts(edit trial, 3)
-  try_amounts(edit trial, 4)
+  try_same_amount(edit trial, 3)
+  try_same_amount(edit trial, 4)
 }
 
 fn pay_to_confirm(edit trial: Trial, amounts: Amounts) {

@@ -16,7 +16,7 @@ pub type CellCount = Int where 2 <= it <= 4
 // To clear a failure, by moving `count` figures by its gap.
 data Goal { failure: Size, amount: Fraction, count: CellCount }
 
-pub fn try_amounts(edit trial: Trial, count: CellCount) {
+pub fn try_same_amount(edit trial: Trial, count: CellCount) {
   for failure in trial.promising_failures() {
     if trial.equation(failure).comparison is not :equal { continue }
     amount = trial.gap(failure)?.absolute() else continue
