@@ -84,8 +84,19 @@ fn Candidates.unpack(self, entry: Entry) -> Candidate {
 // Keeps just the first form of each set of cells, and puts the likeliest first.
 pub fn Candidates.put_in_order(edit self, filing: Filing) {
   var entries = replace(edit @entries, [])
-  entries.sort_with((a, b) => @unpack(a).has_earlier_cells(@unpack(b)))
 
+  // Forms of one set of cells may clear different numbers of failures, and so be far apart in the
+  // final order. Sorting by cells brings them together, without a map of millions of sets.
+  entries.sort_with((a, b) => @unpack(a).has_earlier_cells(@unpack(b)))
+  @keep_first_forms(edit entries, filing)
+
+  entries.sort_with((a, b) => @unpack(a).is_before(@unpack(b), filing))
+  @entries = entries
+}
+
+// Keeps the likeliest of each run of entries that have the same cells. It works in place, since a
+// second list could take as much memory again.
+fn Candidates.keep_first_forms(self, edit entries: List<Entry>, filing: Filing) {
   var kept = 0
   for at in 0..entries.size {
     candidate = @unpack(entries[at])
@@ -99,8 +110,6 @@ pub fn Candidates.put_in_order(edit self, filing: Filing) {
   }
 
   entries.truncate(kept)
-  entries.sort_with((a, b) => @unpack(a).is_before(@unpack(b), filing))
-  @entries = entries
 }
 
 pub fn Candidate.amounts(self) -> Amounts {
