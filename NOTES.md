@@ -11,9 +11,9 @@ None.
 5. A suggested value clears all the failures that it claims to, and breaks no passing check. That holds of the values in a draft too, taken together.
 6. A return is ready just when something was checked, all of it passed, and no table is empty.
 7. A correction, made whole as the report writes it, clears just the failures that it lists, and changes no check's outcome except to a pass.
-8. Corrections and drafts are only advice. The outcomes, the clusters, the suspects, the verdict and its exit code are those of the figures as given.
+8. Corrections and drafts are only advice. Neither has any bearing on the outcomes, the clusters, the suspects, the verdict or its exit code, and a draft has none on the corrections.
 9. A draft differs from the figures in just the cells that the report says were put in.
-10. Every value in a draft clears an `=` check that's reported for the period of its own cell, even one that undoes a slip.
+10. Every value in a draft clears an `=` check that's reported for the period of its own cell. Undoing a slip isn't enough.
 11. No existing file is ever changed.
 12. A check gets the same outcome, ranges and suggested values whether its cells are written one by one or named through spans, `*`, `$row` and `$column`.
 
@@ -21,9 +21,8 @@ None.
 These are the rules that neither SPEC.md nor README.md gives.
 
 **Judging**
-- A return with no failure is incomplete if a check lacks data, or if no check applies.
-- A check doesn't apply in a period where it would read a table that isn't due, or a period before the first. A check that applies nowhere is named in the report.
-- A figure stands for anything within half its step, and a tie may have been rounded either way. It needn't be a multiple of its step.
+- A check doesn't apply in a period where it would read a table that isn't due, or a period before the first.
+- A tie may have been rounded either way, and a figure needn't be a multiple of its step.
 - A blank that's taken for zero is exactly zero, with no allowance for rounding.
 - A check lacks data if a divisor could be zero within its rounding.
 - Like terms are collected, across both sides and inside each operand, so a total gets the same allowance however its check is written. A cell that cancels out has no allowance, but still can't be blank.
@@ -31,13 +30,11 @@ These are the rules that neither SPEC.md nor README.md gives.
 - In a run of `*` and `/`, a divisor divides the last factor before it that shares a cell with it, in the place that's being checked. So `a / (a + b) * c` and `c * a / (a + b)` both hold a division of sums.
 
 **Suspects**
-- Each suggested value holds when it's the only change, so make one change and judge the return again. Only a draft's values are judged together.
-- Failures are in one cluster if they read the same cell, or are linked by other failures that do. The largest cluster comes first.
+- The largest cluster comes first.
 - A cell gets one suggested value: of those that do no harm, one that clears the most failures. Among those, one that undoes a slip (a sign, a factor of 10, 100, 1,000 or 1,000,000, or two neighbouring digits) is preferred only if it clears an `=` check, or restores a sign that must change anyway. Otherwise it's the one that comes closest to balancing an equality on the figures as reported, or else the nearest.
 - A cell is a suspect if, for some failure that it clears, no other cell's value clears that one and more in all. Ties go to a value that was preferred for undoing a slip, then to the cell with fewer passing checks, then to the later period. Those beyond the quota are counted.
 - A suggested value is a multiple of the cell's step. An exact figure only gains decimals if that clears more, and at most 17 more than the numbers in its checks have.
 - A value is judged as the report writes it, so one of more than 5,000 digits is never suggested.
-- A value may be missed where a formula reads a cell twice, and rises and falls with it. For `min(a, 100 - a) >= 40` with 500 in `a`, no suspect is named, though 50 would do.
 - Where failures are left that no suspect clears, the cells that most of them read are named, if any two share one.
 
 **Corrections**
@@ -51,8 +48,7 @@ These are the rules that neither SPEC.md nor README.md gives.
 - A correction is among the best for a failure if it clears more in all than each suspect that clears that failure, and no other correction that clears it clears more, or as many and is of an earlier kind. Those beyond the quota are counted, as cells are.
 
 **Drafts**
-- A cluster can be clear-cut even if the search for corrections was cut short.
-- The clear-cut values go in in the report's order, and as the report writes them. They all go in unless they would together make a passing check fail or lack data. Each is then put in only if it doesn't do that along with the ones put in before it, and the report doesn't say why one was left out.
+- The clear-cut values are taken in the report's order, and as the report writes them. They all go in unless they would together make a passing check fail or lack data. Each is then put in only if it doesn't do that along with the ones put in before it, and the report doesn't say why one was left out.
 - A field that's kept keeps its spaces too. A new line has an empty precision, if there's that column.
 - Lines end with a line feed, and empty lines and a byte-order mark are dropped. A field is quoted only if it has a comma, a quote or a line break, or starts with a byte-order mark.
 - The file is written whole or not at all, and before the report. So it stays if the report then can't be written.

@@ -31,9 +31,10 @@ write_figure ''
 expect_exit 3 "$PROGRAM" rules.json figures.csv
 expect_exit 2 "$PROGRAM" rules.json missing.csv
 
-# The README's example finds its mistake, and mending that leaves only the blank.
+# The README's example prints what's shown there, and mending its mistake leaves only the blank.
 example=$(dirname "$0")/../example
 expect_exit 1 "$PROGRAM" "$example/rules.json" "$example/figures.csv" --brief > report
+sed -n '/^It prints:$/,/^    Verdict: /p' "$example/../README.md" | sed '1,2d; s/^    //' | diff - report
 grep -q 'is 7686100 (two digits may be swapped), and 7668100 would clear them all' report
 sed 's/7686100/7668100/' "$example/figures.csv" > figures.csv
 expect_exit 3 "$PROGRAM" "$example/rules.json" figures.csv > report
