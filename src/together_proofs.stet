@@ -45,6 +45,6 @@ proof fn one_change_follows(findings: [Finding], kept: [Change], change: Change)
       and (depends_on(finding, change.cell) or after == before)
   } by {
     changes_add_up(finding.equation.left, kept, [change])
-    changes_add_up(finding.equation.right, kept, [change])
+    changes_add_up(finding.equation.right, kept, [change])  // The right goes the same way.
   }
 }
